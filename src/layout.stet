@@ -1,0 +1,54 @@
+// Steps in an order, grouped into layers.
+import ./image { Step, Steps }
+
+// A layer is the steps from `start` up to, but not including, `end`.
+pub data Layer { start: Size, end: Size }
+
+// `opens_layer` says, for each step, whether it's the first in its layer.
+pub type Layout { pub readonly steps: Steps, pub readonly opens_layer: List<Bool> }
+  claim @opens_layer.size == @steps.size
+  claim @steps.is_empty() or @opens_layer[0]
+
+pub fn Layout.new() -> Layout { Layout { steps: [], opens_layer: [] } }
+
+// The first step always opens a layer.
+pub fn Layout.push(edit self, take step: Frozen<Step>, opens_layer: Bool) {
+  @opens_layer.push(opens_layer or @steps.is_empty())
+  @steps.push(step)
+}
+
+// Every step is in exactly one layer, and no layer is empty.
+pub spec fn covers_all(layers: [Layer], step_count: Int) -> Bool {
+  (every layer in layers { layer.start < layer.end <= step_count })
+    and (every i in 1..layers.size { layers[i].start == layers[i - 1].end })
+    and if layers.is_empty() {
+      step_count == 0
+    } else {
+      layers[0].start == 0 and layers[layers.size - 1].end == step_count
+    }
+}
+
+pub fn Layout.layers(self) -> List<Layer> {
+  claim covers_all(result, @steps.size)
+  claim every layer in result {
+    every at in layer.start..layer.end { @opens_layer[at] == (at == layer.start) }
+  }
+
+  var layers = List<Layer>()
+  for at, opens in @opens_layer {
+    invariant covers_all(layers, at)
+    invariant every layer in layers {
+      every i in layer.start..layer.end { @opens_layer[i] == (i == layer.start) }
+    }
+
+    if opens {
+      layers.push(Layer { start: at, end: at + 1 })
+    } else {
+      layers[layers.size - 1].end = at + 1
+    }
+  }
+
+  layers
+}
+
+pub fn Layout.steps_in(self, layer: Layer) -> [Frozen<Step>] { @steps[layer.start..layer.end] }
