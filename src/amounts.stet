@@ -1,4 +1,6 @@
-// Reads and writes durations, which the program counts in milliseconds.
+// Reads and writes durations and sizes, which the program counts in milliseconds and bytes.
+import printf
+import settings
 
 type Number = Decimal(3)
 
@@ -41,3 +43,8 @@ pub fn format_time(ms: Int) -> Text {
   tenths = ms / 100 % 10
   if tenths == 0 { "{seconds}s" } else { "{seconds}.{tenths}s" }
 }
+
+// As in Docker's listings, a kB is 1,000 bytes.
+pub fn parse_size(text: Str) -> Size? { Size.of(try settings.SizeBase.decimal.parse_size(text)) }
+
+pub fn format_size(bytes: Int) -> Text { printf.format_size(bytes, :decimal) }

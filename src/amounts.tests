@@ -15,3 +15,9 @@ test "durations are written with their two largest units" {
   expect [0, 40, 400, 59_999, 60_000, 125_000, 3_599_999, 3_600_000].map(ms => format_time(ms))
     == ["0s", "40ms", "0.4s", "59.9s", "1m 00s", "2m 05s", "59m 59s", "1h 00m"]
 }
+
+test "sizes are decimal unless their unit has an i" {
+  expect parse_size("12") == 12 and parse_size("1.5MB") == 1_500_000 and parse_size("2KiB") == 2048
+  expect parse_size(each("", "-1", "big", "999999PB")) is none
+  expect format_size(1_500_000) == "1.5 MB"
+}

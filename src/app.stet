@@ -7,7 +7,7 @@ pub type Row = layer(Size) | step(Size)
 
 pub type App { pub readonly layout: Layout, pub selected: Size = 0 }
 
-pub fn App.new(plan: Plan) -> App { App { layout: plan.layout } }
+pub fn App.new(plan: Plan) -> App { App { layout: plan.outline.layout } }
 
 pub fn App.rows(self) -> List<Row> {
   var rows = List<Row>()

@@ -1,22 +1,38 @@
 // Reads a plan from its text. README.md describes the format.
-import ./amounts
 import ./blocks { Block }
-import ./image { Step }
+import ./image { UnmetNeed }
 import ./layout { Layout }
+import ./outline { Outline }
+import ./paths
+import ./step_text
 
-pub data Plan { layout: Layout }
+pub data Plan { outline: Outline }
 
 // Fails with a `blocks.Mistake`.
 pub fn parse(text: Str) -> Plan {
+  all_blocks = blocks.split(text)
+  step_blocks = all_blocks.filter(block => block.kind is :step)
+  listed = paths.Index.new(step_blocks.flat_map(block => step_text.added_paths(block)))
+
+  outline = Outline.new(parse_layout(all_blocks, listed)) catch UnmetNeed(need) {
+    fail step_blocks[need.at].heading.mistake(
+      "{need.path} isn't in the image when this step reads it"
+    )
+  }
+
+  Plan { outline }
+}
+
+fn parse_layout(all_blocks: [Block], listed: paths.Index) -> Layout {
   var layout = Layout.new(), names = Set<Text>(), opens_layer = false
-  for block in blocks.split(text) {
+  for block in all_blocks {
     match block.kind {
       :layer => {
         check_layer(block)
         opens_layer = true
       }
       :step => {
-        step = parse_step(block)
+        step = step_text.parse(block, listed)
         if names.has(step.name) { fail block.heading.mistake("another step has this name") }
         names.add(step.name)
         layout.push(Frozen.of(step), opens_layer)
@@ -25,7 +41,7 @@ pub fn parse(text: Str) -> Plan {
     }
   }
 
-  Plan { layout }
+  layout
 }
 
 fn check_layer(block: Block) {
@@ -34,25 +50,4 @@ fn check_layer(block: Block) {
   }
 
   if block.details.first() is some(line) { fail line.mistake("expected a step") }
-}
-
-fn parse_step(block: Block) -> Step {
-  if block.heading.rest.is_empty() { fail block.heading.mistake("a step needs a name") }
-
-  var ms: Size? = none
-  for line in block.details {
-    match line.keyword {
-      "takes" => {
-        if ms is not none { fail line.mistake("this step already has a duration") }
-        ms = amounts.parse_time(line.rest)
-          else fail line.mistake("expected a duration, such as 40s or 2m30s")
-      }
-      else => fail line.mistake("expected takes")
-    }
-  }
-
-  Step {
-    name: block.heading.rest,
-    ms: ms else fail block.heading.mistake("this step needs a duration, such as `takes 40s`"),
-  }
 }

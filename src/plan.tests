@@ -12,14 +12,14 @@ fn mistake(lines: Str) -> Text {
 test "steps are grouped by the layer lines between them" {
   layout = parse(
     "# A comment\nstep A b\n\ttakes 1s\nstep C\ntakes 2m\n\nlayer\nlayer\nstep D\ntakes 0s"
-  ).layout
+  ).outline.layout
   expect layout.steps.map(step => "{step.name} {step.ms}") == ["A b 1000", "C 120000", "D 0"]
   expect layout.layers().map(layer => (layer.start, layer.end)) == [(0, 2), (2, 3)]
 }
 
 test "a plan may be empty, or come from Windows" {
-  expect parse("").layout.layers().is_empty()
-  expect parse("\u{feff}step A\r\ntakes 1s\r\n").layout.steps[0].name == "A"
+  expect parse("").outline.layout.layers().is_empty()
+  expect parse("\u{feff}step A\r\ntakes 1s\r\n").outline.layout.steps[0].name == "A"
 }
 
 test "a mistake in a step is reported with its line" {
@@ -35,3 +35,40 @@ test "a mistake in a step is reported with its line" {
 }
 
 test "no text makes the reader panic" (text: Text) { _ = mistake(text) }
+
+fn steps_of(lines: Str) -> image.Steps { parse(lines.replace(";", "\n")).outline.layout.steps }
+
+test "a step's files are read" {
+  steps =
+    steps_of("step A;takes 1s;adds '/my file' 2kB 1.0 # why;step B;takes 1s;reads src/ '/my file'")
+  expect steps[0].adds.get("/my file") == image.Content { version: :labeled("1.0"), bytes: 2000 }
+  expect steps[1].needs == ["/my file"] and steps[1].sources == ["src"]
+}
+
+test "a step adds and deletes in the order written, and deleting a folder deletes what's in it" {
+  steps = steps_of(
+    "step A;takes 1s;adds /a/old 1;adds /a/kept 1;adds /ab 1;"
+      + "step B;takes 1s;adds /a/temp 1;deletes /a;adds /a/kept 2"
+  )
+
+  files = image.files_after(steps)
+  expect files.keys().sorted() == ["/a/kept", "/ab"]
+  expect files["/a/kept"] == image.Content { version: :made_by("B"), bytes: 2 }
+}
+
+test "a mistake about a file is reported with its line" {
+  expect mistake("step A;adds /a").starts_with("2: expected a path, a size and perhaps a version")
+  expect mistake("step A;adds /a big") == "2: expected a size, such as 12MB"
+  expect mistake("step A;adds a 1") == "2: a path in the image starts with /"
+  expect mistake("step A;adds /a/../b 1") == "2: name a file or a folder, without `..`"
+  expect mistake("step A;reads") == "2: expected a path"
+  expect mistake("step A;reads 'a") == "2: a quote isn't closed"
+  expect mistake("step A;{each("reads", "deletes")} /typo") == "2: no step adds /typo"
+}
+
+test "a plan that can't be built is refused" {
+  (maker, reader) = ("step M;takes 1s;adds /a 1", "step R;takes 1s;reads /a")
+  expect mistake("{maker};{reader}") == "none"
+  expect mistake("{reader};{maker}") == "1: /a isn't in the image when this step reads it"
+  expect mistake("{maker};step D;takes 1s;deletes /a;{reader}").starts_with("7: /a isn't in")
+}

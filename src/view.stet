@@ -4,6 +4,7 @@ import extra/tui { Style }
 import ./amounts { format_time }
 import ./app { App, Row }
 import ./image
+import ./reports
 
 const outline_columns = [
   ui.TableColumn { title: "Step" },
@@ -13,6 +14,7 @@ const outline_columns = [
 // This runs again after every key, so change the state only inside a handler.
 pub fn show(edit app: App) {
   ui.panel("Outline", height: :fill, () => outline(edit app))
+  ui.panel("Details", height: :percent(35), () => report(details(app)))
   if ui.is_pressed(:char('q'), help: "quit") { ui.quit() }
   ui.key_help()
 }
@@ -42,4 +44,28 @@ fn outline_cells(app: App, row: Row) -> List<Text> {
     }
     :step(at) => ["  {app.layout.steps[at].name}", format_time(app.layout.steps[at].ms)]
   }
+}
+
+table style_of(tone: reports.Tone) -> Style {
+  :plain   => Style {}
+  :heading => Style { bold: true }
+  :muted   => Style { dim: true }
+  :good    => Style { color: :green }
+  :warning => Style { color: :yellow }
+  :alarm   => Style { color: :red, bold: true }
+}
+
+fn details(app: App) -> List<reports.Line> {
+  row = app.rows().get(app.selected) else return []
+  match row {
+    :layer(index) => {
+      steps = app.layout.steps_in(app.layout.layers()[index])
+      reports.layer_details(index, image.files_after(steps))
+    }
+    :step(at) => reports.step_details(app.layout.steps[at].value)
+  }
+}
+
+fn report(lines: [reports.Line]) {
+  ui.scroll_list("report", lines.size, i => ui.text(lines[i].text, style: style_of(lines[i].tone)))
 }

@@ -15,3 +15,8 @@ test "the outline shows each layer and its steps" {
   screen = screen_after("")
   expect screen.contains("Layer 2 53s") and screen.contains("Install OpenSSL 50s")
 }
+
+test "the details are those of the selected layer or step" {
+  expect screen_after("").contains("Layer 1 ships 3 files")
+  expect screen_after("\x1b[B").contains("adds /usr/lib/libssl.so (3.0.11, 5.0 MB)")
+}

@@ -1,0 +1,32 @@
+// The paths that a plan names. One that starts with a slash is in the image, and any other is a
+// source, outside it.
+
+pub fn is_in_image(path: Str) -> Bool { path.starts_with("/") }
+
+// Returns the one spelling by which a path is compared, so that a second spelling can't hide a
+// file. It's none if the path has `..` in it, or names the root.
+pub fn normalize(written: Str) -> Text? {
+  names = written.split('/').filter(name => name != "" and name != ".")
+  if names.is_empty() or names.has("..") { return none }
+  if is_in_image(written) { "/{names.join("/")}" } else { names.join("/") }
+}
+
+// A set of paths that can be searched by folder.
+pub type Index { sorted: List<Text> }
+
+pub fn Index.new(take paths: List<Text>) -> Index {
+  paths.sort()
+  paths.dedup()
+  Index { sorted: paths }
+}
+
+fn Index.position(self, path: Str) -> Size { @sorted.partition_point(each => each < path) }
+
+pub fn Index.has(self, path: Str) -> Bool { @sorted.get(@position(path)) == path }
+
+// Returns the path itself, if it's here, and all that are inside it.
+pub fn Index.within(self, path: Str) -> List<Text> {
+  // The character after / is 0.
+  inside = @sorted[@position("{path}/")..@position("{path}0")]
+  if @has(path) { [copy path] + inside } else { copy inside }
+}

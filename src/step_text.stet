@@ -1,0 +1,90 @@
+// Reads the block of a plan that describes one step.
+import shlex
+import ./amounts
+import ./blocks { Block, Line }
+import ./image { Content, Step }
+import ./paths
+
+// `listed` has every file that any step of the plan adds.
+pub fn parse(block: Block, listed: paths.Index) -> Step {
+  name = block.heading.rest
+  if name.is_empty() { fail block.heading.mistake("a step needs a name") }
+
+  var step = Step { name, ms: 0 }, has_duration = false
+  for line in block.details {
+    match line.keyword {
+      "takes" => {
+        if has_duration { fail line.mistake("this step already has a duration") }
+        has_duration = true
+        step.ms = amounts.parse_time(line.rest)
+          else fail line.mistake("expected a duration, such as 40s or 2m30s")
+      }
+      "reads" => for path in paths_on(line) {
+        if paths.is_in_image(path) and not listed.has(path) {
+          fail line.mistake("no step adds {path}")
+        }
+
+        if paths.is_in_image(path) { step.needs.push(path) } else { step.sources.push(path) }
+      }
+      "adds" => {
+        (path, content) = parse_addition(line, name)
+        step.deletes.swap_remove(path)
+        step.adds[path] = content
+      }
+      "deletes" => for path in listed_files_on(line, listed) {
+        step.adds.swap_remove(path)
+        step.deletes.add(path)
+      }
+      else => fail line.mistake("expected takes, reads, adds or deletes")
+    }
+  }
+
+  if not has_duration {
+    fail block.heading.mistake("this step needs a duration, such as `takes 40s`")
+  }
+
+  step
+}
+
+// Returns every path that this block's `adds` lines name.
+pub fn added_paths(block: Block) -> List<Text> {
+  block.details
+    .filter(line => line.keyword == "adds")
+    .map(line => parse_addition(line, block.heading.rest).0)
+}
+
+fn parse_addition(line: Line, step_name: Str) -> (Text, Content) {
+  words = words_on(line)
+  if not 2 <= words.size <= 3 {
+    fail line.mistake("expected a path, a size and perhaps a version, as in `adds /bin/sh 1MB 5.2`")
+  }
+
+  path = parse_path(line, words[0])
+  if not paths.is_in_image(path) { fail line.mistake("a path in the image starts with /") }
+  bytes = amounts.parse_size(words[1]) else fail line.mistake("expected a size, such as 12MB")
+  version: image.Version = if words.size == 3 { :labeled(words[2]) } else { :made_by(step_name) }
+  (path, Content { version, bytes })
+}
+
+// Returns the files that a line names, where a folder stands for all that's listed inside it.
+pub fn listed_files_on(line: Line, listed: paths.Index) -> List<Text> {
+  paths_on(line).flat_map(path => {
+    files = listed.within(path)
+    if files.is_empty() { fail line.mistake("no step adds {path}") }
+    files
+  })
+}
+
+pub fn paths_on(line: Line) -> List<Text> {
+  words = words_on(line)
+  if words.is_empty() { fail line.mistake("expected a path") }
+  words.map(word => parse_path(line, word))
+}
+
+fn words_on(line: Line) -> List<Text> {
+  shlex.split(line.rest, skip_comments: true) else fail line.mistake("a quote isn't closed")
+}
+
+fn parse_path(line: Line, word: Str) -> Text {
+  paths.normalize(word) else fail line.mistake("name a file or a folder, without `..`")
+}
