@@ -52,3 +52,29 @@ pub fn Layout.layers(self) -> List<Layer> {
 }
 
 pub fn Layout.steps_in(self, layer: Layer) -> [Frozen<Step>] { @steps[layer.start..layer.end] }
+
+// Two neighboring runs of steps that are to change places: `start..middle` and `middle..end`. If
+// they're whole layers, they take their grouping with them.
+pub data Swap { start: Size, middle: Size, end: Size, moves_layers: Bool = false }
+  where start < middle < end
+
+pub fn Layout.swapped(self, swap: Swap) -> Layout {
+  require swap.end <= @steps.size
+  require not swap.moves_layers or @opens_layer[swap.middle]
+
+  Layout {
+    steps: swap.apply_to(@steps),
+    opens_layer: if swap.moves_layers { swap.apply_to(@opens_layer) } else { @opens_layer },
+  }
+}
+
+fn Swap.apply_to<T: Copy + Owned>(self, items: [T]) -> List<T> {
+  items[..@start] + items[@middle..@end] + items[@start..@middle] + items[@end..]
+}
+
+// Puts a boundary between layers just above this step, or takes it away.
+pub fn Layout.set_boundary(edit self, at: Size, is_boundary: Bool) {
+  require 0 < at < @steps.size
+
+  @opens_layer[at] = is_boundary
+}
