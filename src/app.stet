@@ -1,20 +1,72 @@
 // The state of the interface, and what the user can do to it. Nothing here knows about the screen.
 import ./layout { Layout }
+import ./moves { Move, NoMove, Row }
+import ./outline { Refusal }
 import ./plan { Plan }
+import ./reports { Line }
 
-// A row of the outline: a layer's heading by the layer's index, or a step by its position.
-pub type Row = layer(Size) | step(Size)
+// What undo and redo go back to.
+data Snapshot { plan: Frozen<Plan>, selected: Size }
 
-pub type App { pub readonly layout: Layout, pub selected: Size = 0 }
+pub type App {
+  pub readonly plan: Frozen<Plan>,
+  // A position in `rows`.
+  pub selected: Size = 0,
+  // What came of the last action.
+  pub notice: Line? = none,
+  undo_stack: List<Snapshot> = [],
+  redo_stack: List<Snapshot> = [],
+}
 
-pub fn App.new(plan: Plan) -> App { App { layout: plan.outline.layout } }
+pub fn App.new(take plan: Plan) -> App { App { plan: Frozen.of(plan) } }
 
-pub fn App.rows(self) -> List<Row> {
-  var rows = List<Row>()
-  for index, layer in @layout.layers() {
-    rows.push(:layer(index))
-    for at in layer.start..layer.end { rows.push(:step(at)) }
+pub fn App.layout(self) -> read Layout { @plan.outline.layout }
+
+pub fn App.rows(self) -> List<Row> { moves.rows(@layout()) }
+
+// This is none only if the plan has no steps.
+pub fn App.selected_row(self) -> Row? { @rows().get(@selected) }
+
+pub fn App.move(edit self, move: Move) {
+  row = @selected_row() else return
+  var revised = copy @plan.value
+  moved_to = moves.make(edit revised.outline, move, row) catch e {
+    @notice = match e {
+      NoMove(reason) => Line { text: reason.message, tone: :muted }
+      Refusal(refusal) => reports.refusal(refusal)
+    }
+
+    return
   }
 
-  rows
+  @revise(revised)
+  @selected = @rows().find(moved_to) else panic("a row that has moved is still in the outline")
 }
+
+fn App.revise(edit self, take plan: Plan) {
+  @undo_stack.push(@snapshot())
+  @redo_stack.clear()
+  @restore(Snapshot { plan: Frozen.of(plan), selected: @selected })
+}
+
+pub fn App.undo(edit self) {
+  earlier = @undo_stack.pop() else return @say("There's nothing to undo.", :muted)
+  @redo_stack.push(@snapshot())
+  @restore(earlier)
+}
+
+pub fn App.redo(edit self) {
+  later = @redo_stack.pop() else return @say("There's nothing to redo.", :muted)
+  @undo_stack.push(@snapshot())
+  @restore(later)
+}
+
+fn App.snapshot(self) -> Snapshot { Snapshot { plan: @plan, selected: @selected } }
+
+fn App.restore(edit self, snapshot: Snapshot) {
+  @plan = snapshot.plan
+  @selected = snapshot.selected
+  @notice = none
+}
+
+pub fn App.say(edit self, text: Str, tone: reports.Tone) { @notice = Line { text, tone } }

@@ -1,14 +1,41 @@
 // A Session runs the view with no terminal.
+import extra/tui
 import ./plan
 
 const example: Str = embed "../examples/web-server.plan"
 
+// The program with its screen.
+data Desk { app: App, session: ui.Session }
+
+fn Desk.new(text: Str = example, size: (Int, Int) = (100, 60)) -> Desk {
+  Desk { app: App.new(plan.parse(text)), session: ui.Session.new(size) }
+}
+
+fn Desk.render(edit self) -> tui.Frame {
+  @session.render((edit provider) => with ui.View = edit provider { show(edit @app) })
+}
+
 // Returns the screen after these keys are typed, with each run of spaces made one.
-fn screen_after(keys: Str) -> Text {
-  var app = App.new(plan.parse(example)), session = ui.Session.new((100, 50))
-  session.send_keys(keys)
-  frame = session.render((edit provider) => with ui.View = edit provider { show(edit app) })
-  frame.text().lines().map(line => line.words().list().join(" ")).join("\n")
+fn Desk.press(edit self, keys: Str) -> Text {
+  @session.send_keys(keys)
+  @render().text().lines().map(line => line.words().list().join(" ")).join("\n")
+}
+
+// Selects the first row of the outline that has this text.
+fn Desk.go_to(edit self, text: Str) {
+  _ = @press("\x1b[H")
+  for _ in @app.rows() {
+    if ui.highlighted_text(@render()).contains(text) { return }
+    _ = @press("j")
+  }
+
+  panic("no row has {text}")
+}
+
+fn screen_after(keys: Str, on_row: Str = "Layer 1") -> Text {
+  var desk = Desk.new()
+  desk.go_to(on_row)
+  desk.press(keys)
 }
 
 test "the outline shows each layer and its steps" {
@@ -19,4 +46,33 @@ test "the outline shows each layer and its steps" {
 test "the details are those of the selected layer or step" {
   expect screen_after("").contains("Layer 1 ships 3 files")
   expect screen_after("\x1b[B").contains("adds /usr/lib/libssl.so (3.0.11, 5.0 MB)")
+}
+
+test "the selection follows a step as it moves, by either pair of keys" {
+  (up, down) = each(("K", "J"), ("\x1b[1;2A", "\x1b[1;2B"))
+  var desk = Desk.new()
+  desk.go_to("Install OpenSSL")
+  expect desk.press(up + up).contains("Layer 1 1m 15s")
+  expect ui.highlighted_text(desk.render()).contains("Install OpenSSL")
+  expect desk.press(down + down).contains("Layer 1 25s")
+  expect desk.app.plan.value == plan.parse(example)
+}
+
+test "n starts a layer, and m merges one with the layer above" {
+  expect screen_after("n", "Install OpenSSL").contains("Layer 3 50s")
+  expect screen_after("m", "Install OpenSSL").contains("Layer 1 1m 18s")
+}
+
+test "a refused move says why, and isn't there to undo" {
+  expect screen_after("K", "Compile the server").contains(
+    "Not moved: “Compile the server” needs /build/packages, which “Fetch private packages” makes."
+  )
+
+  expect screen_after("Ku", "Compile the server").contains("There's nothing to undo.")
+}
+
+test "moves are undone and redone, until a new move is made" {
+  expect screen_after("mu", "Layer 2") == screen_after("", "Layer 2")
+  expect screen_after("mur", "Layer 2") == screen_after("m", "Layer 2")
+  expect screen_after("muJr", "Layer 2").contains("There's nothing to redo.")
 }
