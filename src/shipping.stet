@@ -1,0 +1,164 @@
+// What each layer ships. A layer can't take anything out of the layers before it, so a file that it
+// deletes or replaces is only hidden. Such a file *lingers*.
+import ./image { Files, Step, content_after }
+import ./layout { Layer, Layout, covers_all }
+
+pub data Shipment {
+  layer: Layer,
+  files: Files,
+  bytes: Int,
+  // For each file that lingers, the position of the step that hides it.
+  lingering: Map<Text, Size>,
+  // The private files among `files`.
+  exposed: List<Text>,
+}
+
+spec fn is_written_from(steps: [Frozen<Step>], start: Int, path: Text) -> Bool {
+  any at in start..steps.size { steps[at].adds.has(path) or steps[at].deletes.has(path) }
+}
+
+// What a layer ships depends on its own steps alone, and all of it counts, whatever comes later.
+spec fn is_shipment(shipment: Shipment, steps: [Frozen<Step>], private: Set<Text>) -> Bool {
+  Shipment { layer, files, bytes, lingering, exposed } = shipment
+  layer.start < layer.end <= steps.size
+    and bytes == files.values().sum(content => content.bytes)
+    and (every path: Text {
+      files.get(path) == content_after(steps[layer.start..layer.end], path)
+    })
+    and (every path: Text { exposed.has(path) == (files.has(path) and private.has(path)) })
+    and every path: Text {
+      lingering.has(path) == (files.has(path) and is_written_from(steps, layer.end, path))
+    }
+}
+
+// Someone who has the image can unpack it as far as any layer. Each private file that they'd find
+// there is exposed in that layer or an earlier one.
+spec fn is_exposed_if_present(
+  shipped: [Shipment],
+  steps: [Frozen<Step>],
+  private: Set<Text>,
+  index: Int,
+  path: Text,
+) -> Bool {
+  if private.has(path) and content_after(steps[..shipped[index].layer.end], path) is not none {
+    any i in 0..index + 1 { shipped[i].exposed.has(path) }
+  } else {
+    true
+  }
+}
+
+// Returns a shipment for each layer.
+pub fn shipments(layout: Layout, private: Set<Text>) -> List<Shipment> {
+  claim result.map(shipment => shipment.layer) == layout.layers()
+  claim every shipment in result { is_shipment(shipment, layout.steps, private) }
+  claim every index in 0..result.size {
+    every path: Text {
+      is_exposed_if_present(result, layout.steps, private, index, path)
+    }
+  }
+
+  // Going from the last layer to the first, this has the earliest later step to write each path.
+  var next_write = Map<Text, Size>(), shipped = List<Shipment>()
+  layers = layout.layers()
+  for index, layer in reverse layers {
+    invariant shipped.map(shipment => shipment.layer) == layers[index..]
+    invariant every shipment in shipped { is_shipment(shipment, layout.steps, private) }
+    invariant every path: Text {
+      next_write.has(path)
+          == (index > 0 and is_written_from(layout.steps, layers[index - 1].end, path))
+        or index == 0
+    }
+
+    shipped.insert(0, ship(layout.steps, layer, next_write, private))
+    note_writes(edit next_write, layout.steps, layer)
+  }
+
+  prove every index in 0..shipped.size {
+    every path: Text {
+      is_exposed_if_present(shipped, layout.steps, private, index, path)
+    }
+  } by {
+    is_found_by(shipped, layout.steps, private, index, path)
+  }
+
+  shipped
+}
+
+fn ship(
+  steps: [Frozen<Step>],
+  layer: Layer,
+  next_write: Map<Text, Size>,
+  private: Set<Text>,
+) -> Shipment {
+  proved require layer.start < layer.end <= steps.size
+  proved require every path: Text {
+    next_write.has(path) == is_written_from(steps, layer.end, path)
+  }
+
+  claim result.layer == layer and is_shipment(result, steps, private)
+
+  files = image.files_after(steps[layer.start..layer.end])
+  var lingering = Map<Text, Size>()
+  for path, _ in files {
+    if next_write.get(path) is some(at) { lingering[path] = at }
+  }
+
+  bytes = files.values().sum(content => content.bytes)
+  exposed = files.keys().filter(path => private.has(path))
+  Shipment { layer, files, bytes, lingering, exposed }
+}
+
+fn note_writes(edit next_write: Map<Text, Size>, steps: [Frozen<Step>], layer: Layer) {
+  proved require layer.start < layer.end <= steps.size
+  proved require every path: Text {
+    next_write.has(path) == is_written_from(steps, layer.end, path)
+  }
+
+  claim every path: Text {
+    next_write.has(path) == is_written_from(steps, layer.start, path)
+  }
+
+  for at in reverse layer.start..layer.end {
+    invariant every path: Text { next_write.has(path) == is_written_from(steps, at, path) }
+
+    for path, _ in steps[at].adds { next_write[path] = at }
+    for path in steps[at].deletes { next_write[path] = at }
+  }
+}
+
+pub fn Shipment.lingering_bytes(self) -> Int { @lingering.keys().sum(path => @files[path].bytes) }
+
+proof fn is_found_by(
+  shipped: [Shipment],
+  steps: [Frozen<Step>],
+  private: Set<Text>,
+  index: Int,
+  path: Text,
+) {
+  require 0 <= index < shipped.size
+  require covers_all(shipped.map(shipment => shipment.layer), steps.size)
+  require every shipment in shipped { is_shipment(shipment, steps, private) }
+
+  claim is_exposed_if_present(shipped, steps, private, index, path)
+
+  layer = shipped[index].layer
+  prove shipped.map(shipment => shipment.layer)[index] == layer
+  prove is_shipment(shipped[index], steps, private)
+  came_from_a_part(steps, layer.start, layer.end, path)
+  if index > 0 {
+    prove layer.start == shipped[index - 1].layer.end
+    is_found_by(shipped, steps, private, index - 1, path)
+  }
+}
+
+proof fn came_from_a_part(steps: [Frozen<Step>], start: Int, end: Int, path: Text) {
+  require 0 <= start <= end <= steps.size
+
+  claim content_after(steps[..end], path) is none
+    or content_after(steps[start..end], path) is not none
+    or content_after(steps[..start], path) is not none
+
+  if start < end and not steps[end - 1].adds.has(path) {
+    came_from_a_part(steps, start, end - 1, path)
+  }
+}
