@@ -1,5 +1,7 @@
 # The image of a small web server, in the order that it first grew.
 
+private /root/.ssh
+
 layer
 
 step Unpack Debian

@@ -1,24 +1,38 @@
 // The state of the interface, and what the user can do to it. Nothing here knows about the screen.
+import ./analysis { Analysis }
 import ./layout { Layout }
 import ./moves { Move, NoMove, Row }
 import ./outline { Refusal }
 import ./plan { Plan }
 import ./reports { Line }
 
+// The reports that can be shown beside the outline.
+pub table Tab | title: Str {
+  details     | "Details"
+  leftovers   | "Leftovers"
+}
+
 // What undo and redo go back to.
 data Snapshot { plan: Frozen<Plan>, selected: Size }
 
 pub type App {
   pub readonly plan: Frozen<Plan>,
+  pub readonly analysis: Frozen<Analysis>,
+  // The analysis of the order that was opened, which this one is compared with.
+  pub readonly baseline: Frozen<Analysis>,
   // A position in `rows`.
   pub selected: Size = 0,
+  pub tab: Tab = :details,
   // What came of the last action.
   pub notice: Line? = none,
   undo_stack: List<Snapshot> = [],
   redo_stack: List<Snapshot> = [],
 }
 
-pub fn App.new(take plan: Plan) -> App { App { plan: Frozen.of(plan) } }
+pub fn App.new(take plan: Plan) -> App {
+  analysis = Frozen.of(Analysis.new(plan.outline.layout, plan))
+  App { plan: Frozen.of(plan), analysis, baseline: analysis }
+}
 
 pub fn App.layout(self) -> read Layout { @plan.outline.layout }
 
@@ -65,8 +79,20 @@ fn App.snapshot(self) -> Snapshot { Snapshot { plan: @plan, selected: @selected 
 
 fn App.restore(edit self, snapshot: Snapshot) {
   @plan = snapshot.plan
+  @analysis = Frozen.of(Analysis.new(@layout(), @plan.value))
   @selected = snapshot.selected
   @notice = none
 }
 
 pub fn App.say(edit self, text: Str, tone: reports.Tone) { @notice = Line { text, tone } }
+
+pub fn App.report(self) -> List<Line> {
+  match @tab {
+    :details => match @selected_row() {
+      some(:layer(index)) => reports.layer_details(@layout(), @analysis.shipments[index], index)
+      some(:step(at)) => reports.step_details(@layout().steps[at].value)
+      none => []
+    }
+    :leftovers => reports.leftovers(@layout(), @analysis.shipments)
+  }
+}

@@ -51,6 +51,9 @@ pub fn Layout.layers(self) -> List<Layer> {
   layers
 }
 
+// Returns the index of the layer that holds the step at this position.
+pub fn Layout.layer_index(self, at: Size) -> Size { @opens_layer[1..at + 1].count(opens => opens) }
+
 pub fn Layout.steps_in(self, layer: Layer) -> [Frozen<Step>] { @steps[layer.start..layer.end] }
 
 // Two neighboring runs of steps that are to change places: `start..middle` and `middle..end`. If

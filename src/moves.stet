@@ -54,7 +54,7 @@ pub fn make(edit outline: Outline, move: Move, row: Row) -> Row {
       :layer(index - 1)
     }
     (:merge, :step(at)) => {
-      merge_upward(edit outline, outline.layout.layers().count(layer => layer.end <= at))
+      merge_upward(edit outline, outline.layout.layer_index(at))
       row
     }
   }

@@ -6,7 +6,7 @@ import ./outline { Outline }
 import ./paths
 import ./step_text
 
-pub data Plan { outline: Outline }
+pub data Plan { outline: Outline, private: Frozen<Set<Text>> }
 
 // Fails with a `blocks.Mistake`.
 pub fn parse(text: Str) -> Plan {
@@ -20,7 +20,8 @@ pub fn parse(text: Str) -> Plan {
     )
   }
 
-  Plan { outline }
+  check_totals_fit(outline.layout, step_blocks)
+  Plan { outline, private: Frozen.of(parse_private(all_blocks, listed)) }
 }
 
 fn parse_layout(all_blocks: [Block], listed: paths.Index) -> Layout {
@@ -38,6 +39,7 @@ fn parse_layout(all_blocks: [Block], listed: paths.Index) -> Layout {
         layout.push(Frozen.of(step), opens_layer)
         opens_layer = false
       }
+      :private => {}
     }
   }
 
@@ -50,4 +52,28 @@ fn check_layer(block: Block) {
   }
 
   if block.details.first() is some(line) { fail line.mistake("expected a step") }
+}
+
+fn parse_private(all_blocks: [Block], listed: paths.Index) -> Set<Text> {
+  var private = Set<Text>()
+  for block in all_blocks {
+    if block.kind is not :private { continue }
+    if block.details.first() is some(line) { fail line.mistake("expected a step") }
+    private.extend(step_text.listed_files_on(block.heading, listed))
+  }
+
+  private
+}
+
+// No order can total more than every step's time and files. Checking that here means that no sum
+// overflows later.
+fn check_totals_fit(layout: Layout, step_blocks: [Block]) {
+  var ms: i128 = 0, bytes: i128 = 0
+  for at, step in layout.steps {
+    ms += step.ms
+    for _, content in step.adds { bytes += content.bytes }
+    if max(ms, bytes) > Int.max_value() {
+      fail step_blocks[at].heading.mistake("the durations or sizes are too large to add up")
+    }
+  }
 }

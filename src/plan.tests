@@ -72,3 +72,16 @@ test "a plan that can't be built is refused" {
   expect mistake("{reader};{maker}") == "1: /a isn't in the image when this step reads it"
   expect mistake("{maker};step D;takes 1s;deletes /a;{reader}").starts_with("7: /a isn't in")
 }
+
+test "private marks a file, or all that's in a folder, and a misspelled one is refused" {
+  step = "step A\ntakes 1s\nadds /a/b 1\nadds /c 1\nadds /d 1"
+  expect parse("private /a/ /c\n{step}").private.value == Set.of(["/a/b", "/c"])
+  expect mistake("private /typo;{step}") == "1: no step adds /typo"
+  expect mistake("private /a;/c;{step}") == "2: expected a step"
+}
+
+test "sizes that can't be added up are refused" {
+  var lines = "step A;takes 1s"
+  for i in 0..200 { lines.add(";adds /{i} 70PB") }
+  expect mistake(lines) == "1: the durations or sizes are too large to add up"
+}

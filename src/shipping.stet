@@ -9,6 +9,7 @@ pub data Shipment {
   bytes: Int,
   // For each file that lingers, the position of the step that hides it.
   lingering: Map<Text, Size>,
+  lingering_bytes: Int,
   // The private files among `files`.
   exposed: List<Text>,
 }
@@ -19,7 +20,7 @@ spec fn is_written_from(steps: [Frozen<Step>], start: Int, path: Text) -> Bool {
 
 // What a layer ships depends on its own steps alone, and all of it counts, whatever comes later.
 spec fn is_shipment(shipment: Shipment, steps: [Frozen<Step>], private: Set<Text>) -> Bool {
-  Shipment { layer, files, bytes, lingering, exposed } = shipment
+  Shipment { layer, files, bytes, lingering, exposed, .. } = shipment
   layer.start < layer.end <= steps.size
     and bytes == files.values().sum(content => content.bytes)
     and (every path: Text {
@@ -104,8 +105,9 @@ fn ship(
   }
 
   bytes = files.values().sum(content => content.bytes)
+  lingering_bytes = lingering.keys().sum(path => files[path].bytes)
   exposed = files.keys().filter(path => private.has(path))
-  Shipment { layer, files, bytes, lingering, exposed }
+  Shipment { layer, files, bytes, lingering, lingering_bytes, exposed }
 }
 
 fn note_writes(edit next_write: Map<Text, Size>, steps: [Frozen<Step>], layer: Layer) {
@@ -125,8 +127,6 @@ fn note_writes(edit next_write: Map<Text, Size>, steps: [Frozen<Step>], layer: L
     for path in steps[at].deletes { next_write[path] = at }
   }
 }
-
-pub fn Shipment.lingering_bytes(self) -> Int { @lingering.keys().sum(path => @files[path].bytes) }
 
 proof fn is_found_by(
   shipped: [Shipment],

@@ -76,3 +76,25 @@ test "moves are undone and redone, until a new move is made" {
   expect screen_after("mur", "Layer 2") == screen_after("m", "Layer 2")
   expect screen_after("muJr", "Layer 2").contains("There's nothing to redo.")
 }
+
+test "a private file that a later layer deletes is exposed" {
+  screen = screen_after("2")
+  expect screen.contains("! Copy the deploy key") and screen.contains("369.0 MB 1 file")
+  expect screen.contains(
+    "Private: /root/.ssh/deploy_key (3.0 kB) ships in layer 3, though deleted in layer 5"
+  )
+  expect screen.contains(
+    "/usr/lib/libssl.so (3.0.11, 5.0 MB) ships in layer 1, though replaced in layer 2"
+  )
+}
+
+test "it's no longer exposed once one layer both adds and deletes it" {
+  screen = screen_after("2mm", "Remove the deploy key")
+  expect screen.contains("No layer ships a private file.") and not screen.contains("! Copy")
+  expect screen.contains("369.0 MB 1 file") and screen.contains("9.0 MB 0 files")
+}
+
+test "a private file that nothing deletes is exposed too" {
+  var desk = Desk.new("private /key\nstep A\ntakes 1s\nadds /key 1")
+  expect desk.press("2").contains("Private: /key (1 B) ships in layer 1, and is in the final image")
+}

@@ -1,0 +1,102 @@
+// The two tables on the screen: the totals, and the outline.
+import extra/term_ui as ui
+import extra/tui { Style }
+import ./amounts { format_size, format_time }
+import ./analysis { Totals }
+import ./app { App }
+import ./image
+import ./moves { Row }
+import ./reports { Line, Tone }
+
+pub table style_of(tone: Tone) -> Style {
+  :plain   => Style {}
+  :heading => Style { bold: true }
+  :muted   => Style { dim: true }
+  :good    => Style { color: :green }
+  :warning => Style { color: :yellow }
+  :alarm   => Style { color: :red, bold: true }
+}
+
+table Measure | title: Str {
+  image       | "Image"
+  lingering   | "Lingering"
+  exposed     | "Private"
+}
+
+// Returns the number, of which less is better, and how it's written.
+fn Measure.reading(self, totals: Totals) -> (Int, Text) {
+  match self {
+    :image => (totals.image_bytes, format_size(totals.image_bytes))
+    :lingering => (totals.lingering_bytes, format_size(totals.lingering_bytes))
+    :exposed => (totals.exposed_files, totals.exposed_files.with_noun("file", "files"))
+  }
+}
+
+pub fn totals(app: App) {
+  ui.row(gap: 3, padding: (1, 0), () => {
+    ui.column(() => for title in ["", "As opened", "This order"] { ui.label(title) })
+    for measure in Measure.all {
+      (before, before_text) = measure.reading(app.baseline.totals)
+      (now, now_text) = measure.reading(app.analysis.totals)
+      tone: Tone = if measure is :exposed and now > 0 { :alarm } else { reports.trend(before, now) }
+      ui.column(() => {
+        ui.label(measure.title, style: style_of(:heading), align: :right)
+        ui.label(before_text, style: style_of(:muted), align: :right)
+        ui.label(now_text, style: style_of(tone), align: :right)
+      })
+    }
+  })
+}
+
+const outline_columns = [
+  ui.TableColumn { title: "Step" },
+  ui.TableColumn { title: "Takes", width: :fit, align: :right },
+  ui.TableColumn { title: "Size", width: :fit, align: :right },
+  ui.TableColumn { title: "Lingers", width: :fit, align: :right },
+]
+
+pub fn outline(edit app: App) {
+  rows = app.rows()
+  app.selected = ui.table_list(
+    "outline",
+    outline_columns,
+    rows.size,
+    app.selected,
+    (row, column) => {
+      cell = outline_cells(app, rows[row]).get(column) else return
+      ui.label(cell.text, style: style_of(cell.tone), align: outline_columns[column].align)
+    },
+  )
+}
+
+fn outline_cells(app: App, row: Row) -> List<Line> {
+  match row {
+    :layer(index) => layer_cells(app, index)
+    :step(at) => step_cells(app, at)
+  }
+}
+
+fn layer_cells(app: App, index: Size) -> List<Line> {
+  shipment = app.analysis.shipments[index]
+  lingering = if shipment.lingering.is_empty() { "" } else { format_size(shipment.lingering_bytes) }
+  [
+    Line { text: "Layer {index + 1}", tone: :heading },
+    Line {
+      text: format_time(image.build_ms(app.layout().steps_in(shipment.layer))),
+      tone: :heading,
+    },
+    Line { text: format_size(shipment.bytes), tone: :heading },
+    Line { text: lingering, tone: :warning },
+  ]
+}
+
+fn step_cells(app: App, at: Size) -> List<Line> {
+  step = app.layout().steps[at]
+  name = if app.analysis.exposes(app.layout(), at) {
+    Line { text: "! {step.name}", tone: :alarm }
+  } else {
+    Line { text: "  {step.name}" }
+  }
+
+  [name, Line { text: format_time(step.ms) }]
+}
