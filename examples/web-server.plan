@@ -74,3 +74,41 @@ step Harden nginx
   takes 2s
   reads config/nginx.conf
   adds /etc/nginx/nginx.conf 3kB hardened
+
+# The last half year.
+
+update Jul 06 release 4.1
+  changes src/routes.c packages.lock
+
+patch Jul 15 OpenSSL handshake crash
+  reruns Install OpenSSL
+
+update Aug 03 release 4.2
+  changes src
+
+patch Aug 19 nginx header overflow
+  changes /usr/sbin/nginx
+
+patch Sep 02 disable weak ciphers
+  changes config/nginx.conf
+
+update Sep 14 release 4.3
+  changes src
+
+patch Oct 07 libc heap overflow
+  changes /usr/lib/libc.so
+
+patch Oct 22 rotate the deploy key
+  changes secrets/deploy_key
+
+update Nov 09 release 4.4
+  changes src
+
+patch Nov 24 fix an injection in search
+  changes src/search.c
+
+patch Dec 08 OpenSSL certificate check
+  reruns Install OpenSSL
+
+update Dec 14 release 4.5
+  changes src

@@ -9,7 +9,7 @@ pub data Line { number: Size, keyword: Text, rest: Text }
 
 pub fn Line.mistake(self, message: Str) -> Mistake { Mistake { line: @number, message } }
 
-pub type Kind = layer | step | private
+pub type Kind = layer | step | private | patch | update
 
 pub data Block { kind: Kind, heading: Line, details: List<Line> = [] }
 

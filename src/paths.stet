@@ -30,3 +30,13 @@ pub fn Index.within(self, path: Str) -> List<Text> {
   inside = @sorted[@position("{path}/")..@position("{path}0")]
   if @has(path) { [copy path] + inside } else { copy inside }
 }
+
+// Returns the paths here that are folders above this one.
+pub fn Index.folders_around(self, path: Str) -> List<Text> {
+  var folders = List<Text>()
+  for at, byte in path.bytes {
+    if byte == '/' and @has(path[..at]) { folders.push(path[..at]) }
+  }
+
+  folders
+}

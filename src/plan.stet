@@ -1,12 +1,14 @@
 // Reads a plan from its text. README.md describes the format.
 import ./blocks { Block }
+import ./history { Update }
 import ./image { UnmetNeed }
 import ./layout { Layout }
 import ./outline { Outline }
 import ./paths
 import ./step_text
+import ./update_text { StepFinder }
 
-pub data Plan { outline: Outline, private: Frozen<Set<Text>> }
+pub data Plan { outline: Outline, private: Frozen<Set<Text>>, updates: Frozen<List<Update>> }
 
 // Fails with a `blocks.Mistake`.
 pub fn parse(text: Str) -> Plan {
@@ -20,8 +22,17 @@ pub fn parse(text: Str) -> Plan {
     )
   }
 
-  check_totals_fit(outline.layout, step_blocks)
-  Plan { outline, private: Frozen.of(parse_private(all_blocks, listed)) }
+  finder = StepFinder.new(outline.layout.steps)
+  updates = all_blocks
+    .filter(block => block.kind is :patch | :update)
+    .map(block => update_text.parse(block, finder))
+
+  check_totals_fit(outline.layout, updates.size, step_blocks)
+  Plan {
+    outline,
+    private: Frozen.of(parse_private(all_blocks, listed)),
+    updates: Frozen.of(updates),
+  }
 }
 
 fn parse_layout(all_blocks: [Block], listed: paths.Index) -> Layout {
@@ -39,7 +50,7 @@ fn parse_layout(all_blocks: [Block], listed: paths.Index) -> Layout {
         layout.push(Frozen.of(step), opens_layer)
         opens_layer = false
       }
-      :private => {}
+      :private | :patch | :update => {}
     }
   }
 
@@ -65,14 +76,14 @@ fn parse_private(all_blocks: [Block], listed: paths.Index) -> Set<Text> {
   private
 }
 
-// No order can total more than every step's time and files. Checking that here means that no sum
-// overflows later.
-fn check_totals_fit(layout: Layout, step_blocks: [Block]) {
+// No order can cost more than every step's time and files for every update. Checking that here
+// means that no sum overflows later.
+fn check_totals_fit(layout: Layout, update_count: Size, step_blocks: [Block]) {
   var ms: i128 = 0, bytes: i128 = 0
   for at, step in layout.steps {
     ms += step.ms
     for _, content in step.adds { bytes += content.bytes }
-    if max(ms, bytes) > Int.max_value() {
+    if max(ms, bytes) > Int.max_value() / max(update_count, 1) {
       fail step_blocks[at].heading.mistake("the durations or sizes are too large to add up")
     }
   }

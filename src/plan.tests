@@ -85,3 +85,16 @@ test "sizes that can't be added up are refused" {
   for i in 0..200 { lines.add(";adds /{i} 70PB") }
   expect mistake(lines) == "1: the durations or sizes are too large to add up"
 }
+
+test "a history whose cost can't be added up is refused" {
+  lines = "step A;takes 1s;adds /a 70PB" + ";update U;reruns A".repeat(200)
+  expect mistake(lines) == "1: the durations or sizes are too large to add up"
+}
+
+test "a mistake in the history is reported with its line" {
+  expect mistake("patch") == "1: this needs a title"
+  expect mistake("update U").starts_with("1: say what this changes")
+  expect mistake("patch P;changes /typo") == "2: no step reads or adds /typo"
+  expect mistake("patch P;reruns Typo") == "2: no step has this name"
+  expect mistake("patch P;takes 1s") == "2: expected changes or reruns"
+}

@@ -28,6 +28,7 @@ pub fn parse(block: Block, listed: paths.Index) -> Step {
       }
       "adds" => {
         (path, content) = parse_addition(line, name)
+        step.makes.push(path)
         step.deletes.swap_remove(path)
         step.adds[path] = content
       }

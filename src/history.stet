@@ -1,0 +1,58 @@
+// Replays a history of updates against a layout, to see what each would have cost.
+import ./image { Step }
+import ./layout { covers_all }
+import ./shipping { Shipment }
+
+pub data Update {
+  title: Text,
+  is_security_patch: Bool,
+  // The names of the steps that it changes.
+  changed_steps: Set<Text>,
+}
+
+// The time spent rebuilding, and the bytes that one server then downloads.
+pub data Cost { ms: Int, bytes: Int }
+
+pub data Charge { first_layer: Size, cost: Cost }
+
+// What it costs to rebuild the layer with this index, and so every layer after it.
+pub fn cost_from(steps: [Frozen<Step>], shipments: [Shipment], index: Size) -> Cost {
+  Cost {
+    ms: image.build_ms(steps[shipments[index].layer.start..]),
+    bytes: shipments[index..].sum(shipment => shipment.bytes),
+  }
+}
+
+// Returns none if the update changes none of these steps.
+pub fn charge(steps: [Frozen<Step>], shipments: [Shipment], update: Update) -> Charge? {
+  proved require covers_all(shipments.map(shipment => shipment.layer), steps.size)
+
+  claim (result is not none) == steps.any(step => update.changed_steps.has(step.name))
+
+  // It's charged from the first layer that has a changed step, to the end.
+  claim if result is some(charged) {
+    layer = shipments[charged.first_layer].layer
+    steps[layer.start..layer.end].any(step => update.changed_steps.has(step.name))
+      and not steps[..layer.start].any(step => update.changed_steps.has(step.name))
+      and charged.cost.ms == steps[layer.start..].sum(step => step.ms)
+      and charged.cost.bytes == shipments[charged.first_layer..].sum(shipment => shipment.bytes)
+  }
+
+  // The harm: an order never looks cheaper than running a changed step and all that follow it.
+  claim every at in 0..steps.size {
+    if update.changed_steps.has(steps[at].name) {
+      result is some(charged) and charged.cost.ms >= steps[at..].sum(step => step.ms)
+    }
+  }
+
+  first_changed = try steps.find_where(step => update.changed_steps.has(step.name))
+  first_layer = shipments.find_where(shipment => {
+    shipment.layer.start <= first_changed < shipment.layer.end
+  }) else panic("every step is in a layer")
+
+  Charge { first_layer, cost: cost_from(steps, shipments, first_layer) }
+}
+
+pub fn total(charges: [Charge]) -> Cost {
+  Cost { ms: charges.sum(each => each.cost.ms), bytes: charges.sum(each => each.cost.bytes) }
+}

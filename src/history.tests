@@ -1,0 +1,46 @@
+import ./blocks
+import ./plan
+
+const steps = """
+  step Base
+    takes 1s
+    adds /lib/ssl 1000 1.0
+  layer
+  step Tools
+    takes 20s
+    adds /tools 200
+  step App
+    takes 300s
+    reads src/app /lib/ssl
+    adds /tmp/cache 7
+    deletes /tmp
+  layer
+  step Upgrade
+    takes 4000s
+    adds /lib/ssl 30 1.1
+  """
+
+// Returns the first layer that's rebuilt, the seconds and the bytes.
+fn charged_for(detail: Str) -> (Size, Int, Int) {
+  parsed = plan.parse("{steps}\npatch P\n{detail}")
+  layout = parsed.outline.layout
+  charged = charge(layout.steps, shipping.shipments(layout, Set()), parsed.updates.value[0])
+    else panic("it changes nothing")
+  (charged.first_layer, charged.cost.ms / 1000, charged.cost.bytes)
+}
+
+test "a change rebuilds the whole of its layer, and every later one" {
+  expect charged_for("reruns App") == (1, 4320, 230)
+  expect charged_for("reruns Upgrade") == (2, 4000, 30)
+}
+
+test "a change to a file reruns each step that adds it, and the first of them decides" {
+  expect charged_for("changes {each("/lib/ssl", "/lib")}") == (0, 4321, 1230)
+  expect charged_for("reruns Upgrade\nchanges /tools") == (1, 4320, 230)
+  expect charged_for("changes /tmp/cache") == (1, 4320, 230)
+}
+
+test "a change to a source reruns the steps that read it, or a folder around or inside it" {
+  expect charged_for("changes {each("src/app", "src/app/a/b.c", "src")}") == (1, 4320, 230)
+  expect charged_for("changes src/apple") fails blocks.Mistake { .. }
+}
