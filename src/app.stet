@@ -9,6 +9,7 @@ import ./reports { Line }
 // The reports that can be shown beside the outline.
 pub table Tab | title: Str {
   details     | "Details"
+  history     | "History"
   leftovers   | "Leftovers"
 }
 
@@ -93,6 +94,7 @@ pub fn App.report(self) -> List<Line> {
       some(:step(at)) => reports.step_details(@layout().steps[at].value)
       none => []
     }
+    :history => reports.replay(@plan.updates.value, @baseline.charges, @analysis.charges)
     :leftovers => reports.leftovers(@layout(), @analysis.shipments)
   }
 }

@@ -1,5 +1,6 @@
 // The wording of the reports that appear beside the outline.
-import ./amounts { format_size }
+import ./amounts { format_size, format_time }
+import ./history { Charge, Cost, Update }
 import ./image { Content, Step }
 import ./layout { Layout }
 import ./outline { Refusal }
@@ -70,6 +71,61 @@ pub fn leftovers(layout: Layout, shipments: [Shipment]) -> List<Line> {
 
   others.sort_by_int(((bytes, _)) => -bytes)
   private + others.map(((_, line)) => copy line)
+}
+
+// Lists what each update costs in this order, with the security patches first. `before` and `now`
+// have a charge for each update.
+pub fn replay(updates: [Update], before: [Charge], now: [Charge]) -> List<Line> {
+  if updates.is_empty() {
+    return [Line { text: "The plan lists no updates.", tone: :muted }]
+  }
+
+  var lines: List<Line> = [Line { text: "Rebuild  Download  From layer", tone: :muted }]
+  for is_security_patch in [true, false] {
+    group = List
+      .filled_by(updates.size, i => i)
+      .filter(i => updates[i].is_security_patch == is_security_patch)
+    if group.is_empty() { continue }
+
+    count = if is_security_patch {
+      group.size.with_noun("security patch", "security patches")
+    } else {
+      group.size.with_noun("other update", "other updates")
+    }
+
+    was = history.total(group.map(i => before[i]))
+    total = history.total(group.map(i => now[i]))
+    lines.push(Line {
+      text: "{cost_columns(total)}  {count}{cost_before(was, total)}",
+      tone: :heading,
+    })
+
+    for i in group { lines.push(update_line(updates[i], before[i].cost, now[i])) }
+  }
+
+  lines
+}
+
+fn update_line(update: Update, was: Cost, now: Charge) -> Line {
+  layer = "{now.first_layer + 1}".pad_start(2)
+  is_worse = now.cost.ms > was.ms or now.cost.bytes > was.bytes
+  Line {
+    text: "{cost_columns(now.cost)}  {layer} {update.title}{cost_before(was, now.cost)}",
+    tone: if is_worse { :warning } else if now.cost == was { :plain } else { :good },
+  }
+}
+
+fn cost_columns(cost: Cost) -> Text {
+  format_time(cost.ms).pad_start(7) + format_size(cost.bytes).pad_start(10)
+}
+
+// A difference that rounding hides isn't mentioned.
+fn cost_before(was: Cost, now: Cost) -> Text {
+  if cost_columns(was) == cost_columns(now) {
+    ""
+  } else {
+    " (was {format_time(was.ms)}, {format_size(was.bytes)})"
+  }
 }
 
 pub fn refusal(reason: Refusal) -> Line {

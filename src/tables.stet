@@ -4,6 +4,7 @@ import extra/tui { Style }
 import ./amounts { format_size, format_time }
 import ./analysis { Totals }
 import ./app { App }
+import ./history
 import ./image
 import ./moves { Row }
 import ./reports { Line, Tone }
@@ -18,6 +19,8 @@ pub table style_of(tone: Tone) -> Style {
 }
 
 table Measure | title: Str {
+  rebuilding  | "Rebuilding"
+  downloads   | "Downloads"
   image       | "Image"
   lingering   | "Lingering"
   exposed     | "Private"
@@ -26,6 +29,8 @@ table Measure | title: Str {
 // Returns the number, of which less is better, and how it's written.
 fn Measure.reading(self, totals: Totals) -> (Int, Text) {
   match self {
+    :rebuilding => (totals.history.ms, format_time(totals.history.ms))
+    :downloads => (totals.history.bytes, format_size(totals.history.bytes))
     :image => (totals.image_bytes, format_size(totals.image_bytes))
     :lingering => (totals.lingering_bytes, format_size(totals.lingering_bytes))
     :exposed => (totals.exposed_files, totals.exposed_files.with_noun("file", "files"))
@@ -53,6 +58,8 @@ const outline_columns = [
   ui.TableColumn { title: "Takes", width: :fit, align: :right },
   ui.TableColumn { title: "Size", width: :fit, align: :right },
   ui.TableColumn { title: "Lingers", width: :fit, align: :right },
+  ui.TableColumn { title: "Runs", width: :fit, align: :right },
+  ui.TableColumn { title: "A patch here", width: :fit, align: :right },
 ]
 
 pub fn outline(edit app: App) {
@@ -77,16 +84,18 @@ fn outline_cells(app: App, row: Row) -> List<Line> {
 }
 
 fn layer_cells(app: App, index: Size) -> List<Line> {
-  shipment = app.analysis.shipments[index]
+  shipments = app.analysis.shipments
+  shipment = shipments[index]
+  ms = image.build_ms(app.layout().steps_in(shipment.layer))
   lingering = if shipment.lingering.is_empty() { "" } else { format_size(shipment.lingering_bytes) }
+  patch = history.cost_from(app.layout().steps, shipments, index)
   [
     Line { text: "Layer {index + 1}", tone: :heading },
-    Line {
-      text: format_time(image.build_ms(app.layout().steps_in(shipment.layer))),
-      tone: :heading,
-    },
+    Line { text: format_time(ms), tone: :heading },
     Line { text: format_size(shipment.bytes), tone: :heading },
     Line { text: lingering, tone: :warning },
+    Line { text: "{app.analysis.charges.count(charge => charge.first_layer <= index)}" },
+    Line { text: format_time(patch.ms) + format_size(patch.bytes).pad_start(9) },
   ]
 }
 

@@ -78,7 +78,7 @@ test "moves are undone and redone, until a new move is made" {
 }
 
 test "a private file that a later layer deletes is exposed" {
-  screen = screen_after("2")
+  screen = screen_after("3")
   expect screen.contains("! Copy the deploy key") and screen.contains("369.0 MB 1 file")
   expect screen.contains(
     "Private: /root/.ssh/deploy_key (3.0 kB) ships in layer 3, though deleted in layer 5"
@@ -89,12 +89,29 @@ test "a private file that a later layer deletes is exposed" {
 }
 
 test "it's no longer exposed once one layer both adds and deletes it" {
-  screen = screen_after("2mm", "Remove the deploy key")
+  screen = screen_after("3mm", "Remove the deploy key")
   expect screen.contains("No layer ships a private file.") and not screen.contains("! Copy")
   expect screen.contains("369.0 MB 1 file") and screen.contains("9.0 MB 0 files")
 }
 
 test "a private file that nothing deletes is exposed too" {
   var desk = Desk.new("private /key\nstep A\ntakes 1s\nadds /key 1")
-  expect desk.press("2").contains("Private: /key (1 B) ships in layer 1, and is in the final image")
+  expect desk.press("3").contains("Private: /key (1 B) ships in layer 1, and is in the final image")
+}
+
+// By hand: of the 12 updates, one rebuilds from layer 1 (634 s, 669 MB), eight from layer 2 (609 s,
+// 577 MB), one from layer 3 (556 s, 567 MB) and two from layer 6 (117 s, 169 MB).
+test "the history's cost is totaled, and shown for each update and each layer" {
+  screen = screen_after("2")
+  expect screen.contains("This order 1h 44m 6.2 GB")
+  expect screen.contains("54m 11s 3.3 GB 7 security patches")
+  expect screen.contains("50m 45s 2.9 GB 5 other updates")
+  expect screen.contains("9m 16s 567.0 MB 3 Oct 22 rotate the deploy key")
+  expect screen.contains("Layer 3 2m 11s 240.0 MB 240.0 MB 10 9m 16s 567.0 MB")
+}
+
+test "the history is replayed after each move, and compared with the order that was opened" {
+  screen = screen_after("2n", "Harden nginx")
+  expect screen.contains("2s 3.0 kB 7 Sep 02 disable weak ciphers (was 1m 57s, 169.0 MB)")
+  expect screen.contains("As opened 1h 44m 6.2 GB") and screen.contains("This order 1h 43m 6.0 GB")
 }
