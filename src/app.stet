@@ -1,5 +1,6 @@
 // The state of the interface, and what the user can do to it. Nothing here knows about the screen.
 import ./analysis { Analysis }
+import ./changes { Changes }
 import ./layout { Layout }
 import ./moves { Move, NoMove, Row }
 import ./outline { Refusal }
@@ -11,6 +12,7 @@ pub table Tab | title: Str {
   details     | "Details"
   history     | "History"
   leftovers   | "Leftovers"
+  changes     | "Changes"
 }
 
 // What undo and redo go back to.
@@ -19,8 +21,10 @@ data Snapshot { plan: Frozen<Plan>, selected: Size }
 pub type App {
   pub readonly plan: Frozen<Plan>,
   pub readonly analysis: Frozen<Analysis>,
-  // The analysis of the order that was opened, which this one is compared with.
+  // The order that was opened, which this one is compared with.
+  opened: Layout,
   pub readonly baseline: Frozen<Analysis>,
+  pub readonly changes: Frozen<Changes>,
   // A position in `rows`.
   pub selected: Size = 0,
   pub tab: Tab = :details,
@@ -32,7 +36,13 @@ pub type App {
 
 pub fn App.new(take plan: Plan) -> App {
   analysis = Frozen.of(Analysis.new(plan.outline.layout, plan))
-  App { plan: Frozen.of(plan), analysis, baseline: analysis }
+  App {
+    opened: plan.outline.layout,
+    plan: Frozen.of(plan),
+    analysis,
+    baseline: analysis,
+    changes: Frozen.of(Changes { files: [], inputs: [] }),
+  }
 }
 
 pub fn App.layout(self) -> read Layout { @plan.outline.layout }
@@ -79,10 +89,12 @@ pub fn App.redo(edit self) {
 fn App.snapshot(self) -> Snapshot { Snapshot { plan: @plan, selected: @selected } }
 
 fn App.restore(edit self, snapshot: Snapshot) {
+  moved = changes.between(@layout().steps, snapshot.plan.outline.layout.steps)
   @plan = snapshot.plan
+  @changes = Frozen.of(changes.between(@opened.steps, @layout().steps))
   @analysis = Frozen.of(Analysis.new(@layout(), @plan.value))
   @selected = snapshot.selected
-  @notice = none
+  @notice = reports.flag(moved, @changes.value)
 }
 
 pub fn App.say(edit self, text: Str, tone: reports.Tone) { @notice = Line { text, tone } }
@@ -95,6 +107,7 @@ pub fn App.report(self) -> List<Line> {
       none => []
     }
     :history => reports.replay(@plan.updates.value, @baseline.charges, @analysis.charges)
+    :changes => reports.change_list(@changes.value)
     :leftovers => reports.leftovers(@layout(), @analysis.shipments)
   }
 }

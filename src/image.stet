@@ -94,3 +94,15 @@ pub fn first_unmet_need(steps: [Frozen<Step>]) -> UnmetNeed? {
 
   none
 }
+
+// Returns the files that each step finds when it reads, by the step's name.
+pub fn inputs(steps: [Frozen<Step>]) -> Map<Text, Files> {
+  var files: Files = Map(), found = Map<Text, Files>()
+  for step in steps {
+    found[step.name] =
+      Map.of_pairs(step.needs.filter_map(path => (copy path, copy try files.get(path))))
+    apply(edit files, step.value)
+  }
+
+  found
+}

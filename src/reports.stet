@@ -1,5 +1,6 @@
 // The wording of the reports that appear beside the outline.
 import ./amounts { format_size, format_time }
+import ./changes { Changes, Difference, InputChange }
 import ./history { Charge, Cost, Update }
 import ./image { Content, Step }
 import ./layout { Layout }
@@ -125,6 +126,49 @@ fn cost_before(was: Cost, now: Cost) -> Text {
     ""
   } else {
     " (was {format_time(was.ms)}, {format_size(was.bytes)})"
+  }
+}
+
+// Warns of what a move has just changed. `since_opened` includes that.
+pub fn flag(moved: Changes, since_opened: Changes) -> Line? {
+  first = moved.files.first().map(each => file_change(each))
+    else try moved.inputs.first().map(each => input_change(each))
+  more = if moved.count() > 1 { ", and {moved.count() - 1} more" } else { "" }
+  if since_opened.count() == 0 {
+    Line { text: "Back as opened: {first}{more}.", tone: :good }
+  } else {
+    Line { text: "Flagged: {first}{more}.", tone: :alarm }
+  }
+}
+
+pub fn change_list(changes: Changes) -> List<Line> {
+  if changes.count() == 0 {
+    return [Line { text: "The final files and their versions are as opened.", tone: :good }]
+  }
+
+  changes.files.map(each => Line { text: file_change(each), tone: :alarm })
+    + changes.inputs.map(each => Line { text: input_change(each), tone: :warning })
+}
+
+fn file_change(difference: Difference) -> Text {
+  if difference.before is none { return "{difference.path} is now in the final image" }
+  if difference.after is none { return "{difference.path} is gone from the final image" }
+  "{difference.path} ends up as {versions(difference)}"
+}
+
+fn input_change(change: InputChange) -> Text {
+  "“{change.reader}” reads {change.difference.path} as {versions(change.difference)}"
+}
+
+fn versions(difference: Difference) -> Text {
+  "{version_text(difference.after)} instead of {version_text(difference.before)}"
+}
+
+fn version_text(content: Content?) -> Text {
+  Content { version, bytes } = content else return "missing"
+  match version {
+    :labeled(label) => "{label} ({format_size(bytes)})"
+    :made_by(step) => "the one from “{step}”"
   }
 }
 

@@ -38,7 +38,7 @@ fn Measure.reading(self, totals: Totals) -> (Int, Text) {
 }
 
 pub fn totals(app: App) {
-  ui.row(gap: 3, padding: (1, 0), () => {
+  ui.row(gap: 2, padding: (1, 0), () => {
     ui.column(() => for title in ["", "As opened", "This order"] { ui.label(title) })
     for measure in Measure.all {
       (before, before_text) = measure.reading(app.baseline.totals)
@@ -50,6 +50,13 @@ pub fn totals(app: App) {
         ui.label(now_text, style: style_of(tone), align: :right)
       })
     }
+
+    ui.column(() => {
+      count = app.changes.count()
+      ui.label("Flags", style: style_of(:heading), align: :right)
+      ui.label("")
+      ui.label("{count}", style: style_of(if count > 0 { :alarm } else { :plain }), align: :right)
+    })
   })
 }
 

@@ -20,7 +20,7 @@ pub fn show(edit app: App) {
     ui.column(height: :fill, () => panels(edit app, :weighted(3), :weighted(2)))
   })
 
-  if app.notice is some(notice) { paragraph(notice) }
+  paragraph(app.notice else Line { text: " " })
   ui.label(key_summary, style: style_of(:muted))
   handle_keys(edit app)
 }

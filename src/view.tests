@@ -115,3 +115,38 @@ test "the history is replayed after each move, and compared with the order that 
   expect screen.contains("2s 3.0 kB 7 Sep 02 disable weak ciphers (was 1m 57s, 169.0 MB)")
   expect screen.contains("As opened 1h 44m 6.2 GB") and screen.contains("This order 1h 43m 6.0 GB")
 }
+
+test "a move that changes a file's version is flagged, until it's taken back" {
+  var desk = Desk.new()
+  desk.go_to("Harden nginx")
+  expect not desk.press("4K").contains("Flagged")
+
+  change = "/etc/nginx/nginx.conf ends up as stock (2.0 kB) instead of hardened (3.0 kB)"
+  expect desk.press("K").contains("Flagged: {change}.")
+  later = desk.press("K")
+  expect later.contains("│{change}")
+    and later.contains("1 file 1\n")
+    and not later.contains("Flagged")
+
+  back = desk.press(each("JJ", "uu"))
+  expect back.contains("Back as opened") and back.contains("their versions are as opened")
+}
+
+test "a move that adds or removes a final file is flagged" {
+  (adder, deleter) = ("step A\ntakes 1s\nadds /f 1\n", "step D\ntakes 1s\ndeletes /f\n")
+  expect Desk.new(adder + deleter).press("jJ").contains("Flagged: /f is now in the final image.")
+  expect Desk.new(deleter + adder).press("jJ").contains("Flagged: /f is gone from the final image.")
+}
+
+test "files with no versions differ by their step, and equal versions don't differ" {
+  unlabeled = "step A\ntakes 1s\nadds /f 1\nstep B\ntakes 1s\nadds /f 1\n"
+  expect Desk.new(unlabeled).press("jJ").contains("as the one from “A” instead of the one from “B”")
+  expect not Desk.new(unlabeled.replace("/f 1", "/f 1 v1")).press("jJ").contains("Flagged")
+}
+
+test "a move that changes what a step reads is flagged, though the final labels are the same" {
+  text = "step A;takes 1s;adds /f 1 v1;step R;takes 1s;reads /f;step B;takes 1s;adds /f 1 v2"
+  expect Desk.new(text.replace(";", "\n"))
+    .press("jjJ")
+    .contains("Flagged: “R” reads /f as v2 (1 B) instead of v1 (1 B).")
+}
