@@ -1,4 +1,4 @@
-// Reads a plan from its text. README.md describes the format.
+// Reads a plan from its text, and writes it back. README.md describes the format.
 import ./blocks { Block }
 import ./history { Update }
 import ./image { UnmetNeed }
@@ -8,11 +8,21 @@ import ./paths
 import ./step_text
 import ./update_text { StepFinder }
 
-pub data Plan { outline: Outline, private: Frozen<Set<Text>>, updates: Frozen<List<Update>> }
+pub data Plan {
+  outline: Outline,
+  private: Frozen<Set<Text>>,
+  updates: Frozen<List<Update>>,
+  wording: Frozen<Wording>,
+}
+
+// The plan as its author wrote it: the paragraphs above the steps, each step's by its name, and the
+// rest.
+pub data Wording { above: List<Text>, steps: Map<Text, Text>, below: List<Text> }
 
 // Fails with a `blocks.Mistake`.
 pub fn parse(text: Str) -> Plan {
-  all_blocks = blocks.split(text)
+  document = blocks.split(text)
+  all_blocks = document.blocks
   step_blocks = all_blocks.filter(block => block.kind is :step)
   listed = paths.Index.new(step_blocks.flat_map(block => step_text.added_paths(block)))
 
@@ -32,7 +42,37 @@ pub fn parse(text: Str) -> Plan {
     outline,
     private: Frozen.of(parse_private(all_blocks, listed)),
     updates: Frozen.of(updates),
+    wording: Frozen.of(wording_of(document)),
   }
+}
+
+fn wording_of(document: blocks.Document) -> Wording {
+  var wording = Wording { above: [document.opening], steps: Map(), below: [] }
+  for block in document.blocks {
+    if block.kind is :step {
+      wording.steps[block.heading.rest] = block.written
+    } else if wording.steps.is_empty() {
+      wording.above.push(block.written)
+    } else {
+      wording.below.push(block.written)
+    }
+  }
+
+  wording.below.push(document.closing)
+  wording
+}
+
+// Returns the plan's text, with the steps in their present order and layers.
+pub fn Plan.text(self) -> Text {
+  layout = @outline.layout
+  var paragraphs = @wording.above.map(each => each[..])
+  for at, step in layout.steps {
+    if layout.opens_layer[at] { paragraphs.push("layer") }
+    paragraphs.push(@wording.steps[step.name])
+  }
+
+  for each in @wording.below { paragraphs.push(each) }
+  paragraphs.filter(each => not each.is_empty()).map(each => "{each}\n").join("\n")
 }
 
 fn parse_layout(all_blocks: [Block], listed: paths.Index) -> Layout {

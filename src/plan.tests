@@ -1,4 +1,7 @@
 import ./blocks { Mistake }
+import ./moves
+
+const example: Str = embed "../examples/web-server.plan"
 
 // Returns the mistake in a plan whose lines are separated by semicolons.
 fn mistake(lines: Str) -> Text {
@@ -97,4 +100,51 @@ test "a mistake in the history is reported with its line" {
   expect mistake("patch P;changes /typo") == "2: no step reads or adds /typo"
   expect mistake("patch P;reruns Typo") == "2: no step has this name"
   expect mistake("patch P;takes 1s") == "2: expected changes or reruns"
+}
+
+test "a tidy plan is written back as it was" {
+  expect parse(example).text() == example
+  expect parse("").text() == "" and parse("# Only this\n").text() == "# Only this\n"
+}
+
+test "comments go with their steps, and those at either end stay there" {
+  var plan = parse(
+    "# top;;# on A;step A;# in A; takes 1s; # adds /off 1;# on layer;layer;step B;takes 2s;# end".replace(
+      ";",
+      "\n",
+    )
+  )
+
+  _ = moves.make(edit plan.outline, :up, :layer(1))
+  expect plan.text().replace("\n", ";")
+    == "# top;;layer;;# on layer;step B;takes 2s;;layer;;# on A;step A;# in A; takes 1s; # adds /off 1;;# end;"
+}
+
+type Piece = layer | step | patch | comment | indented_comment | blank
+
+test "however a plan is laid out, writing it keeps every line and its meaning" (
+  pieces: List<Piece>,
+) {
+  var text = ""
+  for i, piece in pieces {
+    text.add(match piece {
+      :layer => "layer\n"
+      :step => "step S{i}\n takes {i}s\n"
+      :patch => "patch P{i}\n reruns Last\n"
+      :comment => "# {i}\n"
+      :indented_comment => "  # {i}\n"
+      :blank => "\n"
+    })
+  }
+
+  text.add("step Last\ntakes 0s")
+  plan = parse(text)
+  reopened = parse(plan.text())
+  expect reopened.outline == plan.outline and reopened.updates == plan.updates
+  expect reopened.text() == plan.text()
+  expect own_lines(plan.text()) == own_lines(text)
+}
+
+fn own_lines(text: Str) -> List<Str> {
+  text.lines().filter(line => line != "" and line != "layer").sorted()
 }
