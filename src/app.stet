@@ -1,10 +1,12 @@
 // The state of the interface, and what the user can do to it. Nothing here knows about the screen.
+import io
 import ./analysis { Analysis }
 import ./changes { Changes }
 import ./layout { Layout }
 import ./moves { Move, NoMove, Row }
 import ./outline { Refusal }
 import ./plan { Plan }
+import ./plan_file { ChangedOnDisk, PlanFile }
 import ./reports { Line }
 
 // The reports that can be shown beside the outline.
@@ -15,10 +17,18 @@ pub table Tab | title: Str {
   changes     | "Changes"
 }
 
+pub type AfterSaving = stay | quit
+
+pub type Dialog = quit | save_flagged(AfterSaving) | overwrite(AfterSaving)
+
 // What undo and redo go back to.
 data Snapshot { plan: Frozen<Plan>, selected: Size }
 
 pub type App {
+  pub readonly file: PlanFile,
+  // The plan's text as of the last save, or as opened.
+  saved_text: Frozen<Text>,
+  pub readonly is_saved: Bool = true,
   pub readonly plan: Frozen<Plan>,
   pub readonly analysis: Frozen<Analysis>,
   // The order that was opened, which this one is compared with.
@@ -30,13 +40,17 @@ pub type App {
   pub tab: Tab = :details,
   // What came of the last action.
   pub notice: Line? = none,
+  pub dialog: Dialog? = none,
+  pub readonly is_finished: Bool = false,
   undo_stack: List<Snapshot> = [],
   redo_stack: List<Snapshot> = [],
 }
 
-pub fn App.new(take plan: Plan) -> App {
+pub fn App.new(take file: PlanFile, take plan: Plan) -> App {
   analysis = Frozen.of(Analysis.new(plan.outline.layout, plan))
   App {
+    file,
+    saved_text: Frozen.of(plan.text()),
     opened: plan.outline.layout,
     plan: Frozen.of(plan),
     analysis,
@@ -93,8 +107,36 @@ fn App.restore(edit self, snapshot: Snapshot) {
   @plan = snapshot.plan
   @changes = Frozen.of(changes.between(@opened.steps, @layout().steps))
   @analysis = Frozen.of(Analysis.new(@layout(), @plan.value))
+  @is_saved = @plan.value.text() == @saved_text.value
   @selected = snapshot.selected
   @notice = reports.flag(moved, @changes.value)
+}
+
+pub fn App.ask_to_quit(edit self) {
+  if @is_saved { @is_finished = true } else { @dialog = :quit }
+}
+
+pub fn App.ask_to_save(edit self, next: AfterSaving) {
+  if @changes.count() > 0 { @dialog = :save_flagged(next) } else { @save(next) }
+}
+
+// After a failure the program stays open, with the work still in it.
+pub fn App.save(edit self, next: AfterSaving, may_overwrite: Bool = false) {
+  @dialog = none
+  text = @plan.value.text()
+  @file.save(text, may_overwrite) catch e {
+    match e {
+      ChangedOnDisk(_) => @dialog = :overwrite(next)
+      io.Error(problem) => @say("Not saved: {problem}", :alarm)
+    }
+
+    return
+  }
+
+  @saved_text = Frozen.of(text)
+  @is_saved = true
+  @is_finished = next is :quit
+  @say("Saved.", :good)
 }
 
 pub fn App.say(edit self, text: Str, tone: reports.Tone) { @notice = Line { text, tone } }

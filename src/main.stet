@@ -10,6 +10,7 @@ import extra/term_ui as ui
 import ./app { App }
 import ./blocks { Mistake }
 import ./plan
+import ./plan_file { PlanFile }
 import ./view
 
 // Reorders and groups the steps that build a server's image, which PLAN lists.
@@ -33,14 +34,14 @@ fn run_on_screen(edit app: App) -> ui.Ending {
   ending
 }
 
-fn main() -> u8 {
+pub fn main() -> u8 {
   options = cli.read<Options>("layers") catch e { return cli.report(e) }
-  text = io.read_text(options.file.path()) catch e { return io.report(1, "layers: {e}") }
-  opened = plan.parse(text) catch Mistake(mistake) {
+  file = PlanFile.open(options.file.path()) catch e { return io.report(1, "layers: {e}") }
+  opened = plan.parse(file.contents.value else "") catch Mistake(mistake) {
     return io.report(1, "layers: line {mistake.line}: {system.unquoted_line(mistake.message)}")
   }
 
-  var app = App.new(opened)
+  var app = App.new(file, opened)
   ending = run_on_screen(edit app) catch e {
     return io.report(1, "layers: can't use the terminal: {e}")
   }

@@ -1,10 +1,11 @@
 // What the screen shows, and what each key does.
 import extra/term_ui as ui
 import ./app { App, Tab }
+import ./dialogs { is_typed }
 import ./reports { Line }
 import ./tables { style_of }
 
-const key_summary = "J K move  n new layer  m merge up  u undo  q quit"
+const key_summary = "J K move  n new layer  m merge up  u undo  s save  q quit"
 
 // From this width, the report goes beside the outline and not below it.
 const wide_columns = 130
@@ -23,11 +24,14 @@ pub fn show(edit app: App) {
   paragraph(app.notice else Line { text: " " })
   ui.label(key_summary, style: style_of(:muted))
   handle_keys(edit app)
+  if app.dialog is some(dialog) { dialogs.show(edit app, dialog) }
+  if app.is_finished { ui.quit() }
 }
 
 // Each panel takes its share along the direction in which they're stacked, and fills the other.
 fn panels(edit app: App, outline_share: ui.Length, report_share: ui.Length) {
-  ui.panel("Outline", width: outline_share, height: outline_share, () => tables.outline(edit app))
+  title = if app.is_saved { app.file.path.display() } else { "{app.file.path.display()} (unsaved)" }
+  ui.panel(title, width: outline_share, height: outline_share, () => tables.outline(edit app))
   ui.panel(tab_titles(app.tab), width: report_share, height: report_share, () => {
     lines = app.report()
 
@@ -64,7 +68,11 @@ fn handle_keys(edit app: App) {
     if is_typed(Char(u8('1' + Int(tab)))) { app.tab = tab }
   }
 
-  if is_typed('q') { ui.quit() }
-}
+  if is_typed('s') { app.ask_to_save(:stay) }
+  if is_typed('q') { app.ask_to_quit() }
 
-fn is_typed(key: Char) -> Bool { ui.is_pressed(:char(key)) }
+  // A second Ctrl-C, in the dialog, interrupts as usual.
+  if app.dialog is none and not app.is_saved and ui.is_pressed(:char('c'), mods: :ctrl) {
+    app.ask_to_quit()
+  }
+}

@@ -1,6 +1,11 @@
 // A Session runs the view with no terminal.
+import io
+import system { FakeDisk }
 import extra/tui
 import ./plan
+import ./plan_file { PlanFile }
+
+with Fs, Disk, FileInfo, FileControl = FakeDisk.new()
 
 const example: Str = embed "../examples/web-server.plan"
 
@@ -8,7 +13,8 @@ const example: Str = embed "../examples/web-server.plan"
 data Desk { app: App, session: ui.Session }
 
 fn Desk.new(text: Str = example, size: (Int, Int) = (100, 60)) -> Desk {
-  Desk { app: App.new(plan.parse(text)), session: ui.Session.new(size) }
+  Fs.files["web.plan"] = copy text.bytes
+  Desk { app: App.new(PlanFile.open("web.plan"), plan.parse(text)), session: ui.Session.new(size) }
 }
 
 fn Desk.render(edit self) -> tui.Frame {
@@ -149,4 +155,53 @@ test "a move that changes what a step reads is flagged, though the final labels 
   expect Desk.new(text.replace(";", "\n"))
     .press("jjJ")
     .contains("Flagged: “R” reads /f as v2 (1 B) instead of v1 (1 B).")
+}
+
+fn saved() -> Text { io.read_text("web.plan") }
+
+test "s saves the revised order, and undoing it is then a change to save" {
+  var desk = Desk.new()
+  desk.go_to("Layer 2")
+  expect desk.press("m").contains("web.plan (unsaved)") and saved() == example
+  screen = desk.press("s")
+  expect screen.contains("Saved.") and not screen.contains("unsaved")
+  expect plan.parse(saved()).outline == desk.app.plan.outline
+  expect desk.press("u").contains("unsaved")
+  expect desk.press("s").contains("Saved.") and saved() == example
+}
+
+test "an order with flags is saved only after y" {
+  var desk = Desk.new()
+  desk.go_to("Harden nginx")
+  expect desk.press("KKs").contains("Save an order with flags?") and saved() == example
+  expect not desk.press("\x1b").contains("with flags?") and saved() == example
+  expect desk.press("sy").contains("Saved.") and saved() != example
+}
+
+test "quitting asks first if there's unsaved work" {
+  var desk = Desk.new()
+  desk.go_to("Layer 2")
+  expect desk.press(each("mq", "m\x03")).contains("aren't saved") and not desk.session.has_quit()
+  key = each("s", "d", "\x03")
+  _ = desk.press(key)
+  expect desk.session.has_quit() and (saved() != example) == (key == "s")
+}
+
+test "a file that something else has changed is overwritten only after o" {
+  var desk = Desk.new()
+  desk.go_to("Layer 2")
+  io.save("web.plan", "# Theirs")
+  expect desk.press("mqs").contains("The file has changed") and saved() == "# Theirs"
+  expect not desk.session.has_quit()
+  _ = desk.press("o")
+  expect desk.session.has_quit() and plan.parse(saved()).outline == desk.app.plan.outline
+}
+
+test "after a save fails, the file and the work are both still there" {
+  var desk = Desk.new()
+  desk.go_to("Layer 2")
+  Fs.free_bytes = 0
+  screen = desk.press("mqs")
+  expect screen.contains("Not saved:") and screen.contains("unsaved") and saved() == example
+  expect not desk.session.has_quit()
 }

@@ -33,6 +33,15 @@ fn main() {
   terminal = Exec.stream(child, :input) else panic("it has no terminal")
   var screen = tui.Pane.new(80, 24, 0)
   wait_for(terminal, edit screen, "Unpack Debian")
+
+  // Merge the second layer into the first, and save.
+  terminal.add("jjms".bytes)
+  wait_for(terminal, edit screen, "Saved.")
+  if io.read_text("web.plan")
+      != example.replace("layer\n\nstep Copy the app", "step Copy the app") {
+    panic("it saved something else")
+  }
+
   terminal.add("q".bytes)
 
   // Read to the end, since it can't end while the terminal's buffer is full.
