@@ -2,6 +2,8 @@
 import io
 import ./analysis { Analysis }
 import ./changes { Changes }
+import ./editor { Draft }
+import ./image { Step }
 import ./layout { Layout }
 import ./moves { Move, NoMove, Row }
 import ./outline { Refusal }
@@ -19,10 +21,19 @@ pub table Tab | title: Str {
 
 pub type AfterSaving = stay | quit
 
-pub type Dialog = quit | save_flagged(AfterSaving) | overwrite(AfterSaving)
+pub type Dialog = quit | save_flagged(AfterSaving) | overwrite(AfterSaving) | edit_flagged | help
+
+// The order as it was listed, in the file or by the last edit, which moves are compared with.
+// `edition` counts those edits.
+pub data Baseline { layout: Layout, analysis: Analysis, edition: Int }
+
+fn Baseline.new(plan: Plan, edition: Int) -> Baseline {
+  layout = plan.outline.layout
+  Baseline { layout, analysis: Analysis.new(layout, plan), edition }
+}
 
 // What undo and redo go back to.
-data Snapshot { plan: Frozen<Plan>, selected: Size }
+data Snapshot { plan: Frozen<Plan>, baseline: Frozen<Baseline>, selected: Size }
 
 pub type App {
   pub readonly file: PlanFile,
@@ -31,9 +42,7 @@ pub type App {
   pub readonly is_saved: Bool = true,
   pub readonly plan: Frozen<Plan>,
   pub readonly analysis: Frozen<Analysis>,
-  // The order that was opened, which this one is compared with.
-  opened: Layout,
-  pub readonly baseline: Frozen<Analysis>,
+  pub readonly baseline: Frozen<Baseline>,
   pub readonly changes: Frozen<Changes>,
   // A position in `rows`.
   pub selected: Size = 0,
@@ -41,20 +50,20 @@ pub type App {
   // What came of the last action.
   pub notice: Line? = none,
   pub dialog: Dialog? = none,
+  pub draft: Draft? = none,
   pub readonly is_finished: Bool = false,
   undo_stack: List<Snapshot> = [],
   redo_stack: List<Snapshot> = [],
 }
 
 pub fn App.new(take file: PlanFile, take plan: Plan) -> App {
-  analysis = Frozen.of(Analysis.new(plan.outline.layout, plan))
+  baseline = Baseline.new(plan, 0)
   App {
     file,
     saved_text: Frozen.of(plan.text()),
-    opened: plan.outline.layout,
     plan: Frozen.of(plan),
-    analysis,
-    baseline: analysis,
+    analysis: Frozen.of(baseline.analysis),
+    baseline: Frozen.of(baseline),
     changes: Frozen.of(Changes { files: [], inputs: [] }),
   }
 }
@@ -65,6 +74,16 @@ pub fn App.rows(self) -> List<Row> { moves.rows(@layout()) }
 
 // This is none only if the plan has no steps.
 pub fn App.selected_row(self) -> Row? { @rows().get(@selected) }
+
+// For a layer, this is its first step.
+pub fn App.selected_step(self) -> Frozen<Step>? {
+  at = match try @selected_row() {
+    :layer(index) => @analysis.shipments[index].layer.start
+    :step(at) => at
+  }
+
+  @layout().steps[at]
+}
 
 pub fn App.move(edit self, move: Move) {
   row = @selected_row() else return
@@ -78,14 +97,33 @@ pub fn App.move(edit self, move: Move) {
     return
   }
 
-  @revise(revised)
+  @revise(revised, @baseline)
   @selected = @rows().find(moved_to) else panic("a row that has moved is still in the outline")
 }
 
-fn App.revise(edit self, take plan: Plan) {
+// An edit starts a new comparison, which would clear any flags, so they have to be accepted first.
+pub fn App.ask_to_edit(edit self) {
+  if @changes.count() > 0 { @dialog = :edit_flagged } else { @start_editing() }
+}
+
+pub fn App.start_editing(edit self) {
+  @dialog = none
+  @draft = Draft.new(self)
+}
+
+// Replaces the plan with one whose text has been edited.
+pub fn App.relist(edit self, take plan: Plan) {
+  if plan.text() == @plan.value.text() { return }
+  baseline = Frozen.of(Baseline.new(plan, @baseline.edition + 1))
+  @revise(plan, baseline)
+  @selected = min(@selected, max(@rows().size - 1, 0))
+  @say("Edited. Moves are now compared with this listing.", :good)
+}
+
+fn App.revise(edit self, take plan: Plan, take baseline: Frozen<Baseline>) {
   @undo_stack.push(@snapshot())
   @redo_stack.clear()
-  @restore(Snapshot { plan: Frozen.of(plan), selected: @selected })
+  @restore(Snapshot { plan: Frozen.of(plan), baseline, selected: @selected })
 }
 
 pub fn App.undo(edit self) {
@@ -100,16 +138,24 @@ pub fn App.redo(edit self) {
   @restore(later)
 }
 
-fn App.snapshot(self) -> Snapshot { Snapshot { plan: @plan, selected: @selected } }
+fn App.snapshot(self) -> Snapshot {
+  Snapshot { plan: @plan, baseline: @baseline, selected: @selected }
+}
 
 fn App.restore(edit self, snapshot: Snapshot) {
-  moved = changes.between(@layout().steps, snapshot.plan.outline.layout.steps)
+  previous = @snapshot()
   @plan = snapshot.plan
-  @changes = Frozen.of(changes.between(@opened.steps, @layout().steps))
+  @baseline = snapshot.baseline
+  @changes = Frozen.of(changes.between(@baseline.layout.steps, @layout().steps))
   @analysis = Frozen.of(Analysis.new(@layout(), @plan.value))
   @is_saved = @plan.value.text() == @saved_text.value
   @selected = snapshot.selected
-  @notice = reports.flag(moved, @changes.value)
+  @notice = if previous.baseline.edition == @baseline.edition {
+    moved = changes.between(previous.plan.outline.layout.steps, @layout().steps)
+    reports.flag(moved, @changes.value)
+  } else {
+    none
+  }
 }
 
 pub fn App.ask_to_quit(edit self) {
@@ -146,9 +192,9 @@ pub fn App.report(self) -> List<Line> {
     :details => match @selected_row() {
       some(:layer(index)) => reports.layer_details(@layout(), @analysis.shipments[index], index)
       some(:step(at)) => reports.step_details(@layout().steps[at].value)
-      none => []
+      none => [Line { text: "This plan has no steps yet. Press e to list them." }]
     }
-    :history => reports.replay(@plan.updates.value, @baseline.charges, @analysis.charges)
+    :history => reports.replay(@plan.updates.value, @baseline.analysis.charges, @analysis.charges)
     :changes => reports.change_list(@changes.value)
     :leftovers => reports.leftovers(@layout(), @analysis.shipments)
   }

@@ -7,10 +7,30 @@ import ./tables { style_of }
 // How many flags the question about them has room for.
 const flags_shown = 4
 
+const help = """
+  ↑ ↓  or k j        select a step or a layer
+  K J  or Shift-↑ ↓  move it. At a layer's edge, a step joins the next one
+  n                  start a new layer at this step
+  m                  merge this layer with the one above
+  u r                undo, redo
+  1 2 3 4            choose a report. Tab goes there to scroll, and back
+  e                  edit the steps, private files and history
+  s q                save, quit
+
+  Rebuilding, Downloads  what the whole history costs, for one server
+  Lingering, Lingers     shipped, though deleted or replaced later
+  Private, !             private files shipped, and the steps adding them
+  Flags                  how the moves have changed the image's files
+  Runs                   how many of the updates rebuild this layer
+  A patch here           rebuilding and downloading from this layer on
+  """
+
 table title_of(dialog: Dialog) -> Str {
   :quit            => "Your changes aren't saved"
   :save_flagged(_) => "Save an order with flags?"
   :overwrite(_)    => "The file has changed"
+  :edit_flagged    => "Editing starts a new comparison, and accepts these flags"
+  :help            => "Help"
 }
 
 pub fn show(edit app: App, dialog: Dialog) {
@@ -30,6 +50,15 @@ pub fn show(edit app: App, dialog: Dialog) {
         ui.text("Something else has changed the file since you opened it. Saving would lose that.")
         choices("o overwrite it")
         if is_typed('o') { app.save(next, may_overwrite: true) }
+      }
+      :help => {
+        ui.text(help)
+        ui.text("Esc go back", style: style_of(:heading))
+      }
+      :edit_flagged => {
+        first_flags(app)
+        choices("y accept them and edit")
+        if is_typed('y') { app.start_editing() }
       }
     }
 

@@ -51,3 +51,11 @@ test "a mistake in the plan is reported with its line" {
   expect main() == 1
   expect Log.lines == ["layers: line 2: expected a duration, such as 40s or 2m30s"]
 }
+
+test "a plan that doesn't exist is made only if it's saved" {
+  run_as_written()
+  Fs.files.clear()
+  keys = each("q", "e\x13sq")
+  Stdin.after(1s, keys)
+  expect main() == 0 and Fs.files.has("web.plan") == (keys != "q")
+}

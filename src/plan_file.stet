@@ -5,7 +5,8 @@ import io
 pub type PlanFile { pub readonly path: Path, pub readonly contents: Frozen<Text?> }
 
 pub fn PlanFile.open(path: Path) -> PlanFile {
-  PlanFile { path, contents: Frozen.of(some(io.read_text(path))) }
+  text: Text? = (some(io.read_text(path))) catch io.Error { reason: :missing, .. } { none }
+  PlanFile { path, contents: Frozen.of(text) }
 }
 
 // Another program has changed the file since it was read.

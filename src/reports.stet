@@ -129,13 +129,13 @@ fn cost_before(was: Cost, now: Cost) -> Text {
   }
 }
 
-// Warns of what a move has just changed. `since_opened` includes that.
-pub fn flag(moved: Changes, since_opened: Changes) -> Line? {
+// Warns of what a move has just changed. `since_listed` includes that.
+pub fn flag(moved: Changes, since_listed: Changes) -> Line? {
   first = moved.files.first().map(each => file_change(each))
     else try moved.inputs.first().map(each => input_change(each))
   more = if moved.count() > 1 { ", and {moved.count() - 1} more" } else { "" }
-  if since_opened.count() == 0 {
-    Line { text: "Back as opened: {first}{more}.", tone: :good }
+  if since_listed.count() == 0 {
+    Line { text: "Back as listed: {first}{more}.", tone: :good }
   } else {
     Line { text: "Flagged: {first}{more}.", tone: :alarm }
   }
@@ -143,7 +143,7 @@ pub fn flag(moved: Changes, since_opened: Changes) -> Line? {
 
 pub fn change_list(changes: Changes) -> List<Line> {
   if changes.count() == 0 {
-    return [Line { text: "The final files and their versions are as opened.", tone: :good }]
+    return [Line { text: "The final files and their versions are as listed.", tone: :good }]
   }
 
   changes.files.map(each => Line { text: file_change(each), tone: :alarm })

@@ -39,9 +39,9 @@ fn Measure.reading(self, totals: Totals) -> (Int, Text) {
 
 pub fn totals(app: App) {
   ui.row(gap: 2, padding: (1, 0), () => {
-    ui.column(() => for title in ["", "As opened", "This order"] { ui.label(title) })
+    ui.column(() => for title in ["", "As listed", "This order"] { ui.label(title) })
     for measure in Measure.all {
-      (before, before_text) = measure.reading(app.baseline.totals)
+      (before, before_text) = measure.reading(app.baseline.analysis.totals)
       (now, now_text) = measure.reading(app.analysis.totals)
       tone: Tone = if measure is :exposed and now > 0 { :alarm } else { reports.trend(before, now) }
       ui.column(() => {

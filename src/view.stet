@@ -2,16 +2,22 @@
 import extra/term_ui as ui
 import ./app { App, Tab }
 import ./dialogs { is_typed }
+import ./editor
 import ./reports { Line }
 import ./tables { style_of }
 
-const key_summary = "J K move  n new layer  m merge up  u undo  s save  q quit"
+const key_summary = "J K move  n new layer  m merge up  u undo  e edit  s save  ? help  q quit"
 
 // From this width, the report goes beside the outline and not below it.
 const wide_columns = 130
 
 // This runs again after every key, so change the state only inside a handler.
 pub fn show(edit app: App) {
+  var draft = app.draft.take() else return show_outline(edit app)
+  if not editor.show(edit app, edit draft) { app.draft = draft }
+}
+
+fn show_outline(edit app: App) {
   tables.totals(app)
   ui.with_size((columns, _) => if columns >= wide_columns {
     ui.row(height: :fill, () => panels(edit app, :weighted(3), :weighted(2)))
@@ -68,6 +74,8 @@ fn handle_keys(edit app: App) {
     if is_typed(Char(u8('1' + Int(tab)))) { app.tab = tab }
   }
 
+  if is_typed('e') { app.ask_to_edit() }
+  if is_typed('?') { app.dialog = :help }
   if is_typed('s') { app.ask_to_save(:stay) }
   if is_typed('q') { app.ask_to_quit() }
 

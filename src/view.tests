@@ -2,6 +2,7 @@
 import io
 import system { FakeDisk }
 import extra/tui
+import ./analysis { Analysis }
 import ./plan
 import ./plan_file { PlanFile }
 
@@ -116,10 +117,10 @@ test "the history's cost is totaled, and shown for each update and each layer" {
   expect screen.contains("Layer 3 2m 11s 240.0 MB 240.0 MB 10 9m 16s 567.0 MB")
 }
 
-test "the history is replayed after each move, and compared with the order that was opened" {
+test "the history is replayed after each move, and compared with the order that was listed" {
   screen = screen_after("2n", "Harden nginx")
   expect screen.contains("2s 3.0 kB 7 Sep 02 disable weak ciphers (was 1m 57s, 169.0 MB)")
-  expect screen.contains("As opened 1h 44m 6.2 GB") and screen.contains("This order 1h 43m 6.0 GB")
+  expect screen.contains("As listed 1h 44m 6.2 GB") and screen.contains("This order 1h 43m 6.0 GB")
 }
 
 test "a move that changes a file's version is flagged, until it's taken back" {
@@ -135,7 +136,7 @@ test "a move that changes a file's version is flagged, until it's taken back" {
     and not later.contains("Flagged")
 
   back = desk.press(each("JJ", "uu"))
-  expect back.contains("Back as opened") and back.contains("their versions are as opened")
+  expect back.contains("Back as listed") and back.contains("their versions are as listed")
 }
 
 test "a move that adds or removes a final file is flagged" {
@@ -204,4 +205,101 @@ test "after a save fails, the file and the work are both still there" {
   screen = desk.press("mqs")
   expect screen.contains("Not saved:") and screen.contains("unsaved") and saved() == example
   expect not desk.session.has_quit()
+}
+
+const apply = "\x13"
+const escape = "\x1b"
+
+test "a step is listed in the program, after the selected one, and the edit can be undone" {
+  var desk = Desk.new()
+  desk.go_to("Install nginx")
+  expect desk.press("e").contains("step Install nginx")
+  screen = desk.press("\r\x7f\x7fstep Scan\r  takes 9s\radds /report 1MB{apply}")
+  expect screen.contains("Layer 6 2m 06s 170.0 MB") and screen.contains("unsaved")
+  expect desk.app.plan.value.text().contains("step Scan\n  takes 9s\n  adds /report 1MB\n")
+  expect desk.app.baseline.analysis == desk.app.analysis.value
+
+  expect not desk.press("u").contains("Scan") and desk.app.is_saved
+  expect desk.press("rs").contains("Saved.") and saved().contains("step Scan")
+}
+
+test "a mistake keeps the editor open, with the cursor on its line" {
+  var desk = Desk.new("step A\ntakes 1s")
+  expect desk.press("2estep B\rtakes 1s\rsteep\r{apply}").contains("Line 7: expected takes")
+  expect desk.press("# {apply}").contains("Edited.")
+  expect desk.app.plan.value.text().ends_with("# steep\n")
+}
+
+test "typing is discarded only at a second Escape" {
+  var desk = Desk.new()
+  expect not desk.press("e{escape}").contains("Editing")
+  expect desk.press("eq{each(escape, "\x03")}").contains("Press Esc again")
+  expect not desk.press(escape).contains("Editing") and desk.app.is_saved
+  expect not desk.session.has_quit()
+}
+
+test "flags have to be accepted before an edit clears them, and undo brings them back" {
+  var desk = Desk.new()
+  desk.go_to("Harden nginx")
+  expect desk.press("KKe").contains("accepts these flags")
+  expect not desk.press("y{apply}").contains("Edited.") and desk.app.changes.count() == 1
+  expect desk.press("ey\r# Why{apply}").contains("Edited.") and desk.app.changes.count() == 0
+  _ = desk.press("u")
+  expect desk.app.changes.count() == 1
+}
+
+test "an empty plan takes every key, and starts from a template" {
+  var desk = Desk.new("")
+  expect desk.press("JKnmjk2341").contains("no steps yet")
+  expect desk.press("e{apply}").contains("Layer 1 30s 5.0 MB")
+}
+
+test "the help fits a small terminal" {
+  var desk = Desk.new(size: (80, 24))
+  screen = desk.press("?")
+  expect screen.contains("select a step") and screen.contains("Esc go back")
+  expect screen.contains("? help q quit") and not desk.press(escape).contains("select a step")
+}
+
+test "a screen of any size can be drawn" (columns: u8, rows: u8) {
+  _ = Desk.new(size: (Int(columns), Int(rows))).press(each("", "2\t", "?", "e"))
+}
+
+const every_key = [
+  "j",
+  "jjj",
+  "k",
+  "J",
+  "K",
+  "n",
+  "m",
+  "u",
+  "r",
+  "1",
+  "2",
+  "3",
+  "4",
+  "\t",
+  "e",
+  "s",
+  "y",
+  "?",
+  "\r",
+  "\x7f",
+  "\x1b[F",
+  "\x1b[6~",
+  apply,
+  escape,
+]
+
+test "after any keys, the selection is a row and the totals are up to date" (choices: List<u8>) {
+  var desk = Desk.new(size: (80, 24))
+  for choice in choices {
+    desk.session.send_keys(every_key[choice % every_key.size])
+    _ = desk.render()
+    current = desk.app.plan.value
+    expect desk.app.selected_row() is not none
+    expect desk.app.analysis.value == Analysis.new(current.outline.layout, current)
+    expect desk.app.is_saved == (saved() == current.text())
+  }
 }
