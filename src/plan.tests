@@ -62,6 +62,8 @@ test "a step adds and deletes in the order written, and deleting a folder delete
 test "a mistake about a file is reported with its line" {
   expect mistake("step A;adds /a").starts_with("2: expected a path, a size and perhaps a version")
   expect mistake("step A;adds /a big") == "2: expected a size, such as 12MB"
+  expect mistake("step A;adds /a 5 MB") == "2: write the size without a space, as in 12MB"
+  expect mistake("step A;takes 1s;adds /a {each("5 5", "5 0.1", "5MB B", "5 e3")}") == "none"
   expect mistake("step A;adds a 1") == "2: a path in the image starts with /"
   expect mistake("step A;adds /a/../b 1") == "2: name a file or a folder, without `..`"
   expect mistake("step A;reads") == "2: expected a path"

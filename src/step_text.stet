@@ -63,6 +63,12 @@ fn parse_addition(line: Line, step_name: Str) -> (Text, Content) {
   path = parse_path(line, words[0])
   if not paths.is_in_image(path) { fail line.mistake("a path in the image starts with /") }
   bytes = amounts.parse_size(words[1]) else fail line.mistake("expected a size, such as 12MB")
+
+  // Otherwise `5 MB` would be five bytes, at the version MB.
+  if words.size == 3 and amounts.parse_size("{words[1]} {words[2]}") is not none {
+    fail line.mistake("write the size without a space, as in 12MB")
+  }
+
   version: image.Version = if words.size == 3 { :labeled(words[2]) } else { :made_by(step_name) }
   (path, Content { version, bytes })
 }

@@ -303,3 +303,8 @@ test "after any keys, the selection is a row and the totals are up to date" (cho
     expect desk.app.is_saved == (saved() == current.text())
   }
 }
+
+test "the editor leaves tabs and other scripts as they were" {
+  var desk = Desk.new("layer\n\nstep 构建 é\n\ttakes 1s\n")
+  expect not desk.press("e{each(apply, escape)}").contains("Editing") and desk.app.is_saved
+}
