@@ -1,0 +1,62 @@
+#!/usr/bin/env python3
+"""Opens a plan of 500 steps, 100,000 files and 5,000 patches in $PROGRAM, regroups it and saves."""
+import fcntl
+import os
+import pty
+import select
+import struct
+import subprocess
+import termios
+
+STEPS, FILES_PER_STEP, PATCHES = 500, 200, 5000
+
+
+def step(number):
+    lines = [f"step Step {number}", "  takes 1s", f"  reads src/{number}"]
+    lines += [f"  adds /{number}/{file} 1kB" for file in range(FILES_PER_STEP)]
+    if number % 2:
+        lines.append(f"  deletes /{number - 1}")
+    return "\n".join(lines)
+
+
+paragraphs = ["private /0"]
+for number in range(STEPS):
+    paragraphs += ["layer", step(number)]
+paragraphs += [f"patch {number}\n  changes src/{number % STEPS}" for number in range(PATCHES)]
+listed = "\n\n".join(paragraphs) + "\n"
+with open("large.plan", "w") as file:
+    file.write(listed)
+
+keyboard, terminal = pty.openpty()
+fcntl.ioctl(terminal, termios.TIOCSWINSZ, struct.pack("4H", 30, 100, 0, 0))
+program = subprocess.Popen([os.environ["PROGRAM"], "large.plan"], stdin=terminal, stdout=terminal)
+os.close(terminal)
+
+
+def press(keys, expected):
+    os.write(keyboard, keys)
+    output = b""
+    while expected not in output:
+        assert select.select([keyboard], [], [], 60)[0], f"it didn't show {expected}"
+        output += os.read(keyboard, 65536)
+
+
+try:
+    # Each step is patched ten times, which rebuilds 10 * (500 + 499 + ... + 1) seconds.
+    press(b"", b"347h 55m")
+    press(b"2", b"5,000 security patches")
+    press(b"3", b"Private: /0/0 ")
+    press(b"jjm", b"No layer ships a private file.")
+    press(b"s", b"Saved.")
+    os.write(keyboard, b"q")
+    try:
+        while os.read(keyboard, 65536):
+            pass
+    except OSError:
+        pass  # This is how Linux says that the program has closed the terminal.
+    assert program.wait() == 0
+finally:
+    program.kill()
+
+with open("large.plan") as file:
+    assert file.read() == listed.replace("layer\n\nstep Step 1\n", "step Step 1\n")
