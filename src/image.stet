@@ -56,11 +56,7 @@ pub fn files_after(steps: [Frozen<Step>]) -> Files {
   claim every path: Text { result.get(path) == content_after(steps, path) }
 
   var files: Files = Map()
-  for at, step in steps {
-    invariant every path: Text { files.get(path) == content_after(steps[..at], path) }
-
-    apply(edit files, step.value)
-  }
+  for step in steps { apply(edit files, step.value) }
 
   files
 }
@@ -81,9 +77,6 @@ pub fn first_unmet_need(steps: [Frozen<Step>]) -> UnmetNeed? {
   var files: Files = Map()
   for at, step in steps {
     invariant every path: Text { files.get(path) == content_after(steps[..at], path) }
-    invariant every i in 0..at {
-      every path in steps[i].needs { content_after(steps[..i], path) is not none }
-    }
 
     if step.needs.first_where(path => not files.has(path)) is some(path) {
       return UnmetNeed { at, path }

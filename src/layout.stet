@@ -36,11 +36,6 @@ pub fn Layout.layers(self) -> List<Layer> {
 
   var layers = List<Layer>()
   for at, opens in @opens_layer {
-    invariant covers_all(layers, at)
-    invariant every layer in layers {
-      every i in layer.start..layer.end { @opens_layer[i] == (i == layer.start) }
-    }
-
     if opens {
       layers.push(Layer { start: at, end: at + 1 })
     } else {

@@ -142,13 +142,8 @@ proof fn is_found_by(
   claim is_exposed_if_present(shipped, steps, private, index, path)
 
   layer = shipped[index].layer
-  prove shipped.map(shipment => shipment.layer)[index] == layer
-  prove is_shipment(shipped[index], steps, private)
   came_from_a_part(steps, layer.start, layer.end, path)
-  if index > 0 {
-    prove layer.start == shipped[index - 1].layer.end
-    is_found_by(shipped, steps, private, index - 1, path)
-  }
+  if index > 0 { is_found_by(shipped, steps, private, index - 1, path) }
 }
 
 proof fn came_from_a_part(steps: [Frozen<Step>], start: Int, end: Int, path: Text) {
