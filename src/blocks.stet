@@ -68,11 +68,14 @@ fn parse_line(number: Size, written: Str) -> Line? {
 
 fn indent(written: Str) -> Size { written.skip(0, blanks) }
 
-// Joins lines, without the blank ones at either end.
+// Joins lines, with no blank ones at either end and never two together. That's also how blocks are
+// spaced when they're saved, so a second save changes nothing.
 fn paragraph(lines: [Str]) -> Text {
-  first = lines.find_where(line => not line.is_blank()) else return ""
-  last = lines.find_last_where(line => not line.is_blank()) else return ""
-  lines[first..last + 1].join("\n")
+  lines
+    .split_where(line => line.is_blank())
+    .filter(run => not run.is_empty())
+    .map(run => run.join("\n"))
+    .join("\n\n")
 }
 
 fn kind_names() -> Text { "one of these: {Kind.all.map(kind => kind.name).join(", ")}" }

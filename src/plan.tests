@@ -122,6 +122,11 @@ test "comments go with their steps, and those at either end stay there" {
     == "# top;;layer;;# on layer;step B;takes 2s;;layer;;# on A;step A;# in A; takes 1s; # adds /off 1;;# end;"
 }
 
+test "a comment that a save brings to the top is spaced as the next save would space it" {
+  saved = parse("layer\n  # 1\n\n\npatch P\nreruns A\nstep A\ntakes 0s").text()
+  expect parse(saved).text() == saved
+}
+
 type Piece = layer | step | patch | comment | indented_comment | blank
 
 test "however a plan is laid out, writing it keeps every line and its meaning" (
