@@ -27,6 +27,8 @@ pub table NoMove | message: Str {
 
 // Returns where the row has gone. Fails with a `NoMove` or an `outline.Refusal`.
 pub fn make(edit outline: Outline, move: Move, row: Row) -> Row {
+  require rows(outline.layout).has(row)
+
   claim is_permutation(outline.layout.steps, old outline.layout.steps)
   claim if fails { identical(outline, old outline) }
 
