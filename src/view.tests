@@ -3,6 +3,7 @@ import io
 import system { FakeDisk }
 import extra/tui
 import ./analysis { Analysis }
+import ./blocks { Mistake }
 import ./plan
 import ./plan_file { PlanFile }
 
@@ -156,6 +157,88 @@ test "a move that changes what a step reads is flagged, though the final labels 
   expect Desk.new(text.replace(";", "\n"))
     .press("jjJ")
     .contains("Flagged: “R” reads /f as v2 (1 B) instead of v1 (1 B).")
+}
+
+// A plan in which Build reads a folder that two steps fill. Each of these parts is a layer.
+const copy_app = "step Copy the app\ntakes 2s\nreads src\nadds /app 4MB"
+
+const install =
+  "step Install packages\ntakes 90s\nreads package-lock.json\nadds /app/node_modules 200MB"
+
+const build = "step Build\ntakes 60s\nreads /app\nadds /app/dist 10MB"
+const write_config = "step Write config\ntakes 1s\nadds /app/config.yml 1kB"
+const remove_packages = "step Remove packages\ntakes 1s\ndeletes /app/node_modules"
+
+fn app_plan(layers: [Str]) -> Text {
+  layers.join("\nlayer\n") + "\npatch Update a package\nchanges package-lock.json\n"
+}
+
+fn app_desk(layers: [Str], on_row: Str) -> Desk {
+  var desk = Desk.new(app_plan(layers))
+  desk.go_to(on_row)
+  desk
+}
+
+const needs_packages = "Not moved: “Build” needs /app/node_modules, which “Install packages” makes."
+
+test "a step that reads a folder doesn't pass a step that fills it, whichever is moved" {
+  (row, key) = each(("Layer 3", "K"), ("Layer 2", "J"))
+  screen = app_desk([copy_app, install, build], row).press(key)
+  expect screen.contains(needs_packages) and screen.contains("This order 2m 30s 210.0 MB")
+}
+
+test "a step that reads a folder may join the layer that fills it, and stops there" {
+  var desk = app_desk([copy_app, install, build], "Build")
+  expect desk.press("K").contains("Layer 2 2m 30s")
+  expect desk.press("K").contains(needs_packages)
+}
+
+test "a folder that's read needs no adds line of its own" {
+  copy_source = copy_app.replace("/app", "/app/src")
+  expect app_desk([copy_source, install, build], "Layer 3").press("K").contains(needs_packages)
+}
+
+test "reading a folder doesn't cover a name that merely starts alike" {
+  fill_cache = install.replace("/app/node_modules", "/app-cache")
+  var desk = app_desk([copy_app, fill_cache, build], "Layer 3")
+  expect desk.press("K").contains("This order 1m 30s 200.0 MB") and desk.app.changes.count() == 0
+}
+
+test "a move that puts a further file in a folder that's read is flagged once" {
+  reader = build.replace("reads /app", each("reads /app", "reads /app /app/"))
+  var desk = app_desk([copy_app, install, reader, write_config], "Layer 4")
+  expect desk.press("K").contains("Flagged: “Build” now also reads /app/config.yml.")
+  expect desk.app.changes.count() == 1
+  expect desk.press("s").contains("Save an order with flags?")
+  _ = desk.press(escape)
+  expect desk.press("u").contains("Back as listed: “Build” no longer reads /app/config.yml.")
+  expect desk.app.changes.count() == 0
+}
+
+test "a file in a folder isn't deleted before a step that finds it there" {
+  expect app_desk([copy_app, install, build, remove_packages], "Layer 4")
+    .press("K")
+    .contains("Not moved: /app/node_modules would be deleted before “Build” reads it.")
+}
+
+test "a step that reads a folder may move above a deletion in it, and that's flagged" {
+  var desk = app_desk([copy_app, install, remove_packages, build], "Layer 4")
+  expect desk.press("K").contains("Flagged: “Build” now also reads /app/node_modules.")
+  expect desk.app.changes.count() == 1
+}
+
+fn mistake_in(layers: [Str]) -> Text {
+  _ = plan.parse(app_plan(layers)) catch Mistake(found) { return "{found.line}: {found.message}" }
+  "none"
+}
+
+test "a plan doesn't open if a path that's read covers no file by then" {
+  expect mistake_in([build, copy_app, install])
+    == "1: /app isn't in the image when this step reads it"
+
+  path = each("/ap", "/app/package.json")
+  expect mistake_in([copy_app, install, build.replace("reads /app", "reads {path}")])
+    == "13: no step adds {path}"
 }
 
 fn saved() -> Text { io.read_text("web.plan") }
