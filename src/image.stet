@@ -1,4 +1,5 @@
 // The steps of a build, and the files that they leave in the image.
+import ./paths { covers }
 
 // A file with no label is known by the step that made it, so two such files are never taken for
 // the same.
@@ -12,7 +13,8 @@ pub type Files = Map<Text, Content>
 pub data Step {
   name: Text,
   ms: Size,
-  // The files that it reads in the image, which earlier steps have to make.
+  // The paths that it reads in the image. Each is a file or a folder, which earlier steps have to
+  // make or fill.
   needs: List<Text> = [],
   // The files that it reads outside the image, such as source code.
   sources: List<Text> = [],
@@ -61,13 +63,23 @@ pub fn files_after(steps: [Frozen<Step>]) -> Files {
   files
 }
 
-// The step at position `at` reads `path`, which isn't there by then.
+// The step at this position reads this file, by name or through a folder, and it's there by then.
+pub spec fn finds(steps: [Frozen<Step>], at: Int, file: Text) -> Bool {
+  (any path in steps[at].needs { covers(path, file) })
+    and content_after(steps[..at], file) is not none
+}
+
+// The step at position `at` reads `path`, which covers no file by then.
 pub data UnmetNeed { at: Size, path: Text }
 
-// Every step finds each file that it needs.
+// Every step finds a file at each path that it reads.
 pub spec fn can_build(steps: [Frozen<Step>]) -> Bool {
   every at in 0..steps.size {
-    every path in steps[at].needs { content_after(steps[..at], path) is not none }
+    every path in steps[at].needs {
+      any file: Text {
+        covers(path, file) and content_after(steps[..at], file) is not none
+      }
+    }
   }
 }
 

@@ -56,6 +56,17 @@ pub fn Layout.steps_in(self, layer: Layer) -> [Frozen<Step>] { @steps[layer.star
 pub data Swap { start: Size, middle: Size, end: Size, moves_layers: Bool = false }
   where start < middle < end
 
+// Returns where the step at this position goes.
+pub fn Swap.destination(self, at: Size) -> Size {
+  if @start <= at < @middle {
+    at + @end - @middle
+  } else if @middle <= at < @end {
+    at - @middle + @start
+  } else {
+    at
+  }
+}
+
 pub fn Layout.swapped(self, swap: Swap) -> Layout {
   require swap.end <= @steps.size
   require not swap.moves_layers or @opens_layer[swap.middle]

@@ -1,13 +1,35 @@
 // Compares the program, from a plan's text to its totals, with a slow model that's written from the
 // spec's words and uses none of the program's rules.
 import ./analysis { Analysis }
+import ./blocks { Mistake }
 import ./changes
-import ./moves { Move }
+import ./moves { Move, NoMove }
+import ./outline { Refusal }
 import ./plan { Plan }
 
-// With so few files, steps often meet on one. `a` is the private one.
-type File = a | b | c
-type Action = reads(File) | adds(File, u8) | deletes(File)
+// With so few files, steps often meet on one. `key` is the private one.
+table File | path: Str {
+  key      | "/key"
+  app      | "/app"
+  one      | "/app/lib/one"
+  two      | "/app/lib/two"
+  cache    | "/app-cache"
+}
+
+// What a step may read or delete. No step adds /app/lib itself.
+type Place = file(File) | lib
+
+table files_in(place: Place) -> List<File> {
+  :file(:app) => [:app, :one, :two]
+  :file(file) => [file]
+  :lib        => [:one, :two]
+}
+
+fn Place.path(self) -> Str {
+  if self is :file(file) { file.path } else { "/app/lib" }
+}
+
+type Action = reads(Place) | adds(File, u8) | deletes(Place)
 data Sketch { opens_layer: Bool, seconds: u8, actions: List<Action> }
 data ModelStep { name: Text, seconds: Int, actions: List<Action> }
 type Layers = List<List<ModelStep>>
@@ -19,7 +41,7 @@ fn run(steps: [ModelStep]) -> Image {
   var image: Image = Map()
   for action in steps.flat_map(step => copy step.actions) {
     if action is :adds(file, size) { image[file] = size }
-    if action is :deletes(file) { image.swap_remove(file) }
+    if action is :deletes(place) { image.retain((file, _) => not files_in(place).has(file)) }
   }
 
   image
@@ -29,35 +51,43 @@ fn flat(layers: Layers) -> List<ModelStep> { layers.flat_map(layer => copy layer
 
 fn size_of(layers: [List<ModelStep>]) -> Int { layers.sum(layer => run(layer).values().sum()) }
 
-fn ModelStep.reads(self, file: File) -> Bool { @actions.has(:reads(file)) }
+fn ModelStep.reads(self, file: File) -> Bool {
+  @actions.any(action => action is :reads(place) and files_in(place).has(file))
+}
 
 fn ModelStep.writes(self, file: File) -> Bool {
-  @actions.any(action => action is :adds(written, _) | :deletes(written) and written == file)
+  @actions.any(action => match action {
+    :reads(_) => false
+    :adds(added, _) => added == file
+    :deletes(place) => files_in(place).has(file)
+  })
 }
 
-// What each step finds in the files that it reads, sorted so that two orders can be compared.
-fn readings(steps: [ModelStep]) -> List<(Text, Int, Int)> {
-  var found = List<(Text, Int, Int)>()
-  for at, step in steps {
-    for file in File.all {
-      if step.reads(file) {
-        found.push((step.name, Int(file), run(steps[..at]).get(file) else -1))
-      }
-    }
-  }
+fn position(steps: [ModelStep], step: ModelStep) -> Size { steps.find(step) else panic("lost") }
 
-  found.sorted()
+// The files that this step finds when it reads.
+fn reading(steps: [ModelStep], reader: ModelStep) -> Image {
+  var image = run(steps[..position(steps, reader)])
+  image.retain((file, _) => reader.reads(file))
+  image
 }
 
-// The first step adds every file. A read of a file that has since been deleted is left out, as the
-// program refuses such a plan.
-fn build(sketches: [Sketch]) -> Layers {
-  base = ModelStep { name: "S", seconds: 1, actions: File.all.map(file => Action.adds(file, 1)) }
-  var layers: Layers = [[base]]
+fn is_unmet(action: Action, present: Image) -> Bool {
+  action is :reads(place) and not files_in(place).any(file => present.has(file))
+}
+
+// The first step adds every file, so that all are listed, and then deletes those that are `absent`.
+fn base_step(absent: [Place]) -> ModelStep {
+  additions = File.all.map(file => Action.adds(file, 1))
+  ModelStep { name: "S", seconds: 1, actions: additions + absent.map(each => Action.deletes(each)) }
+}
+
+// A read that would find no file is left out, as the program refuses such a plan.
+fn build(absent: [Place], sketches: [Sketch]) -> Layers {
+  var layers: Layers = [[base_step(absent)]]
   for i, sketch in sketches {
     present = run(flat(layers))
-    actions =
-      sketch.actions.filter(action => not (action is :reads(file) and not present.has(file)))
+    actions = sketch.actions.filter(action => not is_unmet(action, present))
     if sketch.opens_layer { layers.push([]) }
     layers[layers.size - 1].push(ModelStep { name: "S{i}", seconds: sketch.seconds, actions })
   }
@@ -67,16 +97,16 @@ fn build(sketches: [Sketch]) -> Layers {
 
 // The history has one update for each step.
 fn text_of(layers: Layers) -> Text {
-  var text = "private /a\n"
+  var text = "private /key\n"
   for layer in layers {
     text.add("layer\n")
     for step in layer {
       text.add("update U\nreruns {step.name}\nstep {step.name}\ntakes {step.seconds}s\n")
       for action in step.actions {
         text.add(match action {
-          :reads(file) => "reads /{file.name}\n"
-          :adds(file, size) => "adds /{file.name} {size} v{size}\n"
-          :deletes(file) => "deletes /{file.name}\n"
+          :reads(place) => "reads {place.path()}\n"
+          :adds(file, size) => "adds {file.path} {size} v{size}\n"
+          :deletes(place) => "deletes {place.path()}\n"
         })
       }
     }
@@ -108,42 +138,119 @@ fn expect_totals(revised: Plan, layers: Layers) {
   totals = Analysis.new(revised.outline.layout, revised).totals
   expect (totals.history.ms, totals.history.bytes) == (seconds * 1000, downloaded)
   expect (totals.image_bytes, totals.lingering_bytes) == (size_of(layers), lingering)
-  expect totals.exposed_files == if layers.any(layer => run(layer).has(:a)) { 1 } else { 0 }
+  expect totals.exposed_files == if layers.any(layer => run(layer).has(:key)) { 1 } else { 0 }
 }
 
-fn expect_makers_stay_first(before: [ModelStep], after: [ModelStep]) {
+// Every reason to refuse a change from one order to the other.
+fn refusals(before: [ModelStep], after: [ModelStep]) -> List<Refusal> {
+  var reasons = List<Refusal>()
   for at, reader in before {
-    for maker in before[..at] {
-      if File.all.any(file => reader.reads(file) and run([maker]).has(file)) {
-        expect (after.find(maker) else panic("lost")) < (after.find(reader) else panic("lost"))
+    (had, has) = (reading(before, reader), reading(after, reader))
+    passed = before[..at].filter(step => position(after, step) > position(after, reader))
+    for file in File.all.filter(file => had.has(file) or has.has(file)) {
+      if not has.has(file) { reasons.push(:after_deletion(reader.name, file.path)) }
+      for maker in passed.filter(step => run([step]).has(file)) {
+        reasons.push(:before_maker(reader.name, maker.name, file.path))
       }
     }
+  }
+
+  reasons
+}
+
+fn expect_flags(earlier: Plan, later: Plan, steps: [ModelStep]) {
+  (before, after) = (flat(layers_of(earlier, steps)), flat(layers_of(later, steps)))
+  var wanted = List<Text>()
+  for reader in steps {
+    (had, has) = (reading(before, reader), reading(after, reader))
+    for file in File.all.filter(file => had.get(file) != has.get(file)) {
+      wanted.push("{reader.name} {file.path} {had.get(file) else -1} {has.get(file) else -1}")
+    }
+  }
+
+  flagged = changes.between(earlier.outline.layout.steps, later.outline.layout.steps)
+  inputs = flagged.inputs.map(change => {
+    changes.Difference { path, before: had, after: has } = change.difference
+    "{change.reader} {path} {had?.bytes else -1} {has?.bytes else -1}"
+  })
+
+  expect inputs.sorted() == wanted.sorted()
+  expect flagged.files.is_empty() == (run(before) == run(after))
+}
+
+// Where a move would put the steps, if nothing could refuse it.
+fn proposal(layers: Layers, move: Move, row: moves.Row) -> Layers {
+  bare = layers.map(layer => layer.map(step => ModelStep { ..step, actions: [] }))
+  var free = plan.parse(text_of(bare).trim_prefix("private /key"))
+  _ = moves.make(edit free.outline, move, row)
+  layers_of(free, flat(layers))
+}
+
+fn expect_moves(listed: Layers, attempts: [(Move, u8)]) {
+  (opened, steps) = (plan.parse(text_of(listed)), flat(listed))
+  expect layers_of(opened, steps) == listed
+  expect_totals(opened, listed)
+
+  var revised = copy opened
+  for (move, choice) in attempts {
+    previous = copy revised
+    rows = moves.rows(revised.outline.layout)
+    row = rows[choice % rows.size]
+    layers = proposal(layers_of(previous, steps), move, row) catch NoMove(_) { continue }
+    reasons = refusals(flat(layers_of(previous, steps)), flat(layers))
+    _ = moves.make(edit revised.outline, move, row) catch Refusal(reason) {
+      expect reasons.has(reason) and revised == previous
+      continue
+    }
+
+    expect reasons == []
+    expect layers_of(revised, steps) == layers
+    expect_totals(revised, layers)
+    expect plan.parse(revised.text()).outline == revised.outline
+
+    // The move, its undoing, and all the moves so far.
+    expect_flags(previous, revised, steps)
+    expect_flags(revised, previous, steps)
+    expect_flags(opened, revised, steps)
   }
 }
 
 test "moves, totals, flags and saving agree with the model" (
+  absent: List<Place>,
   sketches: List<Sketch>,
   attempts: List<(Move, u8)>,
 ) {
-  listed = build(sketches.first_items(8))
-  var revised = plan.parse(text_of(listed))
-  expect layers_of(revised, flat(listed)) == listed
-  expect_totals(revised, listed)
+  expect_moves(build(absent.first_items(2), sketches.first_items(8)), attempts.first_items(20))
+}
 
-  for (move, choice) in attempts.first_items(20) {
-    previous = copy revised
-    rows = moves.rows(revised.outline.layout)
-    _ = moves.make(edit revised.outline, move, rows[choice % rows.size]) catch _ { continue }
+// Drawn plans seldom have several steps meet on one file in a folder, so these all do.
+test "every small plan around one folder agrees with the model" {
+  actions: List<Action> = [:reads(:file(:app)), :adds(:one, 1), :adds(:one, 2), :deletes(:lib)]
+  absent: List<Place> = each([], [:file(:one)])
+  second_layer_at = each(1, 2)
+  sketches = List.filled_by(4, i => Sketch {
+    opens_layer: i == 0 or i == second_layer_at or i == 3,
+    seconds: 1,
+    actions: [actions[each(0..actions.size)]],
+  })
 
-    layers = layers_of(revised, flat(listed))
-    (before, after) = (flat(layers_of(previous, flat(listed))), flat(layers))
-    expect_totals(revised, layers)
-    expect_makers_stay_first(before, after)
-    expect readings(after).all(((_, _, size)) => size >= 0)
+  // This raises the second of those layers above the first.
+  expect_moves(build(absent, sketches), [(:up, u8(3 + second_layer_at))])
+}
 
-    flagged = changes.between(previous.outline.layout.steps, revised.outline.layout.steps)
-    expect flagged.files.is_empty() == (run(before) == run(after))
-    expect flagged.inputs.is_empty() == (readings(before) == readings(after))
-    expect plan.parse(revised.text()).outline == revised.outline
+test "a plan opens just when each path that's read covers a file by then" (
+  absent: List<Place>,
+  actions: List<List<Action>>,
+) {
+  var steps: List<ModelStep> = [base_step(absent.first_items(2))], can_be_built = true
+  for i, own in actions.first_items(3) {
+    if own.any(action => is_unmet(action, run(steps))) { can_be_built = false }
+    steps.push(ModelStep { name: "S{i}", seconds: 1, actions: own })
+  }
+
+  if can_be_built {
+    expect plan.parse(text_of([steps])) succeeds
+  } else {
+    expect plan.parse(text_of([steps])) fails Mistake { .. }
   }
 }

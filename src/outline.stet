@@ -1,9 +1,9 @@
 // A layout that can be built, and the only ways to change one.
-import ./image { Step, can_build }
+import ./image { Step, can_build, finds }
 import ./layout { Layout, Swap }
 
 pub type Outline { pub readonly layout: Layout }
-  // Every step finds the files that it reads.
+  // Every step finds a file at each path that it reads.
   claim can_build(@layout.steps)
   // No step is lost, repeated or altered.
   claim every method { is_permutation(@layout.steps, old @layout.steps) }
@@ -22,18 +22,26 @@ pub type Refusal =
   | before_maker(reader: Text, maker: Text, path: Text)
   | after_deletion(reader: Text, path: Text)
 
-// One of the `makers` adds a file that one of the `readers` needs.
-spec fn supplies(makers: [Frozen<Step>], readers: [Frozen<Step>]) -> Bool {
-  any reader in readers {
-    any path in reader.needs {
-      any maker in makers { maker.adds.has(path) }
+// A step goes above one that makes a file it reads, in either its old place or its new one.
+spec fn passes_maker(was: [Frozen<Step>], wanted: [Frozen<Step>], swap: Swap) -> Bool {
+  any at in swap.middle..swap.end {
+    any file: Text {
+      (finds(was, at, file) or finds(wanted, swap.destination(at), file))
+        and any maker in was[swap.start..swap.middle] { maker.adds.has(file) }
+    }
+  }
+}
+
+// A step, whether it moves or not, no longer finds a file that it did.
+spec fn loses_file(was: [Frozen<Step>], wanted: [Frozen<Step>], swap: Swap) -> Bool {
+  any at in 0..was.size {
+    any file: Text {
+      finds(was, at, file) and not finds(wanted, swap.destination(at), file)
     }
   }
 }
 
 fn find_supply(makers: [Frozen<Step>], readers: [Frozen<Step>]) -> Refusal? {
-  claim (result is not none) == supplies(makers, readers)
-
   for reader in readers {
     for path in reader.needs {
       if makers.last_where(maker => maker.adds.has(path)) is some(maker) {
@@ -56,8 +64,9 @@ pub fn Outline.swap(edit self, swap: Swap) {
   spec wanted = was[..swap.start] + raised + lowered + was[swap.end..]
 
   // It's refused just when a step would pass one that supplies it, or would miss a file.
-  claim fails == (supplies(lowered, raised) or not can_build(wanted))
+  claim fails == (passes_maker(was, wanted, swap) or loses_file(was, wanted, swap))
   claim if succeeds { identical(@layout.steps, wanted) }
+  claim every at in 0..was.size { identical(wanted[swap.destination(at)], was[at]) }
   claim if fails { identical(self, old self) }
 
   steps = @layout.steps

@@ -11,6 +11,14 @@ pub fn normalize(written: Str) -> Text? {
   if is_in_image(written) { "/{names.join("/")}" } else { names.join("/") }
 }
 
+// Only whole names count, so /app-cache isn't inside /app.
+spec fn is_inside(file: [u8], folder: [u8]) -> Bool {
+  file.size > folder.size and file.starts_with(folder) and file[folder.size] == '/'
+}
+
+// A path stands for itself and for all that's inside it.
+pub spec fn covers(path: Str, file: Str) -> Bool { file == path or is_inside(file, path) }
+
 // A set of paths that can be searched by folder.
 pub type Index { sorted: List<Text> }
 
