@@ -79,16 +79,20 @@ update Release 4.1
 - A path that starts with `/` is in the image. Any other is a source, such as your code. Put quotes
   around one that has spaces.
 - `adds` takes a path, a size and perhaps a version. One line may stand for a whole folder.
-- A step reads first, and then adds and deletes in the order written. It reads a file in the image
-  by the same path that added it. In `deletes`, `private` and `changes`, a folder covers all that's
-  listed inside it.
+- A step reads first, and then adds and deletes in the order written.
+- In `reads`, `deletes`, `private` and `changes`, a folder covers all that's listed inside it. Only
+  whole names count, so `/app` doesn't cover `/app-cache`.
+- A step reads the files that are there when it runs. Each path that it reads in the image has to
+  cover at least one by then, but a folder needs no `adds` line of its own.
 - A `patch` is a security patch, and an `update` is anything else. `changes` reruns the steps that
   add that file or read that source, and `reruns` names one step.
 
 ## What's proved
 For the steps as they were read from the plan:
-- In every order that's accepted, each step finds the files that it reads. Steps are refused a change
-  of places just when one would pass a step that makes a file it needs, or would miss a file.
+- A step reads a file by name or through a folder. Steps as listed are accepted just when each path
+  that's read covers a file by then, and that holds after every move.
+- Steps are refused a change of places just when one would go above a step that makes a file it
+  reads, in its old place or its new one, or when any step would no longer find a file that it did.
 - No move loses, repeats or alters a step, and a refused move changes nothing.
 - Every step is in exactly one layer. A layer ships just what its own steps leave, and its size
   counts all of that, whatever later layers delete. A file is found to linger just when a later
@@ -101,10 +105,10 @@ For the steps as they were read from the plan:
 
 ## What's only tested
 Reading the plan is only tested, and that includes which files are private and which steps an update
-changes. So are which move a key makes, the totals over the history, the size of what lingers, the
-flags on what a step reads, and the screen that shows all of these, along with undo, editing and
-saving. Moves, totals and flags are compared with a slow model, and saving is tried with crashes, a
-full disk and two copies at once.
+changes. So are which move a key makes, the names in a refusal, the totals over the history, the size
+of what lingers, the flags on what a step reads, and the screen that shows all of these, along with
+undo, editing and saving. Moves, refusals, totals and flags are compared with a slow model, and saving
+is tried with crashes, a full disk and two copies at once.
 
 A plan of 500 steps, 100,000 files and 5,000 patches opens in about 0.4 s, and a move takes about
 0.2 s.

@@ -30,6 +30,22 @@ pub type Steps = List<Frozen<Step>>
 
 pub fn build_ms(steps: [Frozen<Step>]) -> Int { steps.sum(step => step.ms) }
 
+pub fn added_files(steps: [Frozen<Step>]) -> List<Text> {
+  claim every file: Text {
+    result.has(file) == any step in steps { step.adds.has(file) }
+  }
+
+  steps.flat_map(step => step.adds.keys())
+}
+
+pub fn deleted_files(steps: [Frozen<Step>]) -> List<Text> {
+  claim every file: Text {
+    result.has(file) == any step in steps { step.deletes.has(file) }
+  }
+
+  steps.flat_map(step => step.deletes.keys())
+}
+
 // What's at this path after these steps. The last one that adds or deletes it decides.
 pub spec fn content_after(steps: [Frozen<Step>], path: Text) -> Content? {
   last = steps.last() else return none
@@ -63,10 +79,14 @@ pub fn files_after(steps: [Frozen<Step>]) -> Files {
   files
 }
 
-// The step at this position reads this file, by name or through a folder, and it's there by then.
+// The step reads this file, by name or through a folder, if it's there.
+pub spec fn looks_for(step: Step, file: Text) -> Bool {
+  any path in step.needs { covers(path, file) }
+}
+
+// The step at this position reads this file, which is there by then.
 pub spec fn finds(steps: [Frozen<Step>], at: Int, file: Text) -> Bool {
-  (any path in steps[at].needs { covers(path, file) })
-    and content_after(steps[..at], file) is not none
+  looks_for(steps[at].value, file) and content_after(steps[..at], file) is not none
 }
 
 // The step at position `at` reads `path`, which covers no file by then.
@@ -86,12 +106,18 @@ pub spec fn can_build(steps: [Frozen<Step>]) -> Bool {
 pub fn first_unmet_need(steps: [Frozen<Step>]) -> UnmetNeed? {
   claim (result is none) == can_build(steps)
 
+  added = paths.Index.new(added_files(steps))
   var files: Files = Map()
   for at, step in steps {
     invariant every path: Text { files.get(path) == content_after(steps[..at], path) }
+    invariant every path: Text {
+      if files.has(path) { added.holds(path) }
+    }
 
-    if step.needs.first_where(path => not files.has(path)) is some(path) {
-      return UnmetNeed { at, path }
+    for path in step.needs {
+      if not files.has(path) and not added.inside(path).any(file => files.has(file)) {
+        return UnmetNeed { at, path }
+      }
     }
 
     apply(edit files, step.value)
@@ -100,14 +126,65 @@ pub fn first_unmet_need(steps: [Frozen<Step>]) -> UnmetNeed? {
   none
 }
 
-// Returns the files that each step finds when it reads, by the step's name.
-pub fn inputs(steps: [Frozen<Step>]) -> Map<Text, Files> {
-  var files: Files = Map(), found = Map<Text, Files>()
-  for step in steps {
-    found[step.name] =
-      Map.of_pairs(step.needs.filter_map(path => (copy path, copy try files.get(path))))
-    apply(edit files, step.value)
+// A step, by its name, and a file that it looks for.
+pub data Reading { reader: Text, file: Text }
+
+pub spec fn is_faulty(
+  readers: [Frozen<Step>],
+  before: [Frozen<Step>],
+  after: [Frozen<Step>],
+  is_fault: fn(Bool, Bool) -> Bool,
+  at: Int,
+  file: Text,
+) -> Bool {
+  looks_for(readers[at].value, file)
+    and is_fault(
+      content_after(before + readers[..at], file) is not none,
+      content_after(after + readers[..at], file) is not none,
+    )
+}
+
+// Runs the `readers` after each of two lists of steps. Returns the first of the `suspects` that one
+// of them looks for and that `is_fault` accepts, given whether it's there in each run.
+pub fn find_faulty_reading(
+  readers: [Frozen<Step>],
+  before: [Frozen<Step>],
+  after: [Frozen<Step>],
+  take suspects: List<Text>,
+  is_fault: fn(Bool, Bool) -> Bool,
+) -> Reading? {
+  claim (result is not none) == any at in 0..readers.size {
+    any file in old suspects { is_faulty(readers, before, after, is_fault, at, file) }
   }
 
-  found
+  index = paths.Index.new(suspects)
+
+  // Most moves have nothing to do with what's read, and needn't build either image.
+  if not readers.any(reader => reader.needs.any(path => index.has_within(path))) { return none }
+
+  var had = files_after(before), has = files_after(after)
+  for at, reader in readers {
+    invariant every file: Text { had.get(file) == content_after(before + readers[..at], file) }
+    invariant every file: Text { has.get(file) == content_after(after + readers[..at], file) }
+    invariant every done in 0..at {
+      every file: Text {
+        not (index.holds(file) and is_faulty(readers, before, after, is_fault, done, file))
+      }
+    }
+
+    looked_for = reader.needs.flat_map(path => index.within(path))
+    prove every file: Text {
+      looked_for.has(file) == (index.holds(file) and looks_for(reader.value, file))
+    }
+
+    if looked_for.first_where(file => is_fault(had.has(file), has.has(file))) is some(file) {
+      prove is_faulty(readers, before, after, is_fault, at, file)
+      return Reading { reader: reader.name, file }
+    }
+
+    apply(edit had, reader.value)
+    apply(edit has, reader.value)
+  }
+
+  none
 }

@@ -56,8 +56,8 @@ pub fn Layout.steps_in(self, layer: Layer) -> [Frozen<Step>] { @steps[layer.star
 pub data Swap { start: Size, middle: Size, end: Size, moves_layers: Bool = false }
   where start < middle < end
 
-// Returns where the step at this position goes.
-pub fn Swap.destination(self, at: Size) -> Size {
+// Where the step at this position goes.
+pub spec fn Swap.destination(self, at: Int) -> Int {
   if @start <= at < @middle {
     at + @end - @middle
   } else if @middle <= at < @end {
@@ -70,6 +70,8 @@ pub fn Swap.destination(self, at: Size) -> Size {
 pub fn Layout.swapped(self, swap: Swap) -> Layout {
   require swap.end <= @steps.size
   require not swap.moves_layers or @opens_layer[swap.middle]
+
+  claim every at, step in @steps { identical(result.steps[swap.destination(at)], step) }
 
   Layout {
     steps: swap.apply_to(@steps),

@@ -1,6 +1,8 @@
 // A layout that can be built, and the only ways to change one.
-import ./image { Step, can_build, finds }
+import ./image { Step, can_build, content_after, finds }
 import ./layout { Layout, Swap }
+
+part proofs/outline
 
 pub type Outline { pub readonly layout: Layout }
   // Every step finds a file at each path that it reads.
@@ -22,35 +24,84 @@ pub type Refusal =
   | before_maker(reader: Text, maker: Text, path: Text)
   | after_deletion(reader: Text, path: Text)
 
+spec fn reordered(was: [Frozen<Step>], swap: Swap) -> [Frozen<Step>] {
+  Swap { start, middle, end, .. } = swap
+  was[..start] + was[middle..end] + was[start..middle] + was[end..]
+}
+
 // A step goes above one that makes a file it reads, in either its old place or its new one.
-spec fn passes_maker(was: [Frozen<Step>], wanted: [Frozen<Step>], swap: Swap) -> Bool {
+spec fn passes_maker(was: [Frozen<Step>], swap: Swap) -> Bool {
   any at in swap.middle..swap.end {
     any file: Text {
-      (finds(was, at, file) or finds(wanted, swap.destination(at), file))
+      (finds(was, at, file) or finds(reordered(was, swap), swap.destination(at), file))
         and any maker in was[swap.start..swap.middle] { maker.adds.has(file) }
     }
   }
 }
 
 // A step, whether it moves or not, no longer finds a file that it did.
-spec fn loses_file(was: [Frozen<Step>], wanted: [Frozen<Step>], swap: Swap) -> Bool {
+spec fn loses_file(was: [Frozen<Step>], swap: Swap) -> Bool {
   any at in 0..was.size {
     any file: Text {
-      finds(was, at, file) and not finds(wanted, swap.destination(at), file)
+      finds(was, at, file) and not finds(reordered(was, swap), swap.destination(at), file)
     }
   }
 }
 
-fn find_supply(makers: [Frozen<Step>], readers: [Frozen<Step>]) -> Refusal? {
-  for reader in readers {
-    for path in reader.needs {
-      if makers.last_where(maker => maker.adds.has(path)) is some(maker) {
-        return :before_maker(reader.name, maker.name, path)
-      }
-    }
+fn find_passed_maker(was: [Frozen<Step>], swap: Swap) -> Refusal? {
+  proved require swap.end <= was.size
+
+  claim (result is not none) == passes_maker(was, swap)
+
+  Swap { start, middle, end, .. } = swap
+  lowered = was[start..middle]
+  found = try image.find_faulty_reading(
+    was[middle..end],
+    was[..middle],
+    was[..start],
+    image.added_files(lowered),
+    (had, has) => had or has,
+  )
+
+  maker =
+    lowered.last_where(step => step.adds.has(found.file)) else panic("each suspect has a maker")
+  :before_maker(found.reader, maker.name, found.file)
+}
+
+// A raised step can only lose a file by passing its maker, so this looks at the others.
+fn find_lost_file(was: [Frozen<Step>], wanted: [Frozen<Step>], swap: Swap) -> Refusal? {
+  proved require swap.end <= was.size and identical(wanted, reordered(was, swap))
+  proved require not passes_maker(was, swap)
+
+  claim (result is not none) == loses_file(was, swap)
+
+  Swap { start, middle, end, .. } = swap
+  (lowered, raised) = (was[start..middle], was[middle..end])
+  restored = Set.of(image.added_files(raised))
+  prove every at in 0..was.size {
+    every file: Text { is_loss_explained(was, swap, at, file) }
+  } by {
+    explain_loss(was, swap, at, file)
   }
 
-  none
+  // A lowered step now follows the raised steps' deletions. A later step loses a file only if the
+  // raised steps were putting it back.
+  found = image.find_faulty_reading(
+    lowered,
+    was[..start],
+    wanted[..start + raised.size],
+    image.deleted_files(raised),
+    (had, has) => had and not has,
+  )
+    else try image.find_faulty_reading(
+      was[end..],
+      was[..end],
+      wanted[..end],
+      image.deleted_files(lowered).filter(file => restored.has(file)),
+      (had, has) => had and not has,
+    )
+
+  :after_deletion(found.reader, found.file)
 }
 
 // Fails with a `Refusal`.
@@ -59,25 +110,15 @@ pub fn Outline.swap(edit self, swap: Swap) {
   require not swap.moves_layers or @layout.opens_layer[swap.middle]
 
   spec was = old @layout.steps
-  spec lowered = was[swap.start..swap.middle]
-  spec raised = was[swap.middle..swap.end]
-  spec wanted = was[..swap.start] + raised + lowered + was[swap.end..]
 
   // It's refused just when a step would pass one that supplies it, or would miss a file.
-  claim fails == (passes_maker(was, wanted, swap) or loses_file(was, wanted, swap))
-  claim if succeeds { identical(@layout.steps, wanted) }
-  claim every at in 0..was.size { identical(wanted[swap.destination(at)], was[at]) }
+  claim fails == (passes_maker(was, swap) or loses_file(was, swap))
+  claim if succeeds { identical(@layout.steps, reordered(was, swap)) }
   claim if fails { identical(self, old self) }
 
-  steps = @layout.steps
-  if find_supply(steps[swap.start..swap.middle], steps[swap.middle..swap.end]) is some(refusal) {
-    fail refusal
-  }
-
   proposed = @layout.swapped(swap)
-  if image.first_unmet_need(proposed.steps) is some(need) {
-    fail Refusal.after_deletion(proposed.steps[need.at].name, need.path)
-  }
+  if find_passed_maker(@layout.steps, swap) is some(refusal) { fail refusal }
+  if find_lost_file(@layout.steps, proposed.steps, swap) is some(refusal) { fail refusal }
 
   @layout = proposed
 }

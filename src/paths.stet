@@ -12,7 +12,7 @@ pub fn normalize(written: Str) -> Text? {
 }
 
 // Only whole names count, so /app-cache isn't inside /app.
-spec fn is_inside(file: [u8], folder: [u8]) -> Bool {
+pub spec fn is_inside(file: [u8], folder: [u8]) -> Bool {
   file.size > folder.size and file.starts_with(folder) and file[folder.size] == '/'
 }
 
@@ -21,22 +21,67 @@ pub spec fn covers(path: Str, file: Str) -> Bool { file == path or is_inside(fil
 
 // A set of paths that can be searched by folder.
 pub type Index { sorted: List<Text> }
+  claim @sorted.is_sorted()
+
+pub spec fn Index.holds(self, path: Text) -> Bool { @sorted.has(path) }
 
 pub fn Index.new(take paths: List<Text>) -> Index {
+  claim every path: Text { result.holds(path) == (old paths).has(path) }
+
   paths.sort()
   paths.dedup()
   Index { sorted: paths }
 }
 
-fn Index.position(self, path: Str) -> Size { @sorted.partition_point(each => each < path) }
+fn Index.position(self, path: Str) -> Size {
+  claim result <= @sorted.size
+  claim every at in 0..@sorted.size { (at < result) == (@sorted[at] < path) }
 
-pub fn Index.has(self, path: Str) -> Bool { @sorted.get(@position(path)) == path }
+  @sorted.partition_point(each => each < path)
+}
+
+pub fn Index.has(self, path: Str) -> Bool {
+  claim result == any each in @sorted { each == path }
+
+  @sorted.get(@position(path)) == path
+}
 
 // Returns the path itself, if it's here, and all that are inside it.
 pub fn Index.within(self, path: Str) -> List<Text> {
+  claim every file: Text { result.has(file) == (@holds(file) and covers(path, file)) }
+
+  if @has(path) { [copy path] + @inside(path) } else { copy @inside(path) }
+}
+
+pub fn Index.has_within(self, path: Str) -> Bool {
+  claim result == any file: Text { @holds(file) and covers(path, file) }
+
+  @has(path) or not @inside(path).is_empty()
+}
+
+pub fn Index.inside(self, folder: Str) -> [Text] {
+  claim every file in result { @holds(file) and is_inside(file, folder) }
+  claim every file: Text {
+    if @holds(file) and is_inside(file, folder) { result.has(file) }
+  }
+
   // The character after / is 0.
-  inside = @sorted[@position("{path}/")..@position("{path}0")]
-  if @has(path) { [copy path] + inside } else { copy inside }
+  (low, high) = ("{folder}/", "{folder}0")
+  prove every file in @sorted { (not file < low and file < high) == is_inside(file, folder) } by {
+    sorts_together(file.bytes, folder.bytes)
+  }
+
+  @sorted[@position(low)..@position(high)]
+}
+
+proof fn sorts_together(file: [u8], folder: [u8]) {
+  claim is_inside(file, folder) == (not file.less(folder + ['/']) and file.less(folder + ['0']))
+
+  if folder.size > 0 and file.size > 0 {
+    sorts_together(file[1..], folder[1..])
+    prove (folder + ['/'])[1..] == folder[1..] + ['/']
+    prove (folder + ['0'])[1..] == folder[1..] + ['0']
+  }
 }
 
 // Returns the paths here that are folders above this one.

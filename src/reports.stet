@@ -157,7 +157,10 @@ fn file_change(difference: Difference) -> Text {
 }
 
 fn input_change(change: InputChange) -> Text {
-  "“{change.reader}” reads {change.difference.path} as {versions(change.difference)}"
+  InputChange { reader, difference } = change
+  if difference.before is none { return "“{reader}” now also reads {difference.path}" }
+  if difference.after is none { return "“{reader}” no longer reads {difference.path}" }
+  "“{reader}” reads {difference.path} as {versions(difference)}"
 }
 
 fn versions(difference: Difference) -> Text {

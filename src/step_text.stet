@@ -20,7 +20,7 @@ pub fn parse(block: Block, listed: paths.Index) -> Step {
           else fail line.mistake("expected a duration, such as 40s or 2m30s")
       }
       "reads" => for path in paths_on(line) {
-        if paths.is_in_image(path) and not listed.has(path) {
+        if paths.is_in_image(path) and not listed.has_within(path) {
           fail line.mistake("no step adds {path}")
         }
 

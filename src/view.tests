@@ -227,6 +227,23 @@ test "a step that reads a folder may move above a deletion in it, and that's fla
   expect desk.app.changes.count() == 1
 }
 
+test "a file that's gone before a step reads its folder doesn't hold that step back" {
+  var desk = app_desk([copy_app, "{install}\n{remove_packages}", build], "Layer 3")
+  expect desk.press("K").contains("This order 1m 31s") and desk.app.changes.count() == 0
+}
+
+test "a step doesn't pass the maker of a file that it would then read" {
+  vendored = "{copy_app}\nadds /app/node_modules 1MB"
+  screen = app_desk([vendored, "{install}\n{remove_packages}", build], "Layer 3").press("K")
+  expect screen.contains(needs_packages)
+}
+
+test "a step that doesn't move keeps the files that it finds in a folder" {
+  expect app_desk([copy_app, remove_packages, install, build], "Layer 3")
+    .press("K")
+    .contains("Not moved: /app/node_modules would be deleted before “Build” reads it.")
+}
+
 fn mistake_in(layers: [Str]) -> Text {
   _ = plan.parse(app_plan(layers)) catch Mistake(found) { return "{found.line}: {found.message}" }
   "none"

@@ -1,0 +1,85 @@
+// Why only a few files have to be looked at, to know that a swap loses none.
+part of outline
+
+spec fn adds(steps: [Frozen<Step>], file: Text) -> Bool {
+  any step in steps { step.adds.has(file) }
+}
+
+spec fn deletes(steps: [Frozen<Step>], file: Text) -> Bool {
+  any step in steps { step.deletes.has(file) }
+}
+
+proof fn one_after_another(first: [Frozen<Step>], second: [Frozen<Step>], file: Text) {
+  claim content_after(first + second, file)
+    == if adds(second, file) or deletes(second, file) {
+      content_after(second, file)
+    } else {
+      content_after(first, file)
+    }
+
+  claim if content_after(second, file) is none {
+    deletes(second, file) or not adds(second, file)
+  } else {
+    adds(second, file)
+  }
+
+  if second.size > 0 {
+    one_after_another(first, second[..second.size - 1], file)
+    prove identical(
+      (first + second)[..first.size + second.size - 1],
+      first + second[..second.size - 1],
+    )
+  }
+}
+
+spec fn is_loss_explained(was: [Frozen<Step>], swap: Swap, at: Int, file: Text) -> Bool {
+  Swap { start, middle, end, .. } = swap
+  (lowered, raised) = (was[start..middle], was[middle..end])
+  if not finds(was, at, file) or finds(reordered(was, swap), swap.destination(at), file) {
+    return true
+  }
+
+  if at < start {
+    false
+  } else if at < middle {
+    deletes(raised, file)
+  } else if at < end {
+    adds(lowered, file)
+  } else {
+    deletes(lowered, file) and adds(raised, file)
+  }
+}
+
+proof fn explain_loss(was: [Frozen<Step>], swap: Swap, at: Int, file: Text) {
+  require swap.end <= was.size and 0 <= at < was.size
+
+  claim is_loss_explained(was, swap, at, file)
+
+  Swap { start, middle, end, .. } = swap
+  (above, lowered, raised) = (was[..start], was[start..middle], was[middle..end])
+  wanted = reordered(was, swap)
+  to = swap.destination(at)
+  prove identical(wanted[to], was[at])
+  one_after_another(above, lowered, file)
+  one_after_another(above, raised, file)
+  if at < start {
+    prove identical(wanted[..to], was[..at])
+  } else if at < middle {
+    prove identical(was[..at], above + was[start..at])
+    prove identical(wanted[..to], above + raised + was[start..at])
+    one_after_another(above, was[start..at], file)
+    one_after_another(above + raised, was[start..at], file)
+  } else if at < end {
+    prove identical(was[..at], above + lowered + was[middle..at])
+    prove identical(wanted[..to], above + was[middle..at])
+    one_after_another(above, was[middle..at], file)
+    one_after_another(above + lowered, was[middle..at], file)
+  } else {
+    prove identical(was[..at], above + lowered + raised + was[end..at])
+    prove identical(wanted[..to], above + raised + lowered + was[end..at])
+    one_after_another(above + lowered, raised, file)
+    one_after_another(above + raised, lowered, file)
+    one_after_another(above + lowered + raised, was[end..at], file)
+    one_after_another(above + raised + lowered, was[end..at], file)
+  }
+}
