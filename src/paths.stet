@@ -77,11 +77,7 @@ pub fn Index.inside(self, folder: Str) -> [Text] {
 proof fn sorts_together(file: [u8], folder: [u8]) {
   claim is_inside(file, folder) == (not file.less(folder + ['/']) and file.less(folder + ['0']))
 
-  if folder.size > 0 and file.size > 0 {
-    sorts_together(file[1..], folder[1..])
-    prove (folder + ['/'])[1..] == folder[1..] + ['/']
-    prove (folder + ['0'])[1..] == folder[1..] + ['0']
-  }
+  if folder.size > 0 and file.size > 0 { sorts_together(file[1..], folder[1..]) }
 }
 
 // Returns the paths here that are folders above this one.

@@ -23,15 +23,10 @@ proof fn one_after_another(first: [Frozen<Step>], second: [Frozen<Step>], file: 
     adds(second, file)
   }
 
-  if second.size > 0 {
-    one_after_another(first, second[..second.size - 1], file)
-    prove identical(
-      (first + second)[..first.size + second.size - 1],
-      first + second[..second.size - 1],
-    )
-  }
+  if second.size > 0 { one_after_another(first, second[..second.size - 1], file) }
 }
 
+// If the step at this position loses this file, this is why.
 spec fn is_loss_explained(was: [Frozen<Step>], swap: Swap, at: Int, file: Text) -> Bool {
   Swap { start, middle, end, .. } = swap
   (lowered, raised) = (was[start..middle], was[middle..end])
@@ -57,26 +52,16 @@ proof fn explain_loss(was: [Frozen<Step>], swap: Swap, at: Int, file: Text) {
 
   Swap { start, middle, end, .. } = swap
   (above, lowered, raised) = (was[..start], was[start..middle], was[middle..end])
-  wanted = reordered(was, swap)
-  to = swap.destination(at)
-  prove identical(wanted[to], was[at])
   one_after_another(above, lowered, file)
   one_after_another(above, raised, file)
-  if at < start {
-    prove identical(wanted[..to], was[..at])
-  } else if at < middle {
-    prove identical(was[..at], above + was[start..at])
-    prove identical(wanted[..to], above + raised + was[start..at])
+  if at < start { return }
+  if at < middle {
     one_after_another(above, was[start..at], file)
     one_after_another(above + raised, was[start..at], file)
   } else if at < end {
-    prove identical(was[..at], above + lowered + was[middle..at])
-    prove identical(wanted[..to], above + was[middle..at])
     one_after_another(above, was[middle..at], file)
     one_after_another(above + lowered, was[middle..at], file)
   } else {
-    prove identical(was[..at], above + lowered + raised + was[end..at])
-    prove identical(wanted[..to], above + raised + lowered + was[end..at])
     one_after_another(above + lowered, raised, file)
     one_after_another(above + raised, lowered, file)
     one_after_another(above + lowered + raised, was[end..at], file)
