@@ -1,5 +1,5 @@
 #!/usr/bin/env python3
-"""Opens a plan of 500 steps, 100,000 files and 5,000 patches in $PROGRAM, regroups it and saves."""
+"""Opens a plan of 500 steps, 100,000 files and 5,000 patches in $PROGRAM, moves layers and saves."""
 import fcntl
 import os
 import pty
@@ -13,13 +13,15 @@ STEPS, FILES_PER_STEP, PATCHES = 500, 200, 5000
 
 def step(number):
     lines = [f"step Step {number}", "  takes 1s", f"  reads src/{number}"]
-    lines += [f"  adds /{number}/{file} 1kB" for file in range(FILES_PER_STEP)]
+    lines += [f"  adds /app/{number}/{file} 1kB" for file in range(FILES_PER_STEP)]
     if number % 2:
-        lines.append(f"  deletes /{number - 1}")
+        lines.append(f"  deletes /app/{number - 1}")
+    elif number:
+        lines.append("  reads /app")
     return "\n".join(lines)
 
 
-paragraphs = ["private /0"]
+paragraphs = ["private /app/0"]
 for number in range(STEPS):
     paragraphs += ["layer", step(number)]
 paragraphs += [f"patch {number}\n  changes src/{number % STEPS}" for number in range(PATCHES)]
@@ -45,8 +47,13 @@ try:
     # Each step is patched ten times, which rebuilds 10 * (500 + 499 + ... + 1) seconds.
     press(b"", b"347h 55m")
     press(b"2", b"5,000 security patches")
-    press(b"3", b"Private: /0/0 ")
-    press(b"jjm", b"No layer ships a private file.")
+    press(b"3", b"Private: /app/0/0 ")
+    press(b"jjjjK", "“Step 2” needs /app/1/0, which “Step 1” makes".encode())
+    # Step 3 no longer deletes Step 2's files, so they're in the final image and the 248 later
+    # readers find them. Step 2 finds those of Step 3. That's 250 * 200 flags.
+    press(b"jjK", b"and 49999 more")
+    press(b"u", b"Back as listed")
+    press(b"kkkkm", b"No layer ships a private file.")
     press(b"s", b"Saved.")
     os.write(keyboard, b"q")
     try:
