@@ -111,4 +111,5 @@ undo, editing and saving. Moves, refusals, totals and flags are compared with a 
 is tried with crashes, a full disk and two copies at once.
 
 A plan of 500 steps, 100,000 files and 5,000 patches opens in about 0.4 s, and a move takes about
-0.2 s.
+0.2 s. Flags add to that, since one is kept for each step and file. A move that puts 100,000 further
+files before 500 readers takes half a minute and 17 GB.
