@@ -3,7 +3,7 @@
 import ./analysis { Analysis }
 import ./blocks { Mistake }
 import ./changes
-import ./moves { Move, NoMove }
+import ./moves { Move, NoMove, Row }
 import ./outline { Refusal }
 import ./plan { Plan }
 
@@ -178,12 +178,51 @@ fn expect_flags(earlier: Plan, later: Plan, steps: [ModelStep]) {
   expect flagged.files.is_empty() == (run(before) == run(after))
 }
 
+// A step, or the layer that holds it.
+data Selection { step: ModelStep, is_layer: Bool }
+
+// One for each row of the outline, from the top.
+fn selections(layers: Layers) -> List<Selection> {
+  layers.flat_map(layer => {
+    [Selection { step: layer[0], is_layer: true }]
+      + layer.map(step => Selection { step, is_layer: false })
+  })
+}
+
+fn layer_of(layers: Layers, step: ModelStep) -> Size {
+  layers.find_where(layer => layer.has(step)) else panic("lost")
+}
+
+fn Selection.row_in(self, layers: Layers) -> Row {
+  if @is_layer { :layer(layer_of(layers, @step)) } else { :step(position(flat(layers), @step)) }
+}
+
+fn upside_down(layers: Layers) -> Layers { layers.reversed().map(layer => layer.reversed()) }
+
 // Where a move would put the steps, if nothing could refuse it.
-fn proposal(layers: Layers, move: Move, row: moves.Row) -> Layers {
-  bare = layers.map(layer => layer.map(step => ModelStep { ..step, actions: [] }))
-  var free = plan.parse(text_of(bare).trim_prefix("private /key"))
-  _ = moves.make(edit free.outline, move, row)
-  layers_of(free, flat(layers))
+fn proposal(layers: Layers, move: Move, selected: Selection) -> Layers {
+  index = layer_of(layers, selected.step)
+  place = position(layers[index], selected.step)
+  var next = copy layers
+  match move {
+    :up if selected.is_layer => if index > 0 { next.swap(index - 1, index) }
+    :up if place > 0 => next[index].swap(place - 1, place)
+    :up => {
+      step = next[index].remove(0)
+      if index > 0 { next[index - 1].push(step) } else { next.insert(0, [step]) }
+    }
+    :down => next = upside_down(proposal(upside_down(layers), :up, selected))
+    :split => {
+      rest = next[index].split_off(place)
+      next.insert(index + 1, rest)
+    }
+    :merge => if index > 0 {
+      merged = next.remove(index)
+      next[index - 1].append(merged)
+    }
+  }
+
+  next.filter(layer => not layer.is_empty())
 }
 
 fn expect_moves(listed: Layers, attempts: [(Move, u8)]) {
@@ -194,16 +233,25 @@ fn expect_moves(listed: Layers, attempts: [(Move, u8)]) {
   var revised = copy opened
   for (move, choice) in attempts {
     previous = copy revised
-    rows = moves.rows(revised.outline.layout)
-    row = rows[choice % rows.size]
-    layers = proposal(layers_of(previous, steps), move, row) catch NoMove(_) { continue }
-    reasons = refusals(flat(layers_of(previous, steps)), flat(layers))
-    _ = moves.make(edit revised.outline, move, row) catch Refusal(reason) {
-      expect reasons.has(reason) and revised == previous
+    was = layers_of(previous, steps)
+    rows = selections(was)
+    expect moves.rows(revised.outline.layout) == rows.map(each => each.row_in(was))
+
+    selected = rows[choice % rows.size]
+    layers = proposal(was, move, selected)
+    reasons = refusals(flat(was), flat(layers))
+    moved_to = moves.make(edit revised.outline, move, selected.row_in(was)) catch e {
+      match e {
+        NoMove(_) => expect layers == was
+        Refusal(reason) => expect reasons.has(reason)
+      }
+
+      expect revised == previous
       continue
     }
 
-    expect reasons == []
+    expect reasons == [] and layers != was
+    expect moved_to == selected.row_in(layers)
     expect layers_of(revised, steps) == layers
     expect_totals(revised, layers)
     expect plan.parse(revised.text()).outline == revised.outline
@@ -221,6 +269,14 @@ test "moves, totals, flags and saving agree with the model" (
   attempts: List<(Move, u8)>,
 ) {
   expect_moves(build(absent.first_items(2), sketches.first_items(8)), attempts.first_items(20))
+}
+
+test "every move on every grouping of five steps agrees with the model" {
+  sketches =
+    List.filled_by(4, _ => Sketch { opens_layer: each(false, true), seconds: 1, actions: [] })
+
+  listed = build([], sketches)
+  expect_moves(listed, [(each(Move.all), u8(each(0..selections(listed).size)))])
 }
 
 // Drawn plans seldom have several steps meet on one file in a folder, so these all do.
