@@ -2,7 +2,8 @@
 // spec's words and uses none of the program's rules.
 import ./analysis { Analysis }
 import ./blocks { Mistake }
-import ./changes
+import ./changes { Difference }
+import ./image { Content }
 import ./moves { Move, NoMove, Row }
 import ./outline { Refusal }
 import ./plan { Plan }
@@ -29,19 +30,29 @@ fn Place.path(self) -> Str {
   if self is :file(file) { file.path } else { "/app/lib" }
 }
 
-type Action = reads(Place) | adds(File, u8) | deletes(Place)
+type Label = v1 | v2
+data Edition { bytes: u8, label: Label? }
+
+type Action = reads(Place) | adds(File, Edition) | deletes(Place)
 data Sketch { opens_layer: Bool, seconds: u8, actions: List<Action> }
 data ModelStep { name: Text, seconds: Int, actions: List<Action> }
 type Layers = List<List<ModelStep>>
 
-// A file's size is also its version.
-type Image = Map<File, Int>
+// A file with no label differs from any other step's.
+data Held { bytes: Int, version: Text }
+type Image = Map<File, Held>
 
 fn run(steps: [ModelStep]) -> Image {
   var image: Image = Map()
-  for action in steps.flat_map(step => copy step.actions) {
-    if action is :adds(file, size) { image[file] = size }
-    if action is :deletes(place) { image.retain((file, _) => not files_in(place).has(file)) }
+  for step in steps {
+    for action in step.actions {
+      if action is :adds(file, Edition { bytes, label }) {
+        version = if label is some(text) { "{text}" } else { "from {step.name}" }
+        image[file] = Held { bytes, version }
+      }
+
+      if action is :deletes(place) { image.retain((file, _) => not files_in(place).has(file)) }
+    }
   }
 
   image
@@ -49,7 +60,9 @@ fn run(steps: [ModelStep]) -> Image {
 
 fn flat(layers: Layers) -> List<ModelStep> { layers.flat_map(layer => copy layer) }
 
-fn size_of(layers: [List<ModelStep>]) -> Int { layers.sum(layer => run(layer).values().sum()) }
+fn size_of(layers: [List<ModelStep>]) -> Int {
+  layers.sum(layer => run(layer).values().sum(held => held.bytes))
+}
 
 fn ModelStep.reads(self, file: File) -> Bool {
   @actions.any(action => action is :reads(place) and files_in(place).has(file))
@@ -78,7 +91,7 @@ fn is_unmet(action: Action, present: Image) -> Bool {
 
 // The first step adds every file, so that all are listed, and then deletes those that are `absent`.
 fn base_step(absent: [Place]) -> ModelStep {
-  additions = File.all.map(file => Action.adds(file, 1))
+  additions = File.all.map(file => Action.adds(file, Edition { bytes: 1, label: :v1 }))
   ModelStep { name: "S", seconds: 1, actions: additions + absent.map(each => Action.deletes(each)) }
 }
 
@@ -105,7 +118,7 @@ fn text_of(layers: Layers) -> Text {
       for action in step.actions {
         text.add(match action {
           :reads(place) => "reads {place.path()}\n"
-          :adds(file, size) => "adds {file.path} {size} v{size}\n"
+          :adds(file, edition) => "adds {file.path} {edition.bytes} {edition.label?.name else ""}\n"
           :deletes(place) => "deletes {place.path()}\n"
         })
       }
@@ -130,8 +143,8 @@ fn expect_totals(revised: Plan, layers: Layers) {
   for index, layer in layers {
     seconds += layer.size * flat(copy layers[index..]).sum(step => step.seconds)
     downloaded += layer.size * size_of(layers[index..])
-    for file, size in run(layer) {
-      if flat(copy layers[index + 1..]).any(step => step.writes(file)) { lingering += size }
+    for file, held in run(layer) {
+      if flat(copy layers[index + 1..]).any(step => step.writes(file)) { lingering += held.bytes }
     }
   }
 
@@ -158,24 +171,45 @@ fn refusals(before: [ModelStep], after: [ModelStep]) -> List<Refusal> {
   reasons
 }
 
-fn expect_flags(earlier: Plan, later: Plan, steps: [ModelStep]) {
-  (before, after) = (flat(layers_of(earlier, steps)), flat(layers_of(later, steps)))
-  var wanted = List<Text>()
-  for reader in steps {
-    (had, has) = (reading(before, reader), reading(after, reader))
-    for file in File.all.filter(file => had.get(file) != has.get(file)) {
-      wanted.push("{reader.name} {file.path} {had.get(file) else -1} {has.get(file) else -1}")
-    }
+// A path, with what was there and what is now.
+type Flag = (Text, Held?, Held?)
+
+fn flags_between(had: Image, has: Image) -> List<Flag> {
+  File.all
+    .filter(file => had.get(file) != has.get(file))
+    .map(file => (copy file.path, copy had.get(file), copy has.get(file)))
+    .sorted_by(flag => copy flag.0)
+}
+
+fn as_held(content: Content) -> Held {
+  version = match content.version {
+    :labeled(label) => copy label
+    :made_by(step) => "from {step}"
   }
 
-  flagged = changes.between(earlier.outline.layout.steps, later.outline.layout.steps)
-  inputs = flagged.inputs.map(change => {
-    changes.Difference { path, before: had, after: has } = change.difference
-    "{change.reader} {path} {had?.bytes else -1} {has?.bytes else -1}"
-  })
+  Held { bytes: content.bytes, version }
+}
 
-  expect inputs.sorted() == wanted.sorted()
-  expect flagged.files.is_empty() == (run(before) == run(after))
+fn as_flags(differences: [Difference]) -> List<Flag> {
+  differences
+    .map(each => (copy each.path, each.before.map(as_held), each.after.map(as_held)))
+    .sorted_by(flag => copy flag.0)
+}
+
+fn expect_flags(earlier: Plan, later: Plan, steps: [ModelStep]) {
+  (before, after) = (flat(layers_of(earlier, steps)), flat(layers_of(later, steps)))
+  flagged = changes.between(earlier.outline.layout.steps, later.outline.layout.steps)
+  var wanted = flags_between(run(before), run(after))
+  expect as_flags(flagged.files) == wanted
+
+  for reader in steps {
+    inputs = flags_between(reading(before, reader), reading(after, reader))
+    own = flagged.inputs.filter(change => change.reader == reader.name)
+    expect as_flags(own.map(change => copy change.difference)) == inputs
+    wanted.append(inputs)
+  }
+
+  expect flagged.count() == wanted.size
 }
 
 // A step, or the layer that holds it.
@@ -281,7 +315,13 @@ test "every move on every grouping of five steps agrees with the model" {
 
 // Drawn plans seldom have several steps meet on one file in a folder, so these all do.
 test "every small plan around one folder agrees with the model" {
-  actions: List<Action> = [:reads(:file(:app)), :adds(:one, 1), :adds(:one, 2), :deletes(:lib)]
+  actions: List<Action> = [
+    :reads(:file(:app)),
+    :adds(:one, Edition { bytes: 1, label: :v1 }),
+    :adds(:one, Edition { bytes: 2, label: :v2 }),
+    :deletes(:lib),
+  ]
+
   absent: List<Place> = each([], [:file(:one)])
   second_layer_at = each(1, 2)
   sketches = List.filled_by(4, i => Sketch {
@@ -292,6 +332,19 @@ test "every small plan around one folder agrees with the model" {
 
   // This raises the second of those layers above the first.
   expect_moves(build(absent, sketches), [(:up, u8(3 + second_layer_at))])
+}
+
+test "two steps that add one file, in every pair of editions, agree with the model" {
+  adders = List.filled_by(2, _ => {
+    label: Label? = each(none, some(Label.v1), some(Label.v2))
+    Action.adds(:one, Edition { bytes: u8(each(1, 2)), label })
+  })
+
+  actions = adders + [Action.reads(:lib)]
+  sketches = actions.map(action => Sketch { opens_layer: true, seconds: 1, actions: [action] })
+
+  // This raises the second adder's layer above the first's.
+  expect_moves(build([], sketches), [(:up, u8(4))])
 }
 
 test "a plan opens just when each path that's read covers a file by then" (
