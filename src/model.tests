@@ -3,12 +3,13 @@
 import ./analysis { Analysis }
 import ./blocks { Mistake }
 import ./changes { Difference }
+import ./history { Charge, Cost }
 import ./image { Content }
 import ./moves { Move, NoMove, Row }
 import ./outline { Refusal }
 import ./plan { Plan }
 
-// With so few files, steps often meet on one. `key` is the private one.
+// With so few files, steps often meet on one.
 table File | path: Str {
   key      | "/key"
   app      | "/app"
@@ -17,7 +18,7 @@ table File | path: Str {
   cache    | "/app-cache"
 }
 
-// What a step may read or delete. No step adds /app/lib itself.
+// What a line may name in the image. No step adds /app/lib itself.
 type Place = file(File) | lib
 
 table files_in(place: Place) -> List<File> {
@@ -30,13 +31,33 @@ fn Place.path(self) -> Str {
   if self is :file(file) { file.path } else { "/app/lib" }
 }
 
+table Source | path: Str {
+  src        | "src"
+  app        | "src/app"
+  main       | "src/app/main.c"
+  apple      | "src/apple"
+  lock       | "src.lock"
+}
+
+// The source itself, and those that are inside it.
+table sources_in(source: Source) -> List<Source> {
+  :src => [:src, :app, :main, :apple]
+  :app => [:app, :main]
+  else => [source]
+}
+
 type Label = v1 | v2
 data Edition { bytes: u8, label: Label? }
 
-type Action = reads(Place) | adds(File, Edition) | deletes(Place)
+type Action = reads(Place) | reads_source(Source) | adds(File, Edition) | deletes(Place)
 data Sketch { opens_layer: Bool, seconds: u8, actions: List<Action> }
 data ModelStep { name: Text, seconds: Int, actions: List<Action> }
 type Layers = List<List<ModelStep>>
+
+// A line of an update. A step is rerun by its name.
+type Change = file(Place) | source(Source) | reruns(Text)
+data ModelUpdate { is_patch: Bool, changes: List<Change> }
+data ModelPlan { layers: Layers, private: List<Place> = [], updates: List<ModelUpdate> = [] }
 
 // A file with no label differs from any other step's.
 data Held { bytes: Int, version: Text }
@@ -70,10 +91,29 @@ fn ModelStep.reads(self, file: File) -> Bool {
 
 fn ModelStep.writes(self, file: File) -> Bool {
   @actions.any(action => match action {
-    :reads(_) => false
+    :reads(_) | :reads_source(_) => false
     :adds(added, _) => added == file
     :deletes(place) => files_in(place).has(file)
   })
+}
+
+fn ModelStep.is_changed_by(self, change: Change) -> Bool {
+  match change {
+    :file(place) => @actions.any(action => action is :adds(file, _) and files_in(place).has(file))
+    :source(changed) => @actions.any(action => {
+      action is :reads_source(source)
+        and (sources_in(source).has(changed) or sources_in(changed).has(source))
+    })
+    :reruns(name) => name == @name
+  }
+}
+
+fn ModelUpdate.touches(self, step: ModelStep) -> Bool {
+  @changes.any(change => step.is_changed_by(change))
+}
+
+fn ModelPlan.is_private(self, file: File) -> Bool {
+  @private.any(place => files_in(place).has(file))
 }
 
 fn position(steps: [ModelStep], step: ModelStep) -> Size { steps.find(step) else panic("lost") }
@@ -108,24 +148,53 @@ fn build(absent: [Place], sketches: [Sketch]) -> Layers {
   layers
 }
 
-// The history has one update for each step.
-fn text_of(layers: Layers) -> Text {
-  var text = "private /key\n"
-  for layer in layers {
+// The history has one update for each step, and then those that were drawn. A line that would
+// change no step is left out, as the program refuses such a plan.
+fn plan_of(layers: Layers, private: [Place] = [], drawn: [ModelUpdate] = []) -> ModelPlan {
+  steps = flat(layers)
+  var updates = steps.map(step => ModelUpdate { is_patch: false, changes: [:reruns(step.name)] })
+  for update in drawn {
+    changes = update.changes.filter(change => steps.any(step => step.is_changed_by(change)))
+    if not changes.is_empty() { updates.push(ModelUpdate { ..update, changes }) }
+  }
+
+  ModelPlan { layers, private: copy private, updates }
+}
+
+fn ModelPlan.text(self) -> Text {
+  var text = @private.map(place => "private {place.path()}\n").join("")
+  for layer in @layers {
     text.add("layer\n")
     for step in layer {
-      text.add("update U\nreruns {step.name}\nstep {step.name}\ntakes {step.seconds}s\n")
-      for action in step.actions {
-        text.add(match action {
-          :reads(place) => "reads {place.path()}\n"
-          :adds(file, edition) => "adds {file.path} {edition.bytes} {edition.label?.name else ""}\n"
-          :deletes(place) => "deletes {place.path()}\n"
-        })
-      }
+      // Updates are written between the steps, from where a save has to move them.
+      if @updates.get(position(flat(@layers), step)) is some(update) { text.add(update.text()) }
+      text.add(step.text())
     }
   }
 
+  for update in @updates[min(flat(@layers).size, @updates.size)..] { text.add(update.text()) }
   text
+}
+
+fn ModelStep.text(self) -> Text {
+  lines = @actions.map(action => match action {
+    :reads(place) => "reads {place.path()}\n"
+    :reads_source(source) => "reads {source.path}\n"
+    :adds(file, edition) => "adds {file.path} {edition.bytes} {edition.label?.name else ""}\n"
+    :deletes(place) => "deletes {place.path()}\n"
+  })
+
+  "step {@name}\ntakes {@seconds}s\n{lines.join("")}"
+}
+
+fn ModelUpdate.text(self) -> Text {
+  lines = @changes.map(change => match change {
+    :file(place) => "changes {place.path()}\n"
+    :source(source) => "changes {source.path}\n"
+    :reruns(name) => "reruns {name}\n"
+  })
+
+  "{if @is_patch { "patch" } else { "update" }} U\n{lines.join("")}"
 }
 
 fn layers_of(revised: Plan, steps: [ModelStep]) -> Layers {
@@ -138,20 +207,60 @@ fn layers_of(revised: Plan, steps: [ModelStep]) -> Layers {
   layers
 }
 
-fn expect_totals(revised: Plan, layers: Layers) {
-  var seconds = 0, downloaded = 0, lingering = 0
+fn expect_charges(revised: Plan, analysis: Analysis, model: ModelPlan) {
+  layers = model.layers
+  expect revised.updates.size == model.updates.size and analysis.charges.size == model.updates.size
+
+  var total = Cost { ms: 0, bytes: 0 }
+  for i, update in model.updates {
+    touched = flat(layers).filter(step => update.touches(step))
+    expect revised.updates.value[i].changed_steps == Set.of(touched.map(step => copy step.name))
+    expect revised.updates.value[i].is_security_patch == update.is_patch
+
+    first_layer = layer_of(layers, touched[0])
+    ms = flat(copy layers[first_layer..]).sum(step => step.seconds * 1000)
+    bytes = size_of(layers[first_layer..])
+    expect analysis.charges[i] == Charge { first_layer, cost: Cost { ms, bytes } }
+    total = Cost { ms: total.ms + ms, bytes: total.bytes + bytes }
+  }
+
+  expect analysis.totals.history == total
+}
+
+fn expect_shipments(revised: Plan, analysis: Analysis, model: ModelPlan) {
+  (layers, steps) = (model.layers, flat(model.layers))
+  var lingering = 0, exposed = Set<Text>()
   for index, layer in layers {
-    seconds += layer.size * flat(copy layers[index..]).sum(step => step.seconds)
-    downloaded += layer.size * size_of(layers[index..])
+    var hiders = Map<Text, Size>()
     for file, held in run(layer) {
-      if flat(copy layers[index + 1..]).any(step => step.writes(file)) { lingering += held.bytes }
+      if flat(copy layers[index + 1..]).first_where(step => step.writes(file)) is some(hider) {
+        hiders[file.path] = position(steps, hider)
+        lingering += held.bytes
+      }
+    }
+
+    expect analysis.shipments[index].lingering == hiders
+
+    private = run(layer).keys().filter(file => model.is_private(file))
+    private_paths = private.map(file => copy file.path)
+    expect analysis.shipments[index].exposed.sorted() == private_paths.sorted()
+    exposed.extend(private_paths)
+    for step in layer {
+      is_marked = analysis.exposes(revised.outline.layout, position(steps, step))
+      expect is_marked == private.any(file => run([step]).has(file))
     }
   }
 
-  totals = Analysis.new(revised.outline.layout, revised).totals
-  expect (totals.history.ms, totals.history.bytes) == (seconds * 1000, downloaded)
+  totals = analysis.totals
   expect (totals.image_bytes, totals.lingering_bytes) == (size_of(layers), lingering)
-  expect totals.exposed_files == if layers.any(layer => run(layer).has(:key)) { 1 } else { 0 }
+  expect totals.exposed_files == exposed.size
+}
+
+fn expect_analysis(revised: Plan, model: ModelPlan) {
+  analysis = Analysis.new(revised.outline.layout, revised)
+  expect layers_of(revised, flat(model.layers)) == model.layers
+  expect_charges(revised, analysis, model)
+  expect_shipments(revised, analysis, model)
 }
 
 // Every reason to refuse a change from one order to the other.
@@ -259,10 +368,9 @@ fn proposal(layers: Layers, move: Move, selected: Selection) -> Layers {
   next.filter(layer => not layer.is_empty())
 }
 
-fn expect_moves(listed: Layers, attempts: [(Move, u8)]) {
-  (opened, steps) = (plan.parse(text_of(listed)), flat(listed))
-  expect layers_of(opened, steps) == listed
-  expect_totals(opened, listed)
+fn expect_moves(listed: ModelPlan, attempts: [(Move, u8)]) {
+  (opened, steps) = (plan.parse(listed.text()), flat(listed.layers))
+  expect_analysis(opened, listed)
 
   var revised = copy opened
   for (move, choice) in attempts {
@@ -286,9 +394,11 @@ fn expect_moves(listed: Layers, attempts: [(Move, u8)]) {
 
     expect reasons == [] and layers != was
     expect moved_to == selected.row_in(layers)
-    expect layers_of(revised, steps) == layers
-    expect_totals(revised, layers)
-    expect plan.parse(revised.text()).outline == revised.outline
+    expect_analysis(revised, ModelPlan { ..listed, layers })
+
+    reopened = plan.parse(revised.text())
+    expect reopened.outline == revised.outline
+    expect reopened.private == revised.private and reopened.updates == revised.updates
 
     // The move, its undoing, and all the moves so far.
     expect_flags(previous, revised, steps)
@@ -300,9 +410,12 @@ fn expect_moves(listed: Layers, attempts: [(Move, u8)]) {
 test "moves, totals, flags and saving agree with the model" (
   absent: List<Place>,
   sketches: List<Sketch>,
+  private: List<Place>,
+  updates: List<ModelUpdate>,
   attempts: List<(Move, u8)>,
 ) {
-  expect_moves(build(absent.first_items(2), sketches.first_items(8)), attempts.first_items(20))
+  layers = build(absent.first_items(2), sketches.first_items(8))
+  expect_moves(plan_of(layers, private.first_items(2), updates), attempts.first_items(20))
 }
 
 test "every move on every grouping of five steps agrees with the model" {
@@ -310,7 +423,7 @@ test "every move on every grouping of five steps agrees with the model" {
     List.filled_by(4, _ => Sketch { opens_layer: each(false, true), seconds: 1, actions: [] })
 
   listed = build([], sketches)
-  expect_moves(listed, [(each(Move.all), u8(each(0..selections(listed).size)))])
+  expect_moves(plan_of(listed), [(each(Move.all), u8(each(0..selections(listed).size)))])
 }
 
 // Drawn plans seldom have several steps meet on one file in a folder, so these all do.
@@ -331,7 +444,9 @@ test "every small plan around one folder agrees with the model" {
   })
 
   // This raises the second of those layers above the first.
-  expect_moves(build(absent, sketches), [(:up, u8(3 + second_layer_at))])
+  expect_moves(plan_of(build(absent, sketches), [Place.file(:key), :lib]), [
+    (:up, u8(3 + second_layer_at)),
+  ])
 }
 
 test "two steps that add one file, in every pair of editions, agree with the model" {
@@ -344,7 +459,34 @@ test "two steps that add one file, in every pair of editions, agree with the mod
   sketches = actions.map(action => Sketch { opens_layer: true, seconds: 1, actions: [action] })
 
   // This raises the second adder's layer above the first's.
-  expect_moves(build([], sketches), [(:up, u8(4))])
+  expect_moves(plan_of(build([], sketches)), [(:up, u8(4))])
+}
+
+test "every change to a source, against every two sources that are read, agrees with the model" {
+  sketches = List.filled_by(2, _ => Sketch {
+    opens_layer: true,
+    seconds: 1,
+    actions: [:reads_source(each(Source.all))],
+  })
+
+  change = Change.source(each(Source.all))
+  layers = build([], sketches)
+  listed = ModelPlan { layers, updates: [ModelUpdate { is_patch: true, changes: [change] }] }
+  if flat(layers).any(step => step.is_changed_by(change)) {
+    expect_moves(listed, [(:up, u8(4))])
+  } else {
+    expect plan.parse(listed.text()) fails Mistake { .. }
+  }
+}
+
+test "every place as private and as changed, against every file added, agrees with the model" {
+  places = File.all.map(file => Place.file(file)) + [Place.lib]
+  place = places[each(0..places.size)]
+  addition = Action.adds(each(File.all), Edition { bytes: 2, label: none })
+  actions: List<Action> = each([addition], [addition, :deletes(place)])
+  layers = build([], [Sketch { opens_layer: true, seconds: 2, actions }])
+  patch = ModelUpdate { is_patch: true, changes: [:file(place)] }
+  expect_moves(plan_of(layers, [place], [patch]), [(:up, u8(2))])
 }
 
 test "a plan opens just when each path that's read covers a file by then" (
@@ -358,8 +500,8 @@ test "a plan opens just when each path that's read covers a file by then" (
   }
 
   if can_be_built {
-    expect plan.parse(text_of([steps])) succeeds
+    expect plan.parse(plan_of([steps]).text()) succeeds
   } else {
-    expect plan.parse(text_of([steps])) fails Mistake { .. }
+    expect plan.parse(plan_of([steps]).text()) fails Mistake { .. }
   }
 }
