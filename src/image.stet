@@ -46,6 +46,8 @@ pub fn deleted_files(steps: [Frozen<Step>]) -> List<Text> {
   steps.flat_map(step => step.deletes.keys())
 }
 
+pub spec fn Step.writes(self, path: Text) -> Bool { @adds.has(path) or @deletes.has(path) }
+
 // What's at this path after these steps. The last one that adds or deletes it decides.
 pub spec fn content_after(steps: [Frozen<Step>], path: Text) -> Content? {
   last = steps.last() else return none

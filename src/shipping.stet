@@ -15,21 +15,41 @@ pub data Shipment {
 }
 
 spec fn is_written_from(steps: [Frozen<Step>], start: Int, path: Text) -> Bool {
-  any at in start..steps.size { steps[at].adds.has(path) or steps[at].deletes.has(path) }
+  any at in start..steps.size { steps[at].writes(path) }
+}
+
+// The step at this position is the first from `start` on to add or delete the path.
+spec fn is_next_write(steps: [Frozen<Step>], start: Int, path: Text, at: Int) -> Bool {
+  0 <= start <= at < steps.size
+    and steps[at].writes(path)
+    and every earlier in start..at { not steps[earlier].writes(path) }
+}
+
+// `next_write` has each path that's written from `start` on, with the first step to write it.
+spec fn are_next_writes(next_write: Map<Text, Size>, steps: [Frozen<Step>], start: Int) -> Bool {
+  every path: Text {
+    if next_write.get(path) is some(at) {
+      is_next_write(steps, start, path, at)
+    } else {
+      not is_written_from(steps, start, path)
+    }
+  }
 }
 
 // What a layer ships depends on its own steps alone, and all of it counts, whatever comes later.
 spec fn is_shipment(shipment: Shipment, steps: [Frozen<Step>], private: Set<Text>) -> Bool {
-  Shipment { layer, files, bytes, lingering, exposed, .. } = shipment
+  Shipment { layer, files, bytes, lingering, lingering_bytes, exposed } = shipment
   layer.start < layer.end <= steps.size
     and bytes == files.values().sum(content => content.bytes)
     and (every path: Text {
       files.get(path) == content_after(steps[layer.start..layer.end], path)
     })
     and (every path: Text { exposed.has(path) == (files.has(path) and private.has(path)) })
-    and every path: Text {
+    and (every path: Text {
       lingering.has(path) == (files.has(path) and is_written_from(steps, layer.end, path))
-    }
+    })
+    and (every path, at in lingering { is_next_write(steps, layer.end, path, at) })
+    and lingering_bytes == lingering.keys().sum(path => files.get(path)?.bytes else 0)
 }
 
 // Someone who has the image can unpack it as far as any layer. Each private file that they'd find
@@ -64,11 +84,7 @@ pub fn shipments(layout: Layout, private: Set<Text>) -> List<Shipment> {
   for index, layer in reverse layers {
     invariant shipped.map(shipment => shipment.layer) == layers[index..]
     invariant every shipment in shipped { is_shipment(shipment, layout.steps, private) }
-    invariant every path: Text {
-      next_write.has(path)
-          == (index > 0 and is_written_from(layout.steps, layers[index - 1].end, path))
-        or index == 0
-    }
+    invariant index == 0 or are_next_writes(next_write, layout.steps, layers[index - 1].end)
 
     shipped.insert(0, ship(layout.steps, layer, next_write, private))
     note_writes(edit next_write, layout.steps, layer)
@@ -92,9 +108,7 @@ fn ship(
   private: Set<Text>,
 ) -> Shipment {
   proved require layer.start < layer.end <= steps.size
-  proved require every path: Text {
-    next_write.has(path) == is_written_from(steps, layer.end, path)
-  }
+  proved require are_next_writes(next_write, steps, layer.end)
 
   claim result.layer == layer and is_shipment(result, steps, private)
 
@@ -112,19 +126,25 @@ fn ship(
 
 fn note_writes(edit next_write: Map<Text, Size>, steps: [Frozen<Step>], layer: Layer) {
   proved require layer.start < layer.end <= steps.size
-  proved require every path: Text {
-    next_write.has(path) == is_written_from(steps, layer.end, path)
-  }
+  proved require are_next_writes(next_write, steps, layer.end)
 
-  claim every path: Text {
-    next_write.has(path) == is_written_from(steps, layer.start, path)
-  }
+  claim are_next_writes(next_write, steps, layer.start)
 
   for at in reverse layer.start..layer.end {
-    invariant every path: Text { next_write.has(path) == is_written_from(steps, at, path) }
+    invariant are_next_writes(next_write, steps, at)
 
+    spec later = next_write
     for path, _ in steps[at].adds { next_write[path] = at }
     for path in steps[at].deletes { next_write[path] = at }
+
+    // Without this step, the proof takes a long search.
+    prove every path: Text {
+      if steps[at].writes(path) {
+        next_write.get(path) == at
+      } else {
+        next_write.get(path) == later.get(path)
+      }
+    }
   }
 }
 
