@@ -1,5 +1,6 @@
 // All that the screen says about one layout, worked out once for each change.
-import ./history { Charge, Cost }
+import ./history { Charge, Cost, Update }
+import ./image { content_after }
 import ./layout { Layout }
 import ./plan { Plan }
 import ./shipping { Shipment }
@@ -13,8 +14,40 @@ pub data Analysis {
   totals: Totals,
 }
 
+spec fn Totals.add_up(self, shipments: [Shipment], charges: [Charge]) -> Bool {
+  history.is_total(@history, charges)
+    and @image_bytes == shipments.sum(shipment => shipment.bytes)
+    and @lingering_bytes == shipments.sum(shipment => shipment.lingering_bytes)
+    // A private file counts once, however many layers ship it.
+    and any exposed: Set<Text> {
+      @exposed_files == exposed.size and every path: Text {
+        exposed.has(path) == any shipment in shipments { shipment.exposed.has(path) }
+      }
+    }
+}
+
+pub spec fn Analysis.is_of(self, layout: Layout, private: Set<Text>, updates: [Update]) -> Bool {
+  shipping.are_shipments(@shipments, layout, private)
+    and @charges.size == updates.size
+    and (every i, update in updates {
+      history.is_charge(@charges[i], layout.steps, @shipments, update)
+    })
+    and @totals.add_up(@shipments, @charges)
+}
+
 // The layout is one of this plan's steps.
 pub fn Analysis.new(layout: Layout, plan: Plan) -> Analysis {
+  claim result.is_of(layout, plan.private.value, plan.updates.value)
+
+  // The harm: it never counts no private files when one can be unpacked from the image.
+  claim every shipment in result.shipments {
+    every path in plan.private.value {
+      if content_after(layout.steps[..shipment.layer.end], path) is not none {
+        result.totals.exposed_files > 0
+      }
+    }
+  }
+
   shipments = shipping.shipments(layout, plan.private.value)
   charges = plan.updates.value.map(update => {
     history.charge(layout.steps, shipments, update)

@@ -15,8 +15,31 @@ pub data Cost { ms: Int, bytes: Int }
 
 pub data Charge { first_layer: Size, cost: Cost }
 
+spec fn is_cost_from(cost: Cost, steps: [Frozen<Step>], shipments: [Shipment], index: Int) -> Bool {
+  0 <= index < shipments.size
+    and shipments[index].layer.start <= steps.size
+    and cost.ms == steps[shipments[index].layer.start..].sum(step => step.ms)
+    and cost.bytes == shipments[index..].sum(shipment => shipment.bytes)
+}
+
+// An update is charged from the first layer that has a changed step, to the end.
+pub spec fn is_charge(
+  charged: Charge,
+  steps: [Frozen<Step>],
+  shipments: [Shipment],
+  update: Update,
+) -> Bool {
+  layer = shipments.get(charged.first_layer)?.layer else return false
+  layer.start < layer.end <= steps.size
+    and steps[layer.start..layer.end].any(step => update.changed_steps.has(step.name))
+    and not steps[..layer.start].any(step => update.changed_steps.has(step.name))
+    and is_cost_from(charged.cost, steps, shipments, charged.first_layer)
+}
+
 // What it costs to rebuild the layer with this index, and so every layer after it.
 pub fn cost_from(steps: [Frozen<Step>], shipments: [Shipment], index: Size) -> Cost {
+  claim is_cost_from(result, steps, shipments, index)
+
   Cost {
     ms: image.build_ms(steps[shipments[index].layer.start..]),
     bytes: shipments[index..].sum(shipment => shipment.bytes),
@@ -28,15 +51,7 @@ pub fn charge(steps: [Frozen<Step>], shipments: [Shipment], update: Update) -> C
   proved require covers_all(shipments.map(shipment => shipment.layer), steps.size)
 
   claim (result is not none) == steps.any(step => update.changed_steps.has(step.name))
-
-  // It's charged from the first layer that has a changed step, to the end.
-  claim if result is some(charged) {
-    layer = shipments[charged.first_layer].layer
-    steps[layer.start..layer.end].any(step => update.changed_steps.has(step.name))
-      and not steps[..layer.start].any(step => update.changed_steps.has(step.name))
-      and charged.cost.ms == steps[layer.start..].sum(step => step.ms)
-      and charged.cost.bytes == shipments[charged.first_layer..].sum(shipment => shipment.bytes)
-  }
+  claim if result is some(charged) { is_charge(charged, steps, shipments, update) }
 
   // The harm: an order never looks cheaper than running a changed step and all that follow it.
   claim every at in 0..steps.size {
@@ -53,6 +68,13 @@ pub fn charge(steps: [Frozen<Step>], shipments: [Shipment], update: Update) -> C
   Charge { first_layer, cost: cost_from(steps, shipments, first_layer) }
 }
 
+pub spec fn is_total(cost: Cost, charges: [Charge]) -> Bool {
+  cost.ms == charges.sum(each => each.cost.ms)
+    and cost.bytes == charges.sum(each => each.cost.bytes)
+}
+
 pub fn total(charges: [Charge]) -> Cost {
+  claim is_total(result, charges)
+
   Cost { ms: charges.sum(each => each.cost.ms), bytes: charges.sum(each => each.cost.bytes) }
 }

@@ -28,11 +28,15 @@ pub spec fn covers_all(layers: [Layer], step_count: Int) -> Bool {
     }
 }
 
-pub fn Layout.layers(self) -> List<Layer> {
-  claim covers_all(result, @steps.size)
-  claim every layer in result {
+// These are its layers, from the top.
+pub spec fn Layout.has_layers(self, layers: [Layer]) -> Bool {
+  covers_all(layers, @steps.size) and every layer in layers {
     every at in layer.start..layer.end { @opens_layer[at] == (at == layer.start) }
   }
+}
+
+pub fn Layout.layers(self) -> List<Layer> {
+  claim @has_layers(result)
 
   var layers = List<Layer>()
   for at, opens in @opens_layer {

@@ -68,15 +68,21 @@ spec fn is_exposed_if_present(
   }
 }
 
+// There's a true shipment for each layer, and between them they miss no private file.
+pub spec fn are_shipments(shipped: [Shipment], layout: Layout, private: Set<Text>) -> Bool {
+  layout.has_layers(shipped.map(shipment => shipment.layer))
+    and (every shipment in shipped { is_shipment(shipment, layout.steps, private) })
+    and every index in 0..shipped.size {
+      every path: Text {
+        is_exposed_if_present(shipped, layout.steps, private, index, path)
+      }
+    }
+}
+
 // Returns a shipment for each layer.
 pub fn shipments(layout: Layout, private: Set<Text>) -> List<Shipment> {
   claim result.map(shipment => shipment.layer) == layout.layers()
-  claim every shipment in result { is_shipment(shipment, layout.steps, private) }
-  claim every index in 0..result.size {
-    every path: Text {
-      is_exposed_if_present(result, layout.steps, private, index, path)
-    }
-  }
+  claim are_shipments(result, layout, private)
 
   // Going from the last layer to the first, this has the earliest later step to write each path.
   var next_write = Map<Text, Size>(), shipped = List<Shipment>()
