@@ -28,6 +28,9 @@ pub data Step {
 // Orders share their steps, since a step may list thousands of files.
 pub type Steps = List<Frozen<Step>>
 
+// Flags, refusals and updates all know a step by its name.
+pub spec fn have_own_names(steps: [Frozen<Step>]) -> Bool { steps.all_distinct(step => step.name) }
+
 pub fn build_ms(steps: [Frozen<Step>]) -> Int { steps.sum(step => step.ms) }
 
 pub fn added_files(steps: [Frozen<Step>]) -> List<Text> {

@@ -1,5 +1,5 @@
 // A layout that can be built, and the only ways to change one.
-import ./image { Step, can_build, content_after, finds }
+import ./image { Step, can_build, content_after, finds, have_own_names }
 import ./layout { Layout, Swap }
 
 part proofs/outline
@@ -7,11 +7,14 @@ part proofs/outline
 pub type Outline { pub readonly layout: Layout }
   // Every step finds a file at each path that it reads.
   claim can_build(@layout.steps)
+  claim have_own_names(@layout.steps)
   // No step is lost, repeated or altered.
   claim every method { is_permutation(@layout.steps, old @layout.steps) }
 
 // Fails with an `image.UnmetNeed`.
 pub fn Outline.new(take layout: Layout) -> Outline {
+  proved require have_own_names(layout.steps)
+
   claim succeeds == can_build(layout.steps)
   claim if succeeds { identical(result.layout, layout) }
 

@@ -1,7 +1,7 @@
 // Reads a plan from its text, and writes it back. README.md describes the format.
 import ./blocks { Block }
 import ./history { Update }
-import ./image { UnmetNeed }
+import ./image { UnmetNeed, have_own_names }
 import ./layout { Layout }
 import ./outline { Outline }
 import ./paths
@@ -76,8 +76,13 @@ pub fn Plan.text(self) -> Text {
 }
 
 fn parse_layout(all_blocks: [Block], listed: paths.Index) -> Layout {
+  claim if succeeds { have_own_names(result.steps) }
+
   var layout = Layout.new(), names = Set<Text>(), opens_layer = false
   for block in all_blocks {
+    invariant have_own_names(layout.steps)
+    invariant every step in layout.steps { names.has(step.name) }
+
     match block.kind {
       :layer => {
         check_layer(block)
