@@ -1,6 +1,8 @@
 // Finds how the result of one order differs from another's.
-import ./image { Content, Files, Step, content_after }
-import ./paths
+import ./image { Content, Files, Step, Steps, content_after, content_read, have_own_names }
+import ./paths { covers }
+
+part proofs/changes
 
 // A file that's missing on one side is none there.
 pub data Difference { path: Text, before: Content?, after: Content? }
@@ -18,7 +20,11 @@ fn differences(before: Files, after: Files) -> List<Difference> {
     }
   }
 
+  claim result.all_distinct(found => found.path)
+
   paths = before.keys() + after.keys().filter(path => not before.has(path))
+  prove paths.all_distinct(path => path)
+
   paths
     .filter(path => before.get(path) != after.get(path))
     .map(path => Difference { path, before: before.get(path), after: after.get(path) })
@@ -45,53 +51,214 @@ pub fn in_final_image(before: [Frozen<Step>], after: [Frozen<Step>]) -> List<Dif
 // A step doesn't read the same as it did at this path, so what it makes may differ too.
 pub data InputChange { reader: Text, difference: Difference }
 
-// Files, by the positions of the steps that add or delete them. Whichever of those runs last before
-// a reader decides what it finds in all of a batch, so a large folder is compared a batch at a
-// time.
-type Batches = Map<List<Size>, List<Text>>
+// Both are orders of the same steps.
+pub spec fn is_reordering(before: [Frozen<Step>], after: [Frozen<Step>]) -> Bool {
+  is_permutation(after, before) and have_own_names(before)
+}
 
-// Returns the files that are covered by each path that a step reads.
-fn batches_by_path(steps: [Frozen<Step>]) -> Map<Text, Batches> {
-  var writers = Map<Text, List<Size>>()
-  for at, step in steps {
-    for file in step.adds.keys() + step.deletes.keys() { writers.get_or_insert(file, []).push(at) }
-  }
+// The step that was at one position and is at another reads this file differently.
+spec fn is_read_differently(
+  difference: Difference,
+  before: [Frozen<Step>],
+  was: Int,
+  after: [Frozen<Step>],
+  at: Int,
+) -> Bool {
+  difference.before == content_read(before, was, difference.path)
+    and difference.after == content_read(after, at, difference.path)
+    and difference.before != difference.after
+}
 
-  written = paths.Index.new(writers.keys())
-  Map.of(Set.of(steps.flat_map(step => copy step.needs)).keys(), path => {
-    (copy path, written.within(path).group_by(file => copy writers[file]))
+// There are no false alarms, nothing is missed, and no step is flagged twice for one file.
+spec fn are_input_changes(
+  changed: [InputChange],
+  before: [Frozen<Step>],
+  after: [Frozen<Step>],
+) -> Bool {
+  (every change in changed {
+    any was in 0..before.size {
+      any at in 0..after.size {
+        before[was].name == change.reader
+          and after[at].name == change.reader
+          and is_read_differently(change.difference, before, was, after, at)
+      }
+    }
   })
+    and (every was in 0..before.size {
+      every at in 0..after.size {
+        every file: Text {
+          if before[was].name == after[at].name
+              and content_read(before, was, file) != content_read(after, at, file) {
+            any change in changed {
+              change.reader == after[at].name and change.difference.path == file
+            }
+          }
+        }
+      }
+    })
+    and changed.all_distinct(change => (change.reader, change.difference.path))
 }
 
 // Returns one change for each step and file. Both orders are of the same steps.
 pub fn in_inputs(before: [Frozen<Step>], after: [Frozen<Step>]) -> List<InputChange> {
-  var position_before = Map<Text, Size>()
-  for at, step in before { position_before[step.name] = at }
+  claim if is_reordering(before, after) { are_input_changes(result, before, after) }
 
-  was_at = after.map(step => position_before[step.name])
+  was_at = positions_before(before, after)
   batches = batches_by_path(after)
   var changed = List<InputChange>()
   for at, reader in after {
-    var had: Files = Map(), has: Files = Map()
-    for path in reader.needs {
-      for writers, files in batches[path] {
-        last_before = writers.filter(each => was_at[each] < was_at[at]).max_by(each => was_at[each])
-        last_after = writers.last_where(each => each < at)
-        if last_before == last_after { continue }
-        if last_before is some(writer) { note_additions(edit had, after[writer].value, files) }
-        if last_after is some(writer) { note_additions(edit has, after[writer].value, files) }
-      }
+    invariant if is_reordering(before, after) {
+      are_changes_up_to(changed, before, after, was_at, at)
     }
 
-    for difference in differences(had, has) {
-      changed.push(InputChange { reader: reader.name, difference })
-    }
+    found = read_differently(before, after, was_at, batches, at)
+    changed.append(found.map(difference => InputChange { reader: reader.name, difference }))
   }
 
   changed
 }
 
+// Returns where each step of `after` was.
+fn positions_before(before: [Frozen<Step>], after: [Frozen<Step>]) -> List<Size> {
+  claim if is_reordering(before, after) { is_matching(result, before, after) }
+
+  var position_before = Map<Text, Size>()
+  for at, step in before {
+    invariant every name, was in position_before { was < at and before[was].name == name }
+
+    position_before[step.name] = at
+  }
+
+  after.map(step => position_before[step.name])
+}
+
+// Files, by the positions of the steps that add or delete them. Whichever of those runs last before
+// a reader decides what it finds in all of a batch, so a large folder is compared a batch at a
+// time.
+type Batches = Map<List<Size>, List<Text>>
+
+fn writers_by_file(steps: [Frozen<Step>]) -> Map<Text, List<Size>> {
+  claim every file: Text {
+    are_writers(result.get(file) else [], steps, steps.size, file)
+  }
+
+  var writers = Map<Text, List<Size>>()
+  for at, step in steps {
+    invariant every file: Text { are_writers(writers.get(file) else [], steps, at, file) }
+
+    written = step.adds.keys() + step.deletes.keys()
+    prove every file: Text { written.has(file) == step.writes(file) }
+
+    spec earlier = writers
+    for done, file in written {
+      invariant every each: Text {
+        if written[..done].has(each) {
+          are_writers(writers.get(each) else [], steps, at + 1, each)
+        } else {
+          writers.get(each) == earlier.get(each)
+        }
+      }
+
+      proof one_more_writer(writers.get(file) else [], steps, at, file)
+      writers.get_or_insert(file, []).push(at)
+    }
+  }
+
+  writers
+}
+
+// Returns the files that are covered by each path that a step reads.
+fn batches_by_path(steps: [Frozen<Step>]) -> Map<Text, Batches> {
+  claim every path, batches in result { are_batches(batches, steps, path) }
+
+  writers = writers_by_file(steps)
+  written = paths.Index.new(writers.keys())
+  prove every file: Text {
+    if any step in steps { step.writes(file) } { written.holds(file) }
+  }
+
+  Map.of(Set.of(steps.flat_map(step => copy step.needs)).keys(), path => {
+    (copy path, in_batches(written.within(path), writers))
+  })
+}
+
+fn in_batches(files: [Text], writers: Map<Text, List<Size>>) -> Batches {
+  claim every key, batch in result {
+    every file in batch { files.has(file) and writers.get(file) == key }
+  }
+
+  claim every file in files {
+    any _, batch in result { batch.has(file) }
+  }
+
+  files.group_by(file => copy writers[file])
+}
+
+// Compares what the step at this position of `after` reads with what it read before.
+fn read_differently(
+  before: [Frozen<Step>],
+  after: [Frozen<Step>],
+  was_at: [Size],
+  batches: Map<Text, Batches>,
+  at: Size,
+) -> List<Difference> {
+  proved require at < after.size
+  proved require every path, batched in batches { are_batches(batched, after, path) }
+
+  claim if is_matching(was_at, before, after) {
+    are_read_differently(result, before, was_at[at], after, at)
+  }
+
+  spec reader = Reader { before, after, was_at, at }
+  var had: Files = Map(), has: Files = Map()
+  for done, path in after[at].needs {
+    invariant reader.has_compared(had, has, after[at].needs[..done])
+
+    batched = batches[path]
+    for writers, files in batched {
+      invariant reader.has_compared(had, has, after[at].needs[..done])
+      invariant every key, batch in batched {
+        _rest.has(key) or every file in batch { reader.is_settled(had, has, file) }
+      }
+
+      (last_before, last_after) = last_writers(writers, was_at, at)
+      proof last_writers_decide(reader, writers, last_before, last_after)
+      if last_before == last_after { continue }
+      if last_before is some(writer) { note_additions(edit had, after[writer].value, files) }
+      if last_after is some(writer) { note_additions(edit has, after[writer].value, files) }
+    }
+
+    // A file that no step writes is in no batch, and is never read.
+    proof last_writers_decide(reader, [], none, none)
+  }
+
+  differences(had, has)
+}
+
+// Returns which of these writers ran last before the step at this position, and which does now.
+fn last_writers(writers: [Size], was_at: [Size], at: Size) -> (Size?, Size?) {
+  claim if writers.is_sorted()
+      and at < was_at.size
+      and every each in writers { each < was_at.size } {
+    are_last(result.0, result.1, writers, was_at, at)
+  }
+
+  (
+    writers.filter(each => was_at[each] < was_at[at]).max_by(each => was_at[each]),
+    writers.last_where(each => each < at),
+  )
+}
+
 fn note_additions(edit found: Files, writer: Step, files: [Text]) {
+  claim every file: Text {
+    found.get(file)
+      == if files.has(file) and writer.adds.has(file) {
+        writer.adds.get(file)
+      } else {
+        (old found).get(file)
+      }
+  }
+
   for file in files {
     if writer.adds.get(file) is some(content) { found[file] = content }
   }

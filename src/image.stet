@@ -94,6 +94,11 @@ pub spec fn finds(steps: [Frozen<Step>], at: Int, file: Text) -> Bool {
   looks_for(steps[at].value, file) and content_after(steps[..at], file) is not none
 }
 
+// What the step at this position reads of this file, which is none if it doesn't find it.
+pub spec fn content_read(steps: [Frozen<Step>], at: Int, file: Text) -> Content? {
+  if looks_for(steps[at].value, file) { content_after(steps[..at], file) } else { none }
+}
+
 // The step at position `at` reads `path`, which covers no file by then.
 pub data UnmetNeed { at: Size, path: Text }
 
