@@ -30,20 +30,28 @@ fn differences(before: Files, after: Files) -> List<Difference> {
     .map(path => Difference { path, before: before.get(path), after: after.get(path) })
 }
 
-// Returns each file of the final image that's new, gone or at another version.
-pub fn in_final_image(before: [Frozen<Step>], after: [Frozen<Step>]) -> List<Difference> {
-  // There are no false alarms, and nothing is missed.
-  claim every found in result {
+// There are no false alarms, nothing is missed, and no file is flagged twice.
+spec fn are_final_changes(
+  changed: [Difference],
+  before: [Frozen<Step>],
+  after: [Frozen<Step>],
+) -> Bool {
+  (every found in changed {
     found.before == content_after(before, found.path)
       and found.after == content_after(after, found.path)
       and found.before != found.after
-  }
+  })
+    and (every path: Text {
+      if content_after(before, path) != content_after(after, path) {
+        any found in changed { found.path == path }
+      }
+    })
+    and changed.all_distinct(found => found.path)
+}
 
-  claim every path: Text {
-    if content_after(before, path) != content_after(after, path) {
-      any found in result { found.path == path }
-    }
-  }
+// Returns each file of the final image that's new, gone or at another version.
+pub fn in_final_image(before: [Frozen<Step>], after: [Frozen<Step>]) -> List<Difference> {
+  claim are_final_changes(result, before, after)
 
   differences(image.files_after(before), image.files_after(after))
 }
@@ -266,7 +274,30 @@ fn note_additions(edit found: Files, writer: Step, files: [Text]) {
 
 pub data Changes { files: List<Difference>, inputs: List<InputChange> }
 
+pub spec fn Changes.are_between(self, before: [Frozen<Step>], after: [Frozen<Step>]) -> Bool {
+  are_final_changes(@files, before, after) and are_input_changes(@inputs, before, after)
+}
+
+// Both orders make the same image, and each step reads the same in both.
+pub spec fn build_alike(before: [Frozen<Step>], after: [Frozen<Step>]) -> Bool {
+  every file: Text {
+    content_after(before, file) == content_after(after, file) and every was in 0..before.size {
+      every at in 0..after.size {
+        if before[was].name == after[at].name {
+          content_read(before, was, file) == content_read(after, at, file)
+        }
+      }
+    }
+  }
+}
+
 pub fn between(before: [Frozen<Step>], after: [Frozen<Step>]) -> Changes {
+  claim are_final_changes(result.files, before, after)
+  claim if is_reordering(before, after) { result.are_between(before, after) }
+
+  // The harm: an order that builds something else never passes as having no flags.
+  claim if is_reordering(before, after) { (result.count() == 0) == build_alike(before, after) }
+
   Changes { files: in_final_image(before, after), inputs: in_inputs(before, after) }
 }
 
