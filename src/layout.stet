@@ -51,7 +51,31 @@ pub fn Layout.layers(self) -> List<Layer> {
 }
 
 // Returns the index of the layer that holds the step at this position.
-pub fn Layout.layer_index(self, at: Size) -> Size { @opens_layer[1..at + 1].count(opens => opens) }
+pub fn Layout.layer_index(self, at: Size) -> Size {
+  claim every layers: List<Layer> {
+    if @has_layers(layers) {
+      result < layers.size and layers[result].start <= at < layers[result].end
+    }
+  } by {
+    counts_layers(self, layers, at)
+  }
+
+  @opens_layer[1..at + 1].count(opens => opens)
+}
+
+proof fn counts_layers(layout: Layout, layers: [Layer], at: Int) {
+  require layout.has_layers(layers) and 0 <= at < layout.steps.size
+
+  spec index = layout.opens_layer[1..at + 1].count(opens => opens)
+  claim index < layers.size and layers[index].start <= at < layers[index].end
+
+  if at > 0 { counts_layers(layout, layers, at - 1) }
+}
+
+// The steps at these two positions are in one layer.
+pub spec fn Layout.groups(self, one: Int, other: Int) -> Bool {
+  every at, opens in @opens_layer { not (opens and min(one, other) < at <= max(one, other)) }
+}
 
 pub fn Layout.steps_in(self, layer: Layer) -> [Frozen<Step>] { @steps[layer.start..layer.end] }
 
@@ -71,11 +95,36 @@ pub spec fn Swap.destination(self, at: Int) -> Int {
   }
 }
 
+// The runs are whole layers, or else are both inside one layer.
+pub spec fn Layout.suits(self, swap: Swap) -> Bool {
+  swap.end <= @steps.size
+    and if swap.moves_layers {
+      @opens_layer[swap.start]
+        and @opens_layer[swap.middle]
+        and (swap.end == @steps.size or @opens_layer[swap.end])
+    } else {
+      @groups(swap.start, swap.end - 1)
+    }
+}
+
+// The runs have changed places, and each step shares a layer with the same steps as before.
+pub spec fn Layout.is_swap_of(self, was: Layout, swap: Swap) -> Bool {
+  swap.end <= @steps.size
+    and @steps.size == was.steps.size
+    and (every at, step in was.steps { identical(@steps[swap.destination(at)], step) })
+    and every lower in 0..@steps.size {
+      every upper in 0..lower {
+        @groups(swap.destination(upper), swap.destination(lower)) == was.groups(upper, lower)
+      }
+    }
+}
+
 pub fn Layout.swapped(self, swap: Swap) -> Layout {
   require swap.end <= @steps.size
   require not swap.moves_layers or @opens_layer[swap.middle]
+  proved require @suits(swap)
 
-  claim every at, step in @steps { identical(result.steps[swap.destination(at)], step) }
+  claim result.is_swap_of(self, swap)
 
   Layout {
     steps: swap.apply_to(@steps),
@@ -90,6 +139,9 @@ fn Swap.apply_to<T: Copy + Owned>(self, items: [T]) -> List<T> {
 // Puts a boundary between layers just above this step, or takes it away.
 pub fn Layout.set_boundary(edit self, at: Size, is_boundary: Bool) {
   require 0 < at < @steps.size
+
+  claim identical(@steps, old @steps)
+  claim @opens_layer == (old @opens_layer).with_item_at(at, is_boundary)
 
   @opens_layer[at] = is_boundary
 }

@@ -111,12 +111,14 @@ fn find_lost_file(was: [Frozen<Step>], wanted: [Frozen<Step>], swap: Swap) -> Re
 pub fn Outline.swap(edit self, swap: Swap) {
   require swap.end <= @layout.steps.size
   require not swap.moves_layers or @layout.opens_layer[swap.middle]
+  proved require @layout.suits(swap)
 
   spec was = old @layout.steps
 
   // It's refused just when a step would pass one that supplies it, or would miss a file.
   claim fails == (passes_maker(was, swap) or loses_file(was, swap))
   claim if succeeds { identical(@layout.steps, reordered(was, swap)) }
+  claim if succeeds { @layout.is_swap_of(old @layout, swap) }
   claim if fails { identical(self, old self) }
 
   proposed = @layout.swapped(swap)
@@ -130,6 +132,7 @@ pub fn Outline.set_boundary(edit self, at: Size, is_boundary: Bool) {
   require 0 < at < @layout.steps.size
 
   claim identical(@layout.steps, old @layout.steps)
+  claim @layout.opens_layer == (old @layout.opens_layer).with_item_at(at, is_boundary)
 
   @layout.set_boundary(at, is_boundary)
 }
