@@ -1,11 +1,20 @@
 // What each move means for the row of the outline that it's made on.
-import ./layout { Layout, Swap }
-import ./outline { Outline }
+import ./layout { Layer, Layout, Swap }
+import ./outline { Outline, is_forbidden }
 
 // A row of the outline: a layer's heading by the layer's index, or a step by its position.
 pub type Row = layer(Size) | step(Size)
 
+spec fn Row.is_in(self, layout: Layout, layers: [Layer]) -> Bool {
+  match self {
+    :layer(index) => index < layers.size
+    :step(at) => at < layout.steps.size
+  }
+}
+
 pub fn rows(layout: Layout) -> List<Row> {
+  claim every row in result { row.is_in(layout, layout.layers()) }
+
   var rows = List<Row>()
   for index, layer in layout.layers() {
     rows.push(:layer(index))
@@ -25,9 +34,90 @@ pub table NoMove | message: Str {
   first_layer    | "There's no layer above to merge with."
 }
 
+// A layer passes the next layer, and a step passes the next step of its own layer. No other move
+// changes the order.
+spec fn swap_for(layout: Layout, layers: [Layer], move: Move, row: Row) -> Swap? {
+  if move is :split | :merge { return none }
+  match row {
+    :step(at) => {
+      upper = if move is :up { at - 1 } else { at }
+      if upper < 0 or upper + 1 >= layout.steps.size or not layout.groups(upper, upper + 1) {
+        return none
+      }
+
+      Swap { start: upper, middle: upper + 1, end: upper + 2 }
+    }
+    :layer(index) => {
+      first = if move is :up { index - 1 } else { index }
+      if first < 0 or first + 1 >= layers.size { return none }
+      (start, middle, end) = (layers[first].start, layers[first + 1].start, layers[first + 1].end)
+      if start < middle < end { Swap { start, middle, end, moves_layers: true } } else { none }
+    }
+  }
+}
+
+// Whether the steps at these two positions are in one layer after a move that swaps nothing.
+spec fn will_group(
+  layout: Layout,
+  layers: [Layer],
+  move: Move,
+  row: Row,
+  upper: Int,
+  lower: Int,
+) -> Bool {
+  together = layout.groups(upper, lower)
+  match (move, row) {
+    // The step leaves its layer for the next one, or for one of its own.
+    (:up, :step(at)) => if lower == at {
+      layout.groups(upper, at - 1)
+    } else {
+      together and upper != at
+    }
+    (:down, :step(at)) => if upper == at {
+      layout.groups(at + 1, lower)
+    } else {
+      together and lower != at
+    }
+    (:split, :step(at)) => together and not upper < at <= lower
+    (:merge, _) => together or any index in 1..layers.size {
+      row.is_within(layers, index)
+        and layers[index - 1].start <= upper
+        and lower < layers[index].end
+    }
+    (:up | :down | :split, :layer(_)) => together
+  }
+}
+
+spec fn Row.is_within(self, layers: [Layer], index: Int) -> Bool {
+  match self {
+    :layer(own) => own == index
+    :step(at) => layers[index].start <= at < layers[index].end
+  }
+}
+
+// `now` has the same order as `was`, in the layers that this move leaves.
+spec fn is_regrouped(now: Layout, was: Layout, layers: [Layer], move: Move, row: Row) -> Bool {
+  identical(now.steps, was.steps) and every lower in 0..was.steps.size {
+    every upper in 0..lower {
+      now.groups(upper, lower) == will_group(was, layers, move, row, upper, lower)
+    }
+  }
+}
+
 // Returns where the row has gone. Fails with a `NoMove` or an `outline.Refusal`.
 pub fn make(edit outline: Outline, move: Move, row: Row) -> Row {
   require rows(outline.layout).has(row)
+
+  spec was = old outline.layout
+  spec layers = was.layers()
+
+  // A swap is made unless it's forbidden. Any other move is made unless it would change nothing.
+  claim if swap_for(was, layers, move, row) is some(swap) {
+    fails == is_forbidden(was.steps, swap) and (fails or outline.layout.is_swap_of(was, swap))
+  } else {
+    is_regrouped(outline.layout, was, layers, move, row)
+      and fails == (outline.layout.opens_layer == was.opens_layer)
+  }
 
   claim is_permutation(outline.layout.steps, old outline.layout.steps)
   claim if fails { identical(outline, old outline) }
@@ -103,6 +193,12 @@ fn swap_with_next_layer(edit outline: Outline, index: Size) {
 }
 
 fn merge_upward(edit outline: Outline, index: Size) {
+  spec was = old outline.layout
+  claim fails == (index == 0)
+  claim if fails { identical(outline, old outline) }
+  claim if succeeds { outline.layout.opens_layer != was.opens_layer }
+  claim is_regrouped(outline.layout, was, was.layers(), :merge, :layer(index))
+
   if index == 0 { fail NoMove.first_layer }
   outline.set_boundary(outline.layout.layers()[index].start, false)
 }

@@ -51,6 +51,10 @@ spec fn loses_file(was: [Frozen<Step>], swap: Swap) -> Bool {
   }
 }
 
+pub spec fn is_forbidden(was: [Frozen<Step>], swap: Swap) -> Bool {
+  passes_maker(was, swap) or loses_file(was, swap)
+}
+
 fn find_passed_maker(was: [Frozen<Step>], swap: Swap) -> Refusal? {
   proved require swap.end <= was.size
 
@@ -116,7 +120,7 @@ pub fn Outline.swap(edit self, swap: Swap) {
   spec was = old @layout.steps
 
   // It's refused just when a step would pass one that supplies it, or would miss a file.
-  claim fails == (passes_maker(was, swap) or loses_file(was, swap))
+  claim fails == is_forbidden(was, swap)
   claim if succeeds { identical(@layout.steps, reordered(was, swap)) }
   claim if succeeds { @layout.is_swap_of(old @layout, swap) }
   claim if fails { identical(self, old self) }
