@@ -1,6 +1,6 @@
 // What each move means for the row of the outline that it's made on.
 import ./layout { Layer, Layout, Swap }
-import ./outline { Outline, is_forbidden }
+import ./outline { Outline, is_forbidden, keeps_inputs }
 
 // A row of the outline: a layer's heading by the layer's index, or a step by its position.
 pub type Row = layer(Size) | step(Size)
@@ -119,6 +119,8 @@ pub fn make(edit outline: Outline, move: Move, row: Row) -> Row {
       and fails == (outline.layout.opens_layer == was.opens_layer)
   }
 
+  // The harm: no reader passes a maker or loses a file, and no step is lost.
+  claim keeps_inputs(was.steps, outline.layout.steps)
   claim is_permutation(outline.layout.steps, old outline.layout.steps)
   claim if fails { identical(outline, old outline) }
 

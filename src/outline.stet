@@ -10,6 +10,25 @@ pub type Outline { pub readonly layout: Layout }
   claim have_own_names(@layout.steps)
   // No step is lost, repeated or altered.
   claim every method { is_permutation(@layout.steps, old @layout.steps) }
+  // However it's changed, no reader passes a maker or loses a file.
+  claim every method { keeps_inputs(old @layout.steps, @layout.steps) }
+
+// No step is now above one that was above it and makes a file that it reads, in either its old
+// place or its new one. Each still finds every file that it did.
+pub spec fn keeps_inputs(was: [Frozen<Step>], now: [Frozen<Step>]) -> Bool {
+  every old_place in 0..was.size {
+    every place in 0..now.size {
+      every file: Text {
+        (found, is_found) = (finds(was, old_place, file), finds(now, place, file))
+        if now[place].name == was[old_place].name and (found or is_found) {
+          is_found and every maker in was[..old_place] {
+            if maker.adds.has(file) { not now[place..].any(step => step.name == maker.name) }
+          }
+        }
+      }
+    }
+  }
+}
 
 // Fails with an `image.UnmetNeed`.
 pub fn Outline.new(take layout: Layout) -> Outline {
