@@ -6,7 +6,7 @@ import ./editor { Draft }
 import ./image { Step }
 import ./layout { Layout }
 import ./moves { Move, NoMove, Row }
-import ./outline { Refusal }
+import ./outline { Refusal, keeps_inputs }
 import ./plan { Plan }
 import ./plan_file { ChangedOnDisk, PlanFile }
 import ./reports { Line }
@@ -28,12 +28,21 @@ pub type Dialog = quit | save_flagged(AfterSaving) | overwrite(AfterSaving) | ed
 pub data Baseline { layout: Layout, analysis: Analysis, edition: Int }
 
 fn Baseline.new(plan: Plan, edition: Int) -> Baseline {
+  claim identical(result.layout, plan.outline.layout) and result.is_for(plan)
+
   layout = plan.outline.layout
   Baseline { layout, analysis: Analysis.new(layout, plan), edition }
 }
 
+// The plan has the steps that were listed, in some order, and the same private files and history.
+spec fn Baseline.is_for(self, plan: Plan) -> Bool {
+  changes.is_reordering(@layout.steps, plan.outline.layout.steps)
+    and @analysis.is_of(@layout, plan.private.value, plan.updates.value)
+}
+
 // What undo and redo go back to.
-data Snapshot { plan: Frozen<Plan>, baseline: Frozen<Baseline>, selected: Size }
+type Snapshot { plan: Frozen<Plan>, baseline: Frozen<Baseline>, selected: Size }
+  claim @baseline.value.is_for(@plan.value)
 
 pub type App {
   pub readonly file: PlanFile,
@@ -55,6 +64,10 @@ pub type App {
   undo_stack: List<Snapshot> = [],
   redo_stack: List<Snapshot> = [],
 }
+  // Whatever has been moved, edited or undone, the costs and flags are those of the present order.
+  claim @baseline.value.is_for(@plan.value)
+  claim @analysis.value.is_of(@plan.outline.layout, @plan.private.value, @plan.updates.value)
+  claim @changes.value.are_between(@baseline.layout.steps, @plan.outline.layout.steps)
 
 pub fn App.new(take file: PlanFile, take plan: Plan) -> App {
   baseline = Baseline.new(plan, 0)
@@ -86,6 +99,10 @@ pub fn App.selected_step(self) -> Frozen<Step>? {
 }
 
 pub fn App.move(edit self, move: Move) {
+  // A move can't clear its flags by becoming the order that it's compared with.
+  claim identical(@baseline, old @baseline)
+  claim keeps_inputs(old @plan.outline.layout.steps, @plan.outline.layout.steps)
+
   row = @selected_row() else return
   var revised = copy @plan.value
   moved_to = moves.make(edit revised.outline, move, row) catch e {
@@ -121,6 +138,8 @@ pub fn App.relist(edit self, take plan: Plan) {
 }
 
 fn App.revise(edit self, take plan: Plan, take baseline: Frozen<Baseline>) {
+  proved require baseline.value.is_for(plan)
+
   @undo_stack.push(@snapshot())
   @redo_stack.clear()
   @restore(Snapshot { plan: Frozen.of(plan), baseline, selected: @selected })
@@ -144,10 +163,11 @@ fn App.snapshot(self) -> Snapshot {
 
 fn App.restore(edit self, snapshot: Snapshot) {
   previous = @snapshot()
+  layout = snapshot.plan.outline.layout
   @plan = snapshot.plan
   @baseline = snapshot.baseline
-  @changes = Frozen.of(changes.between(@baseline.layout.steps, @layout().steps))
-  @analysis = Frozen.of(Analysis.new(@layout(), @plan.value))
+  @changes = Frozen.of(changes.between(@baseline.layout.steps, layout.steps))
+  @analysis = Frozen.of(Analysis.new(layout, @plan.value))
   @is_saved = @plan.value.text() == @saved_text.value
   @selected = snapshot.selected
   @notice = if previous.baseline.edition == @baseline.edition {
@@ -163,6 +183,11 @@ pub fn App.ask_to_quit(edit self) {
 }
 
 pub fn App.ask_to_save(edit self, next: AfterSaving) {
+  // It saves with no question only if this order builds what the listed one did.
+  claim before App.save(app, _, _) {
+    changes.build_alike(app.baseline.layout.steps, app.plan.outline.layout.steps)
+  }
+
   if @changes.count() > 0 { @dialog = :save_flagged(next) } else { @save(next) }
 }
 
