@@ -127,10 +127,11 @@ test "a comment that a save brings to the top is spaced as the next save would s
   expect parse(saved).text() == saved
 }
 
-type Piece = layer | step | patch | comment | indented_comment | blank
+type Piece = layer | step | patch | private | comment | indented_comment | blank
 
-test "however a plan is laid out, writing it keeps every line and its meaning" (
+test "however a plan is laid out and moved, writing it keeps every line and its meaning" (
   pieces: List<Piece>,
+  attempts: List<(moves.Move, u8)>,
 ) {
   var text = ""
   for i, piece in pieces {
@@ -138,16 +139,30 @@ test "however a plan is laid out, writing it keeps every line and its meaning" (
       :layer => "layer\n"
       :step => "step S{i}\n takes {i}s\n"
       :patch => "patch P{i}\n reruns Last\n"
+      :private => "private /key\n"
       :comment => "# {i}\n"
       :indented_comment => "  # {i}\n"
       :blank => "\n"
     })
   }
 
-  text.add("step Last\ntakes 0s")
-  plan = parse(text)
+  text.add("step Last\ntakes 0s\nadds /key 1")
+  var plan = parse(text)
+  expect_saved_whole(plan, text)
+  for (move, choice) in attempts {
+    rows = moves.rows(plan.outline.layout)
+    _ = moves.make(edit plan.outline, move, rows[choice % rows.size]) catch moves.NoMove(_) {
+      continue
+    }
+
+    expect_saved_whole(plan, text)
+  }
+}
+
+fn expect_saved_whole(plan: Plan, text: Str) {
   reopened = parse(plan.text())
   expect reopened.outline == plan.outline and reopened.updates == plan.updates
+  expect reopened.private == plan.private and reopened.wording.steps == plan.wording.steps
   expect reopened.text() == plan.text()
   expect own_lines(plan.text()) == own_lines(text)
 }

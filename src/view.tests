@@ -279,6 +279,18 @@ test "an order with flags is saved only after y" {
   expect desk.press("sy").contains("Saved.") and saved() != example
 }
 
+test "saving on the way out asks about flags too, and counts those that it can't show" {
+  files = List.filled_by(6, i => "adds /f/{i} 1\n").join("")
+  text = "step A\ntakes 1s\n{files}step D\ntakes 1s\ndeletes /f\n"
+  var desk = Desk.new(text)
+  expect desk.press("jJ").contains("is now in the final image, and 5 more.")
+  screen = desk.press("qs")
+  expect screen.contains("Save an order with flags?") and screen.contains("and 2 more")
+  expect saved() == text and not desk.session.has_quit()
+  _ = desk.press("y")
+  expect desk.session.has_quit() and plan.parse(saved()).outline == desk.app.plan.outline
+}
+
 test "quitting asks first if there's unsaved work" {
   var desk = Desk.new()
   desk.go_to("Layer 2")
