@@ -83,6 +83,10 @@ pub fn App.new(take file: PlanFile, take plan: Plan) -> App {
 
 pub fn App.layout(self) -> read Layout { @plan.outline.layout }
 
+spec fn App.builds_as_listed(self) -> Bool {
+  changes.build_alike(@baseline.layout.steps, @plan.outline.layout.steps)
+}
+
 pub fn App.rows(self) -> List<Row> { moves.rows(@layout()) }
 
 // This is none only if the plan has no steps.
@@ -120,6 +124,8 @@ pub fn App.move(edit self, move: Move) {
 
 // An edit starts a new comparison, which would clear any flags, so they have to be accepted first.
 pub fn App.ask_to_edit(edit self) {
+  claim before App.start_editing(app) { app.builds_as_listed() }
+
   if @changes.count() > 0 { @dialog = :edit_flagged } else { @start_editing() }
 }
 
@@ -183,10 +189,7 @@ pub fn App.ask_to_quit(edit self) {
 }
 
 pub fn App.ask_to_save(edit self, next: AfterSaving) {
-  // It saves with no question only if this order builds what the listed one did.
-  claim before App.save(app, _, _) {
-    changes.build_alike(app.baseline.layout.steps, app.plan.outline.layout.steps)
-  }
+  claim before App.save(app, _, _) { app.builds_as_listed() }
 
   if @changes.count() > 0 { @dialog = :save_flagged(next) } else { @save(next) }
 }

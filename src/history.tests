@@ -40,6 +40,17 @@ test "a change to a file reruns each step that adds it, and the first of them de
   expect charged_for("changes /tmp/cache") == (1, 4320, 230)
 }
 
+test "an update changes the steps of all its lines, and of every path on a line" {
+  details = each(
+    "changes /tools src/app\nreruns Upgrade",
+    "reruns Upgrade\nchanges /tools\nchanges src/app",
+    "reruns Tools\nreruns App\nreruns Upgrade",
+  )
+
+  update = plan.parse("{steps}\npatch P\n{details}").updates.value[0]
+  expect update.changed_steps == Set.of(["Tools", "App", "Upgrade"])
+}
+
 test "a change to a source reruns the steps that read it, or a folder around or inside it" {
   expect charged_for("changes {each("src/app", "src/app/a/b.c", "src")}") == (1, 4320, 230)
   expect charged_for("changes src/apple") fails blocks.Mistake { .. }

@@ -8,6 +8,7 @@ import ./image { Content }
 import ./moves { Move, NoMove, Row }
 import ./outline { Refusal }
 import ./plan { Plan }
+import ./reports
 
 // With so few files, steps often meet on one.
 table File | path: Str {
@@ -229,6 +230,7 @@ fn expect_charges(revised: Plan, analysis: Analysis, model: ModelPlan) {
 
 fn expect_shipments(revised: Plan, analysis: Analysis, model: ModelPlan) {
   (layers, steps) = (model.layers, flat(model.layers))
+  report = reports.leftovers(revised.outline.layout, analysis.shipments)
   var lingering = 0, exposed = Set<Text>()
   for index, layer in layers {
     var hiders = Map<Text, Size>()
@@ -245,6 +247,13 @@ fn expect_shipments(revised: Plan, analysis: Analysis, model: ModelPlan) {
     private_paths = private.map(file => copy file.path)
     expect analysis.shipments[index].exposed.sorted() == private_paths.sorted()
     exposed.extend(private_paths)
+
+    // The report has one line for each file of this layer that's private or lingers.
+    lines = report.filter(line => line.text.contains("ships in layer {index + 1},"))
+    listed = lines.map(line => copy line.text.cut_text(" (").0)
+    others = hiders.keys().filter(path => not private_paths.has(path))
+    expect listed.sorted() == (private_paths.map(path => "Private: {path}") + others).sorted()
+
     for step in layer {
       is_marked = analysis.exposes(revised.outline.layout, position(steps, step))
       expect is_marked == private.any(file => run([step]).has(file))
@@ -319,6 +328,10 @@ fn expect_flags(earlier: Plan, later: Plan, steps: [ModelStep]) {
   }
 
   expect flagged.count() == wanted.size
+
+  lines = reports.change_list(flagged).filter(line => line.tone is not :good)
+  expect lines.size == wanted.size
+  for (path, _, _) in wanted { expect lines.any(line => line.text.contains(path)) }
 }
 
 // A step, or the layer that holds it.

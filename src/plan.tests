@@ -56,6 +56,7 @@ test "a step adds and deletes in the order written, and deleting a folder delete
 
   files = image.files_after(steps)
   expect files.keys().sorted() == ["/a/kept", "/ab"]
+  expect steps[1].deletes == Set.of(["/a/old", "/a/temp"])
   expect files["/a/kept"] == image.Content { version: :made_by("B"), bytes: 2 }
 }
 

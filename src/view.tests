@@ -211,6 +211,8 @@ test "a move that puts a further file in a folder that's read is flagged once" {
   expect desk.app.changes.count() == 1
   expect desk.press("s").contains("Save an order with flags?")
   _ = desk.press(escape)
+  expect desk.press("e").contains("accepts these flags")
+  _ = desk.press(escape)
   expect desk.press("u").contains("Back as listed: “Build” no longer reads /app/config.yml.")
   expect desk.app.changes.count() == 0
 }
