@@ -80,7 +80,6 @@ fn parse_layout(all_blocks: [Block], listed: paths.Index) -> Layout {
 
   var layout = Layout.new(), names = Set<Text>(), opens_layer = false
   for block in all_blocks {
-    invariant have_own_names(layout.steps)
     invariant every step in layout.steps { names.has(step.name) }
 
     match block.kind {

@@ -137,6 +137,7 @@ fn note_writes(edit next_write: Map<Text, Size>, steps: [Frozen<Step>], layer: L
   claim are_next_writes(next_write, steps, layer.start)
 
   for at in reverse layer.start..layer.end {
+    // Going upward, an earlier writer replaces a later one.
     invariant are_next_writes(next_write, steps, at)
 
     spec later = next_write
