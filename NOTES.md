@@ -26,6 +26,9 @@
 - Quitting with unsaved work asks first. A second Ctrl-C, or a signal, ends the program without saving.
 - A move is refused if a file that any step now finds would be deleted before that step reads it.
   A refusal names the file itself, and not the folder that's read.
+- A step that adds a file and then deletes it isn't that file's maker, so a reader may pass it. A
+  change to the file still reruns it.
+- A change to a source reruns the steps that read it, a folder around it, or anything inside it.
 - A move that makes a step find a further file, or another version, is flagged once for each step
   and file, even if the final labels are the same. If the step is now below that file's maker, only
   undo takes the move back.

@@ -88,27 +88,52 @@ update Release 4.1
   add that file or read that source, and `reruns` names one step.
 
 ## What's proved
-For the steps as they were read from the plan:
+The proofs start from the steps, private files and updates as they were read from the plan, and stop
+at the numbers and lists that the screen is drawn from.
+
+Moves:
 - A step reads a file by name or through a folder. Steps as listed are accepted just when each path
-  that's read covers a file by then, and that holds after every move.
-- Steps are refused a change of places just when one would go above a step that makes a file it
-  reads, in its old place or its new one, or when any step would no longer find a file that it did.
-- No move loses, repeats or alters a step, and a refused move changes nothing.
+  that's read covers a file by then, and that holds after every move. No two steps have one name.
+- No move puts a step above one that makes a file it reads, in its old place or its new one, or
+  leaves any step without a file that it found. A change of places is refused for nothing else.
+- A step passes its neighbor in its layer, and a layer passes the next layer, with every step still
+  grouped with the same others. A split, a merge, or a step that leaves its layer changes just that
+  grouping, and is turned down only if it would change nothing.
+- No move loses, repeats or alters a step, and a refused move leaves the order and layers alone.
+
+Costs and private files:
 - Every step is in exactly one layer. A layer ships just what its own steps leave, and its size
-  counts all of that, whatever later layers delete. A file is found to linger just when a later
-  layer deletes or replaces it.
+  counts all of that, whatever later layers delete.
+- A file lingers just when a later layer deletes or replaces it. The step that's found to hide it
+  is the first to do so, and a layer's lingering size is the sum of those files.
 - The private files found in a layer are just those that it ships, and none that could be unpacked
-  from the image is missed.
-- An update is charged the time and size of every layer from the first that has a step it changes.
-- The comparison of two orders finds every final file that's new, gone or at another version, and no
-  others.
+  from the image is missed. The total counts each one once.
+- Each update is charged the time and size of every layer from the first that has a step it changes.
+  The totals are the sums of those charges, and of the layers' sizes and lingering sizes.
+
+Flags:
+- There's one flag for each final file that's new, gone or at another version, one for each step and
+  file that it reads differently, and no others. Each has what was there and what is now.
+- So an order has no flags just when it makes the same image as the listed order, and every step
+  reads the same. A move never changes which order counts as listed.
+- After any move, edit, undo or redo, the costs, private files and flags are those of the present
+  order. Asking to save or edit an order that has flags doesn't go straight ahead.
+
+These hold of every call that returns. It isn't proved that the program never panics. That a move is
+made on a row of the outline, and that each update changes some step, are checked as it runs.
 
 ## What's only tested
-Reading the plan is only tested, and that includes which files are private and which steps an update
-changes. So are which move a key makes, the names in a refusal, the totals over the history, the size
-of what lingers, the flags on what a step reads, and the screen that shows all of these, along with
-undo, editing and saving. Moves, refusals, totals and flags are compared with a slow model, and saving
-is tried with crashes, a full disk and two copies at once.
+- Reading the plan, which includes what each step adds and deletes, which files are private, and
+  which steps an update changes.
+- Writing it back and saving it, so that it opens as the same order with all its comments.
+- What each key does, where the selection goes, and which order undo and redo go back to.
+- The names in a refusal, the notice of what the last move changed, the `!` beside a step, the Runs
+  column, and all the wording and drawing.
+
+Plans are drawn at random, with folders, sources, private paths, updates and files with no version.
+From their text to their moves, refusals, charges, leftovers and flags, they're compared with a slow
+model that shares none of the program's rules. Saving is tried with crashes, a full disk and two
+copies at once.
 
 A plan of 500 steps, 100,000 files and 5,000 patches opens in about 0.4 s, and a move takes about
 0.2 s. Flags add to that, since one is kept for each step and file. A move that puts 100,000 further
