@@ -302,6 +302,24 @@ test "quitting asks first if there's unsaved work" {
   expect desk.session.has_quit() and (saved() != example) == (key == "s")
 }
 
+test "Ctrl-C in another dialog asks about unsaved work too" {
+  var desk = Desk.new()
+  desk.go_to("Harden nginx")
+  io.save("web.plan", "# Theirs")
+  (keys, title) = each(
+    ("?", "Help"),
+    ("s", "Save an order with flags?"),
+    ("e", "accepts these flags"),
+    ("sy", "The file has changed"),
+  )
+
+  expect desk.press("KK{keys}").contains(title)
+  screen = desk.press("\x03")
+  expect not desk.session.has_quit() and screen.contains("aren't saved")
+  _ = desk.press("\x03")
+  expect desk.session.has_quit() and saved() == "# Theirs"
+}
+
 test "a file that something else has changed is overwritten only after o" {
   var desk = Desk.new()
   desk.go_to("Layer 2")
