@@ -436,6 +436,30 @@ test "after any keys, the selection is a row and the totals are up to date" (cho
   }
 }
 
+// Swapping these two steps is flagged.
+const two_versions = "step A\ntakes 1s\nadds /f 1 v1\nstep B\ntakes 1s\nadds /f 1 v2\n"
+
+test "whatever is pressed, unsaved work is left behind only in answer to the question about it" (
+  is_changed_on_disk: Bool,
+  choices: List<u8>,
+) {
+  var desk = Desk.new(two_versions, size: (80, 24))
+  var screen = desk.press("jJ")
+  if is_changed_on_disk { io.save("web.plan", "# Theirs") }
+
+  keys = every_key[..] + ["q", "d", "o", "\x03"]
+  for choice in choices {
+    (was_asked, key) = (screen.contains("aren't saved"), keys[choice % keys.size])
+    screen = desk.press(key)
+    if not desk.session.has_quit() { continue }
+
+    text = desk.app.plan.value.text()
+    is_kept = text == saved() or text == plan.parse(two_versions).text()
+    expect is_kept or (was_asked and key is "d" | "\x03")
+    return
+  }
+}
+
 test "the editor leaves tabs and other scripts as they were" {
   var desk = Desk.new("layer\n\nstep 构建 é\n\ttakes 1s\n")
   expect not desk.press("e{each(apply, escape)}").contains("Editing") and desk.app.is_saved
