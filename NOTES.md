@@ -23,7 +23,8 @@
 - Editing the text is listing, not moving. It may put steps in any order that can be built. If there
   are flags, they have to be accepted first, and undo brings them back.
 - Saving an order that has flags asks first. So does overwriting a file that something else changed.
-- Quitting with unsaved work asks first. A second Ctrl-C, or a signal, ends the program without saving.
+- Quitting with unsaved work asks first, even by Ctrl-C in another dialog. Ctrl-C at that question, or
+  a signal, ends the program without saving.
 - A move is refused if a file that any step now finds would be deleted before that step reads it.
   A refusal names the file itself, and not the folder that's read.
 - A step that adds a file and then deletes it isn't that file's maker, so a reader may pass it. A

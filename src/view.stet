@@ -79,8 +79,11 @@ fn handle_keys(edit app: App) {
   if is_typed('s') { app.ask_to_save(:stay) }
   if is_typed('q') { app.ask_to_quit() }
 
-  // A second Ctrl-C, in the dialog, interrupts as usual.
-  if app.dialog is none and not app.is_saved and ui.is_pressed(:char('c'), mods: :ctrl) {
-    app.ask_to_quit()
-  }
+  // Ctrl-C would end the program, even from inside a dialog. With unsaved work, it may only do that
+  // once the question has been asked.
+  ui.intercept_keys(event => {
+    must_ask = event is :key(:char('c'), :ctrl) and not app.is_saved and app.dialog != :quit
+    if must_ask { app.ask_to_quit() }
+    must_ask
+  })
 }
