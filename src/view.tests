@@ -370,6 +370,14 @@ test "typing is discarded only at a second Escape" {
   expect not desk.session.has_quit()
 }
 
+test "Escape asks again if a mistake has taken the place of its warning" {
+  var desk = Desk.new("step A\ntakes 1s")
+  expect desk.press("e\rsteep{escape}").contains("Press Esc again")
+  expect not desk.press(apply).contains("Press Esc again")
+  screen = desk.press(escape)
+  expect screen.contains("steep") and screen.contains("Press Esc again")
+}
+
 test "flags have to be accepted before an edit clears them, and undo brings them back" {
   var desk = Desk.new()
   desk.go_to("Harden nginx")
