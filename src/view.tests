@@ -468,6 +468,20 @@ test "whatever is pressed, unsaved work is left behind only in answer to the que
   }
 }
 
+test "in every run of four keys, typing is thrown away only while the screen warns of that" {
+  var desk = Desk.new("step A\ntakes 1s", size: (80, 16))
+  var screen = desk.press("e\r{each("# § is a comment", "§ is a mistake")}")
+  for _ in 0..4 {
+    (was_warned, key) =
+      (screen.contains("Press Esc again"), each(escape, "\x03", apply, "x", "\x7f"))
+    screen = desk.press(key)
+    if screen.contains("Editing") { continue }
+
+    expect desk.app.plan.value.text().contains("§") or (was_warned and key != apply)
+    return
+  }
+}
+
 test "the editor leaves tabs and other scripts as they were" {
   var desk = Desk.new("layer\n\nstep 构建 é\n\ttakes 1s\n")
   expect not desk.press("e{each(apply, escape)}").contains("Editing") and desk.app.is_saved
