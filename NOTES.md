@@ -22,6 +22,7 @@
   its text. Saving doesn't renew that.
 - Editing the text is listing, not moving. It may put steps in any order that can be built. If there
   are flags, they have to be accepted first, and undo brings them back.
+- Escape or Ctrl-C in the editor discards typing only while the warning about that is on the screen.
 - Saving an order that has flags asks first. So does overwriting a file that something else changed.
 - Quitting with unsaved work asks first, even by Ctrl-C in another dialog. Ctrl-C at that question, or
   a signal, ends the program without saving.

@@ -27,13 +27,19 @@ const template = """
 
 const page_lines = 15
 
-// Text that's being edited, and isn't yet the plan's.
-pub type Draft {
-  editor: Editor,
-  notice: Line = Line { text: " " },
-  // Escape has been pressed once, with this text in the editor.
-  text_to_discard: Text? = none,
+// What's said below the text. A warning holds the text that another Escape would discard.
+type Notice = blank | mistake(Mistake) | warning(Text)
+
+fn Notice.line(self) -> Line {
+  match self {
+    :blank => Line { text: " " }
+    :mistake(mistake) => Line { text: "Line {mistake.line}: {mistake.message}", tone: :alarm }
+    :warning(_) => Line { text: "Press Esc again to discard your typing.", tone: :warning }
+  }
 }
+
+// Text that's being edited, and isn't yet the plan's.
+pub type Draft { editor: Editor, notice: Notice = :blank }
 
 // The cursor starts at the end of the selected step, or of the whole text if the history is being
 // shown.
@@ -71,7 +77,8 @@ pub fn show(edit app: App, edit draft: Draft) -> Bool {
   }))
 
   ui.text(format_summary, style: style_of(:muted))
-  ui.text(draft.notice.text, style: style_of(draft.notice.tone))
+  notice = draft.notice.line()
+  ui.text(notice.text, style: style_of(notice.tone))
   ui.label("Ctrl-S apply  Esc discard", style: style_of(:muted))
   is_done
 }
@@ -90,7 +97,7 @@ fn Draft.turn_page(edit self, is_down: Bool) {
 fn Draft.apply(edit self, edit app: App) -> Bool {
   text = @editor.text()
   edited = plan.parse(text) catch Mistake(mistake) {
-    @notice = Line { text: "Line {mistake.line}: {mistake.message}", tone: :alarm }
+    @notice = :mistake(mistake)
     @editor.set_cursor(text.split('\n').list()[..mistake.line - 1].sum(line => line.size + 1))
     return false
   }
@@ -99,11 +106,10 @@ fn Draft.apply(edit self, edit app: App) -> Bool {
   true
 }
 
-// Typing is thrown away only if this is asked twice.
+// Typing is thrown away only in answer to the warning.
 fn Draft.discard(edit self, app: App) -> Bool {
   text = @editor.text()
-  if text == app.plan.value.text() or @text_to_discard == text { return true }
-  @text_to_discard = text
-  @notice = Line { text: "Press Esc again to discard your typing.", tone: :warning }
+  if text == app.plan.value.text() or @notice == :warning(text) { return true }
+  @notice = :warning(text)
   false
 }
