@@ -378,6 +378,13 @@ test "Escape asks again if a mistake has taken the place of its warning" {
   expect screen.contains("steep") and screen.contains("Press Esc again")
 }
 
+test "Ctrl-R in the editor doesn't hide the plan or swallow typing" {
+  var desk = Desk.new("step A\ntakes 1s")
+  expect desk.press("e\r# one\x12 two").contains("step A")
+  _ = desk.press(apply)
+  expect desk.app.plan.value.text().ends_with("# one two\n")
+}
+
 test "flags have to be accepted before an edit clears them, and undo brings them back" {
   var desk = Desk.new()
   desk.go_to("Harden nginx")
