@@ -489,6 +489,18 @@ test "in every run of four keys, typing is thrown away only while the screen war
   }
 }
 
+test "after any key with Ctrl or Alt, the editor still shows the plan and takes typing" {
+  var desk = Desk.new("step A\ntakes 1s\n  # one\n  # two", size: (80, 16))
+  key = each("", escape) + "{Char(u8(each(1..128)))}"
+  if not desk.press("e{key}").contains("Editing") {
+    expect key.ends_with(escape) or key == apply or key == "\x03"
+    return
+  }
+
+  screen = desk.press("§")
+  expect screen.contains("step A") and screen.contains("§")
+}
+
 test "the editor leaves tabs and other scripts as they were" {
   var desk = Desk.new("layer\n\nstep 构建 é\n\ttakes 1s\n")
   expect not desk.press("e{each(apply, escape)}").contains("Editing") and desk.app.is_saved
