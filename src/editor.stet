@@ -66,6 +66,7 @@ pub fn show(edit app: App, edit draft: Draft) -> Bool {
       :key(:escape, _) | :key(:char('c'), :ctrl) => is_done = draft.discard(app)
       :key(:page_up, _) => draft.turn_page(false)
       :key(:page_down, _) => draft.turn_page(true)
+      :key(:char('r'), :ctrl) => {}  // It would hide the text, to search a history of commands.
       else => return false
     }
 

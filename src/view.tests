@@ -492,6 +492,8 @@ test "in every run of four keys, typing is thrown away only while the screen war
 test "after any key with Ctrl or Alt, the editor still shows the plan and takes typing" {
   var desk = Desk.new("step A\ntakes 1s\n  # one\n  # two", size: (80, 16))
   key = each("", escape) + "{Char(u8(each(1..128)))}"
+  if key == "\x1a" { return }  // Ctrl-Z suspends the program, and a Session can't be resumed.
+
   if not desk.press("e{key}").contains("Editing") {
     expect key.ends_with(escape) or key == apply or key == "\x03"
     return
