@@ -339,6 +339,15 @@ test "after a save fails, the file and the work are both still there" {
   expect not desk.session.has_quit()
 }
 
+test "a save that fails after it has replaced the file isn't taken back by undo alone" {
+  var desk = Desk.new()
+  desk.go_to("Layer 2")
+  Fs.syncs_before_failure = 1  // The new file is synced, and its folder isn't.
+  expect desk.press("ms").contains("Not saved:") and saved() != example
+  expect desk.press("u").contains("unsaved")
+  expect desk.press("q").contains("aren't saved")
+}
+
 const apply = "\x13"
 const escape = "\x1b"
 
