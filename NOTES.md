@@ -24,6 +24,7 @@
   are flags, they have to be accepted first, and undo brings them back.
 - Escape or Ctrl-C in the editor discards typing only while the warning about that is on the screen.
 - Saving an order that has flags asks first. So does overwriting a file that something else changed.
+- Once a save has failed or found the file changed, every order counts as unsaved until one succeeds.
 - Quitting with unsaved work asks first, even by Ctrl-C in another dialog. Ctrl-C at that question, or
   a signal, ends the program without saving.
 - A move is refused if a file that any step now finds would be deleted before that step reads it.

@@ -46,8 +46,8 @@ type Snapshot { plan: Frozen<Plan>, baseline: Frozen<Baseline>, selected: Size }
 
 pub type App {
   pub readonly file: PlanFile,
-  // The plan's text as of the last save, or as opened.
-  saved_text: Frozen<Text>,
+  // The plan's text as of the last save, or as opened. It's none if that save failed.
+  saved_text: Frozen<Text?>,
   pub readonly is_saved: Bool = true,
   pub readonly plan: Frozen<Plan>,
   pub readonly analysis: Frozen<Analysis>,
@@ -73,7 +73,7 @@ pub fn App.new(take file: PlanFile, take plan: Plan) -> App {
   baseline = Baseline.new(plan, 0)
   App {
     file,
-    saved_text: Frozen.of(plan.text()),
+    saved_text: Frozen.of(some(plan.text())),
     plan: Frozen.of(plan),
     analysis: Frozen.of(baseline.analysis),
     baseline: Frozen.of(baseline),
@@ -174,7 +174,7 @@ fn App.restore(edit self, snapshot: Snapshot) {
   @baseline = snapshot.baseline
   @changes = Frozen.of(changes.between(@baseline.layout.steps, layout.steps))
   @analysis = Frozen.of(Analysis.new(layout, @plan.value))
-  @is_saved = @plan.value.text() == @saved_text.value
+  @is_saved = @saved_text.value == @plan.value.text()
   @selected = snapshot.selected
   @notice = if previous.baseline.edition == @baseline.edition {
     moved = changes.between(previous.plan.outline.layout.steps, @layout().steps)
@@ -199,6 +199,9 @@ pub fn App.save(edit self, next: AfterSaving, may_overwrite: Bool = false) {
   @dialog = none
   text = @plan.value.text()
   @file.save(text, may_overwrite) catch e {
+    // The file may no longer hold the text that was last saved, so undo can't get back to it.
+    @saved_text = Frozen.of(none)
+    @is_saved = false
     match e {
       ChangedOnDisk(_) => @dialog = :overwrite(next)
       io.Error(problem) => @say("Not saved: {problem}", :alarm)
@@ -207,7 +210,7 @@ pub fn App.save(edit self, next: AfterSaving, may_overwrite: Bool = false) {
     return
   }
 
-  @saved_text = Frozen.of(text)
+  @saved_text = Frozen.of(some(text))
   @is_saved = true
   @is_finished = next is :quit
   @say("Saved.", :good)
