@@ -1,12 +1,6 @@
 #!/usr/bin/env python3
 """Opens a plan of 500 steps, 100,000 files and 5,000 patches in $PROGRAM, moves layers and saves."""
-import fcntl
-import os
-import pty
-import select
-import struct
-import subprocess
-import termios
+from screen import Screen
 
 STEPS, FILES_PER_STEP, PATCHES = 500, 200, 5000
 
@@ -29,41 +23,19 @@ listed = "\n\n".join(paragraphs) + "\n"
 with open("large.plan", "w") as file:
     file.write(listed)
 
-keyboard, terminal = pty.openpty()
-fcntl.ioctl(terminal, termios.TIOCSWINSZ, struct.pack("4H", 30, 100, 0, 0))
-program = subprocess.Popen([os.environ["PROGRAM"], "large.plan"], stdin=terminal, stdout=terminal)
-os.close(terminal)
-
-
-def press(keys, expected):
-    os.write(keyboard, keys)
-    output = b""
-    while expected not in output:
-        assert select.select([keyboard], [], [], 60)[0], f"it didn't show {expected}"
-        output += os.read(keyboard, 65536)
-
-
-try:
+with Screen("large.plan") as screen:
     # Each step is patched ten times, which rebuilds 10 * (500 + 499 + ... + 1) seconds.
-    press(b"", b"347h 55m")
-    press(b"2", b"5,000 security patches")
-    press(b"3", b"Private: /app/0/0 ")
-    press(b"jjjjK", "“Step 2” needs /app/1/0, which “Step 1” makes".encode())
+    screen.press(b"", b"347h 55m")
+    screen.press(b"2", b"5,000 security patches")
+    screen.press(b"3", b"Private: /app/0/0 ")
+    screen.press(b"jjjjK", "“Step 2” needs /app/1/0, which “Step 1” makes".encode())
     # Step 3 no longer deletes Step 2's files, so they're in the final image and the 248 later
     # readers find them. Step 2 finds those of Step 3. That's 250 * 200 flags.
-    press(b"jjK", b"and 49999 more")
-    press(b"u", b"Back as listed")
-    press(b"kkkkm", b"No layer ships a private file.")
-    press(b"s", b"Saved.")
-    os.write(keyboard, b"q")
-    try:
-        while os.read(keyboard, 65536):
-            pass
-    except OSError:
-        pass  # This is how Linux says that the program has closed the terminal.
-    assert program.wait() == 0
-finally:
-    program.kill()
+    screen.press(b"jjK", b"and 49999 more")
+    screen.press(b"u", b"Back as listed")
+    screen.press(b"kkkkm", b"No layer ships a private file.")
+    screen.press(b"s", b"Saved.")
+    screen.quit()
 
 with open("large.plan") as file:
     assert file.read() == listed.replace("layer\n\nstep Step 1\n", "step Step 1\n")

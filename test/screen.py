@@ -1,0 +1,39 @@
+"""Runs $PROGRAM on a terminal of its own, for the scripts beside this file."""
+import fcntl
+import os
+import pty
+import select
+import struct
+import subprocess
+import termios
+
+
+class Screen:
+    def __init__(self, plan_path):
+        self.keyboard, terminal = pty.openpty()
+        fcntl.ioctl(terminal, termios.TIOCSWINSZ, struct.pack("4H", 30, 100, 0, 0))
+        command = [os.environ["PROGRAM"], plan_path]
+        self.program = subprocess.Popen(command, stdin=terminal, stdout=terminal)
+        os.close(terminal)
+
+    def __enter__(self):
+        return self
+
+    def __exit__(self, *_):
+        self.program.kill()
+
+    def press(self, keys, expected, seconds=60):
+        os.write(self.keyboard, keys)
+        output = b""
+        while expected not in output:
+            assert select.select([self.keyboard], [], [], seconds)[0], f"it didn't show {expected}"
+            output += os.read(self.keyboard, 65536)
+
+    def quit(self):
+        os.write(self.keyboard, b"q")
+        try:
+            while os.read(self.keyboard, 65536):
+                pass
+        except OSError:
+            pass  # This is how Linux says that the program has closed the terminal.
+        assert self.program.wait() == 0
