@@ -1,16 +1,34 @@
 #!/usr/bin/env python3
-"""Opens a plan of 500 steps and 100,000 files, with 5,000 patches that each change all of them."""
+"""Opens plans of 500 steps and 100,000 paths, with 5,000 patches that each change every step.
+
+However a patch names those steps, opening takes time for the paths plus the patches. Multiplying
+the two would take minutes.
+"""
 from screen import Screen
 
-STEPS, FILES_PER_STEP, PATCHES = 500, 200, 5000
+STEPS, PATHS_PER_STEP, PATCHES = 500, 200, 5000
 
-with open("history.plan", "w") as file:
-    for number in range(STEPS):
-        file.write(f"step Step {number}\n  takes 1s\n")
-        file.writelines(f"  adds /app/{number}/{each} 1kB\n" for each in range(FILES_PER_STEP))
-    file.write("patch P\n  changes /app\n" * PATCHES)
+# What a step says for each of its paths, and what a patch says.
+CASES = {
+    "a folder in the image": ("adds /app/{step}/{path} 1kB", "changes /app"),
+    "a folder of sources": ("reads src/{step}/{path}", "changes src"),
+    "a folder, spelled many ways": ("adds /app/{step}/{path} 1kB", "changes /app/{dots}"),
+    "a file that every step adds": ("adds /app/log 1kB", "changes /app/log"),
+    "many files of a folder that's read": ("reads src", "changes src/{patch}.c"),
+}
 
-with Screen("history.plan") as screen:
-    # Each patch rebuilds all 500 seconds.
-    screen.press(b"", b"694h 26m", seconds=20)
-    screen.quit()
+for name, (step_line, patch_line) in CASES.items():
+    print(name, flush=True)
+    with open("history.plan", "w") as file:
+        for step in range(STEPS):
+            file.write(f"step Step {step}\ntakes 1s\n")
+            for path in range(PATHS_PER_STEP):
+                file.write(step_line.format(step=step, path=path) + "\n")
+        for patch in range(PATCHES):
+            dots = f"{patch:b}".replace("0", "/").replace("1", "./")
+            file.write("patch P\n" + patch_line.format(patch=patch, dots=dots) + "\n")
+
+    with Screen("history.plan") as screen:
+        # Each patch rebuilds all 500 seconds.
+        screen.press(b"", b"694h 26m", seconds=20)
+        screen.quit()
