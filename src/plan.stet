@@ -32,10 +32,10 @@ pub fn parse(text: Str) -> Plan {
     )
   }
 
-  finder = StepFinder.new(outline.layout.steps)
+  var finder = StepFinder.new(outline.layout.steps)
   updates = all_blocks
     .filter(block => block.kind is :patch | :update)
-    .map(block => update_text.parse(block, finder))
+    .map(block => update_text.parse(block, edit finder))
 
   check_totals_fit(outline.layout, updates.size, step_blocks)
   Plan {

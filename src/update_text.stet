@@ -11,13 +11,17 @@ pub type StepFinder {
   // The names of the steps that add each file in the image, or that read each source.
   steps_by_path: Map<Text, List<Text>>,
   index: paths.Index,
+  // The answers so far. A history may name one large folder thousands of times.
+  affected: Map<Text, Set<Text>> = Map(),
 }
 
 pub fn StepFinder.new(steps: [Frozen<Step>]) -> StepFinder {
   var steps_by_path = Map<Text, List<Text>>()
   for step in steps {
     // A step has to run again even for a file that it adds and then deletes.
-    for path in step.sources + step.makes { steps_by_path.get_or_insert(path, []).push(step.name) }
+    for path in Set.of(step.sources + step.makes) {
+      steps_by_path.get_or_insert(path, []).push(step.name)
+    }
   }
 
   StepFinder {
@@ -28,13 +32,15 @@ pub fn StepFinder.new(steps: [Frozen<Step>]) -> StepFinder {
 }
 
 // A step that reads a folder of sources is affected by a change to anything in it.
-fn StepFinder.affected_by(self, path: Str) -> List<Text> {
-  var related = @index.within(path)
-  if not paths.is_in_image(path) { related.append(@index.folders_around(path)) }
-  related.flat_map(each => copy @steps_by_path[each])
+fn StepFinder.affected_by(edit self, path: Str) -> Set<Text> {
+  @affected.get_or_insert_by(path, () => {
+    var related = @index.within(path)
+    if not paths.is_in_image(path) { related.append(@index.folders_around(path)) }
+    Set.of(related.flat_map(each => copy @steps_by_path[each]))
+  })
 }
 
-pub fn parse(block: Block, finder: StepFinder) -> Update {
+pub fn parse(block: Block, edit finder: StepFinder) -> Update {
   if block.heading.rest.is_empty() { fail block.heading.mistake("this needs a title") }
   if block.details.is_empty() {
     fail block.heading.mistake("say what this changes, with a line of `changes` or `reruns`")
@@ -46,7 +52,7 @@ pub fn parse(block: Block, finder: StepFinder) -> Update {
       "changes" => for path in step_text.paths_on(line) {
         affected = finder.affected_by(path)
         if affected.is_empty() { fail line.mistake("no step reads or adds {path}") }
-        changed_steps.extend(affected)
+        changed_steps.add_all(affected)
       }
       "reruns" => {
         if not finder.step_names.has(line.rest) { fail line.mistake("no step has this name") }
