@@ -5,6 +5,20 @@
   deletes it, and a step below reads the file's folder. Above that layer, the step would find the
   earlier copy. That's a further file, which calls for a flag, but it has also passed a maker of that
   file, which is never allowed. The move is refused. With no earlier copy, it's allowed.
+  If a single step does both, it isn't that file's maker, so the same move is allowed and flagged.
+- **Should one `adds` line for a folder be taken to hold the files listed inside it?** Today it's one
+  file of its own. So moving `adds /etc/nginx` below `adds /etc/nginx/nginx.conf` isn't flagged, though
+  a real build might overwrite that file, and `adds /root` doesn't expose a private `/root/.ssh/key`
+  that another step adds and deletes. Assuming that it does would warn of both, and also of every
+  folder that doesn't hold the file.
+- **Should a plan be able to name the top folder?** `reads .`, as for `COPY . .`, and `adds / 80MB`
+  are refused, so the folders inside have to be listed.
+- **Should likely slips be refused?** `adds /gcc 12 240MB` is 12 bytes at the version 240MB.
+  `reads usr/bin/gcc` is a source, so the step may pass that file's maker. `reads src/*.c` is one
+  name, which `changes src/main.c` doesn't match. Refusing these would stop plans that open today.
+- **Do hundreds of steps ever read or delete one very large folder?** That's slow, and a move with tens
+  of millions of flags could run out of memory and lose unsaved work. README.md has the figures. One
+  cure for flags is one for each step and folder, where today's rule is one for each step and file.
 
 ## Rules that must always hold
 1. No step is moved above one that makes a file it reads, by name or through a folder, even if an

@@ -78,7 +78,8 @@ update Release 4.1
 
 - A path that starts with `/` is in the image. Any other is a source, such as your code. Put quotes
   around one that has spaces.
-- `adds` takes a path, a size and perhaps a version. One line may stand for a whole folder.
+- `adds` takes a path, a size and perhaps a version. One line may stand for a whole folder, but it
+  counts as one file. If something in it is private, or another step replaces it, list that too.
 - A step reads first, and then adds and deletes in the order written.
 - In `reads`, `deletes`, `private` and `changes`, a folder covers all that's listed inside it. Only
   whole names count, so `/app` doesn't cover `/app-cache`.
@@ -95,7 +96,8 @@ Moves:
 - A step reads a file by name or through a folder. Steps as listed are accepted just when each path
   that's read covers a file by then, and that holds after every move. No two steps have one name.
 - No move puts a step above one that makes a file it reads, in its old place or its new one, or
-  leaves any step without a file that it found. A change of places is refused for nothing else.
+  leaves any step without a file that it found. A change of places is refused for nothing else. A step
+  doesn't count as making a file that it adds and then deletes.
 - A step passes its neighbor in its layer, and a layer passes the next layer, with every step still
   grouped with the same others. A split, a merge, or a step that leaves its layer changes just that
   grouping, and is turned down only if it would change nothing.
@@ -137,4 +139,6 @@ copies at once.
 
 A plan of 500 steps, 100,000 files and 5,000 patches opens in about 0.4 s, and a move takes about
 0.2 s. Flags add to that, since one is kept for each step and file. A move that puts 100,000 further
-files before 500 readers takes half a minute and 17 GB.
+files before 500 readers takes half a minute and 17 GB. Deleting a folder costs time for every file
+that's listed in it, too. If all 500 steps delete a folder of 100,000 files, opening and each move
+take 10 s, and 3.6 GB.
