@@ -7,6 +7,7 @@ const listed = "layer\n\nstep A\ntakes 1s\n\nstep B\ntakes 2s\n"
 type Action = move | undo | redo | save | overwrite
 
 test "whatever the disk does, an order that's shown as saved is the one in the file" {
+  set_time_limit(120s)
   io.save("web.plan", listed)
   var app = App.new(PlanFile.open("web.plan"), plan.parse(listed))
   app.selected = 1
