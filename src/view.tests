@@ -260,6 +260,58 @@ test "a plan doesn't open if a path that's read covers no file by then" {
     == "13: no step adds {path}"
 }
 
+// A plan in which one line stands for a folder, and another step hardens a file in it.
+const install_nginx = "step Install nginx\ntakes 40s\nadds /etc/nginx 20kB\n"
+const harden_nginx = "step Harden nginx\ntakes 2s\nadds /etc/nginx/nginx.conf 3kB hardened\n"
+const overwritten = "/etc/nginx/nginx.conf may be overwritten by “Install nginx”"
+
+fn layered_desk(layers: [Str]) -> Desk { Desk.new(layers.join("layer\n")) }
+
+test "a move that adds a folder over a file is flagged, and changes no cost" {
+  var desk = layered_desk([install_nginx, harden_nginx])
+  screen = desk.press("4J")
+  expect screen.contains("This order 0s 0 B 23.0 kB 0 B 0 files 1\n")
+  expect screen.contains("Flagged: {overwritten}.") and screen.contains("│{overwritten}")
+  expect desk.press("s").contains("Save an order with flags?")
+  _ = desk.press(escape)
+  expect desk.press("e").contains("accepts these flags")
+  _ = desk.press(escape)
+  expect desk.press("K").contains("Back as listed") and desk.app.changes.count() == 0
+}
+
+test "a folder that's listed over a file is flagged only once it no longer is" {
+  var desk = layered_desk([harden_nginx, install_nginx])
+  expect desk.press("").contains("0 files 0\n") and desk.press("jjjm").contains("0 files 0\n")
+  expect desk.press("K")
+    .contains("Flagged: /etc/nginx/nginx.conf no longer may be overwritten by “Install nginx”.")
+  expect desk.app.changes.count() == 1
+}
+
+test "a folder isn't added over a name that merely starts alike" {
+  var desk = layered_desk([harden_nginx, install_nginx.replace("/etc/nginx", "/etc/ngin")])
+  expect desk.press("jjjmK").contains("0 files 0\n")
+  expect desk.app.layout().steps[0].name == "Install nginx"
+}
+
+test "a step that reads a file is flagged while a folder is added over it first" {
+  check = "step Check\ntakes 1s\nreads /etc/nginx/nginx.conf\n"
+  var desk = layered_desk([install_nginx, harden_nginx, check])
+  screen = desk.press("4J")
+  expect desk.app.changes.count() == 2 and screen.contains("│{overwritten}")
+  expect screen.contains(
+    "│“Check” reads /etc/nginx/nginx.conf, which may be overwritten by “Install nginx”"
+  )
+
+  expect desk.press("J").contains("which no longer may be overwritten by “Install nginx”.")
+  expect desk.app.layout().steps[2].name == "Install nginx" and desk.app.changes.count() == 1
+}
+
+test "a folder that's over a file in both orders doesn't hide another that's new" {
+  copy_settings = "step Copy settings\ntakes 1s\nadds /etc 1kB\n"
+  var desk = layered_desk([install_nginx, harden_nginx, copy_settings])
+  expect desk.press("J").contains("Flagged: {overwritten}.") and desk.app.changes.count() == 1
+}
+
 fn saved() -> Text { io.read_text("web.plan") }
 
 test "s saves the revised order, and undoing it is then a change to save" {
