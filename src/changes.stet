@@ -1,5 +1,5 @@
 // Finds how the result of one order differs from another's.
-import ./image { Content, Files, Step, Steps, content_after, content_read, have_own_names }
+import ./image { Content, Files, Step, Steps, content_after, content_read, have_own_names, looks_for, may_overwrite }
 import ./paths { covers }
 
 part proofs/changes
@@ -278,13 +278,19 @@ pub spec fn Changes.are_between(self, before: [Frozen<Step>], after: [Frozen<Ste
   are_final_changes(@files, before, after) and are_input_changes(@inputs, before, after)
 }
 
+// Both runs of steps leave the same at this path, and the same steps may have overwritten it.
+spec fn leave_alike(before: [Frozen<Step>], after: [Frozen<Step>], file: Text) -> Bool {
+  content_after(before, file) == content_after(after, file)
+    and every name: Text { may_overwrite(before, name, file) == may_overwrite(after, name, file) }
+}
+
 // Both orders make the same image, and each step reads the same in both.
 pub spec fn build_alike(before: [Frozen<Step>], after: [Frozen<Step>]) -> Bool {
   every file: Text {
-    content_after(before, file) == content_after(after, file) and every was in 0..before.size {
+    leave_alike(before, after, file) and every was in 0..before.size {
       every at in 0..after.size {
-        if before[was].name == after[at].name {
-          content_read(before, was, file) == content_read(after, at, file)
+        if before[was].name == after[at].name and looks_for(after[at].value, file) {
+          leave_alike(before[..was], after[..at], file)
         }
       }
     }

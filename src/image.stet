@@ -1,5 +1,5 @@
 // The steps of a build, and the files that they leave in the image.
-import ./paths { covers }
+import ./paths { covers, is_inside }
 
 // A file with no label is known by the step that made it, so two such files are never taken for
 // the same.
@@ -56,6 +56,20 @@ pub spec fn content_after(steps: [Frozen<Step>], path: Text) -> Content? {
   last = steps.last() else return none
   if last.adds.has(path) { return last.adds.get(path) }
   if last.deletes.has(path) { none } else { content_after(steps[..steps.size - 1], path) }
+}
+
+pub spec fn Step.adds_around(self, file: Text) -> Bool {
+  any folder: Text { @adds.has(folder) and is_inside(file, folder) }
+}
+
+// The file is there after these steps, and the one with this name has added a folder around it
+// since it was last added. A plan can't say whether that folder holds a copy of its own.
+pub spec fn may_overwrite(steps: [Frozen<Step>], name: Text, file: Text) -> Bool {
+  content_after(steps, file) is not none and any at in 0..steps.size {
+    steps[at].name == name
+      and steps[at].adds_around(file)
+      and every later in at..steps.size { not steps[later].writes(file) }
+  }
 }
 
 fn apply(edit files: Files, step: Step) {

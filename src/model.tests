@@ -16,6 +16,7 @@ table File | path: Str {
   app      | "/app"
   one      | "/app/lib/one"
   two      | "/app/lib/two"
+  inner    | "/app/lib/two/inner"
   cache    | "/app-cache"
 }
 
@@ -23,9 +24,10 @@ table File | path: Str {
 type Place = file(File) | lib
 
 table files_in(place: Place) -> List<File> {
-  :file(:app) => [:app, :one, :two]
+  :file(:app) => [:app, :one, :two, :inner]
+  :file(:two) => [:two, :inner]
   :file(file) => [file]
-  :lib        => [:one, :two]
+  :lib        => [:one, :two, :inner]
 }
 
 fn Place.path(self) -> Str {
@@ -292,11 +294,48 @@ fn refusals(before: [ModelStep], after: [ModelStep]) -> List<Refusal> {
 // A path, with what was there and what is now.
 type Flag = (Text, Held?, Held?)
 
-fn flags_between(had: Image, has: Image) -> List<Flag> {
-  File.all
-    .filter(file => had.get(file) != has.get(file))
-    .map(file => (copy file.path, copy had.get(file), copy has.get(file)))
-    .sorted_by(flag => copy flag.0)
+// The later steps that have added a folder around this file, since it was last added.
+fn overwriters(steps: [ModelStep], file: File) -> Set<Text> {
+  var names = Set<Text>()
+  for step in reverse steps {
+    added = step.actions.filter_map(action => if action is :adds(each, _) { each } else { none })
+    if added.has(file) { break }
+    if added.any(folder => files_in(:file(folder)).has(file)) { names.add(step.name) }
+  }
+
+  names
+}
+
+// Returns the flags for these files between two runs of steps. Where a folder is all that differs,
+// one of the report's `lines` has to name a step that adds it, after the words from `subject`.
+fn expected_flags(
+  files: [File],
+  before: [ModelStep],
+  after: [ModelStep],
+  lines: [Text],
+  subject: fn(File) -> Text,
+) -> List<Flag> {
+  (had, has) = (run(before), run(after))
+  var flags = List<Flag>()
+  for file in files.filter(file => had.has(file) or has.has(file)) {
+    if had.get(file) == has.get(file) {
+      (did, does) = (overwriters(before, file), overwriters(after, file))
+      if did == does { continue }
+
+      // A new danger is never reported as one that has gone.
+      (verb, names) = if did.has_all(does) {
+        ("no longer may be", did.difference(does))
+      } else {
+        ("may be", does.difference(did))
+      }
+
+      expect names.any(name => lines.has("{subject(file)} {verb} overwritten by “{name}”"))
+    }
+
+    flags.push((copy file.path, copy had.get(file), copy has.get(file)))
+  }
+
+  flags.sorted_by(flag => copy flag.0)
 }
 
 fn as_held(content: Content) -> Held {
@@ -317,21 +356,27 @@ fn as_flags(differences: [Difference]) -> List<Flag> {
 fn expect_flags(earlier: Plan, later: Plan, steps: [ModelStep]) {
   (before, after) = (flat(layers_of(earlier, steps)), flat(layers_of(later, steps)))
   flagged = changes.between(earlier.outline.layout.steps, later.outline.layout.steps)
-  var wanted = flags_between(run(before), run(after))
+  lines =
+    reports.change_list(flagged).filter(line => line.tone is not :good).map(line => copy line.text)
+  var wanted = expected_flags(File.all, before, after, lines, file => copy file.path)
   expect as_flags(flagged.files) == wanted
 
   for reader in steps {
-    inputs = flags_between(reading(before, reader), reading(after, reader))
+    inputs = expected_flags(
+      File.all.filter(file => reader.reads(file)),
+      before[..position(before, reader)],
+      after[..position(after, reader)],
+      lines,
+      file => "“{reader.name}” reads {file.path}, which",
+    )
+
     own = flagged.inputs.filter(change => change.reader == reader.name)
     expect as_flags(own.map(change => copy change.difference)) == inputs
     wanted.append(inputs)
   }
 
-  expect flagged.count() == wanted.size
-
-  lines = reports.change_list(flagged).filter(line => line.tone is not :good)
-  expect lines.size == wanted.size
-  for (path, _, _) in wanted { expect lines.any(line => line.text.contains(path)) }
+  expect flagged.count() == wanted.size and lines.size == wanted.size
+  for (path, _, _) in wanted { expect lines.any(line => line.contains(path)) }
 }
 
 // A step, or the layer that holds it.
@@ -460,6 +505,29 @@ test "every small plan around one folder agrees with the model" {
   expect_moves(plan_of(build(absent, sketches), [Place.file(:key), :lib]), [
     (:up, u8(3 + second_layer_at)),
   ])
+}
+
+// All have one edition, so that often the folders over a file are all that differs.
+test "every small plan with folders around one file agrees with the model" {
+  add = [File.app, :two, :inner].map(file => Action.adds(file, Edition { bytes: 1, label: :v1 }))
+  kinds: List<List<Action>> = [
+    [add[0]],
+    [add[1]],
+    [add[2]],
+    [add[2], add[1]],
+    [:reads(:lib), :reads(:file(:inner))],
+    [:deletes(:file(:inner))],
+  ]
+
+  second_layer_at = each(1, 2)
+  sketches = List.filled_by(4, i => Sketch {
+    opens_layer: i == 0 or i == second_layer_at or i == 3,
+    seconds: 1,
+    actions: kinds[each(0..kinds.size)],
+  })
+
+  // This raises the second of those layers above the first.
+  expect_moves(plan_of(build([], sketches)), [(:up, u8(3 + second_layer_at))])
 }
 
 test "two steps that add one file, in every pair of editions, agree with the model" {
