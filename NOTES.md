@@ -6,11 +6,6 @@
   earlier copy. That's a further file, which calls for a flag, but it has also passed a maker of that
   file, which is never allowed. The move is refused. With no earlier copy, it's allowed.
   If a single step does both, it isn't that file's maker, so the same move is allowed and flagged.
-- **Should one `adds` line for a folder be taken to hold the files listed inside it?** Today it's one
-  file of its own. So moving `adds /etc/nginx` below `adds /etc/nginx/nginx.conf` isn't flagged, though
-  a real build might overwrite that file, and `adds /root` doesn't expose a private `/root/.ssh/key`
-  that another step adds and deletes. Assuming that it does would warn of both, and also of every
-  folder that doesn't hold the file.
 - **Should a plan be able to name the top folder?** `reads .`, as for `COPY . .`, and `adds / 80MB`
   are refused, so the folders inside have to be listed.
 - **Should likely slips be refused?** `adds /gcc 12 240MB` is 12 bytes at the version 240MB.
@@ -30,6 +25,8 @@
 6. Any move that changes the final set of files or their versions is flagged.
 7. What I save opens again as the order I saw, and saving loses nothing that I wrote.
 8. Any move that changes what a step reads is refused or flagged.
+9. A move that changes which folders are added over a final file, or over a file that a step reads,
+   is refused or flagged.
 
 ## Other rules that a user would notice
 - Costs and flags are compared with the order "as listed": the file as opened, or the last edit of
@@ -57,6 +54,8 @@
 - A plan is refused if its sizes or durations, times its updates, pass 2^63 bytes or milliseconds.
 - Two files differ if their versions or sizes do. A file with no version differs from any other
   step's.
+- A flag about folders names one step, even if several differ. If any is newly over the file, it's
+  one of those. These flags come after the others for the final image, or for the same reader.
 - A private file is exposed wherever it ships, including in the final image.
 - A layer that loses its last step disappears.
 - Saving keeps comments and wording. It puts one blank line between blocks, ends lines with LF, and

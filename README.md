@@ -79,7 +79,11 @@ update Release 4.1
 - A path that starts with `/` is in the image. Any other is a source, such as your code. Put quotes
   around one that has spaces.
 - `adds` takes a path, a size and perhaps a version. One line may stand for a whole folder, but it
-  counts as one file. If something in it is private, or another step replaces it, list that too.
+  counts as one file. It doesn't make, replace or ship any file inside it, so **a private file has to
+  be listed in every step that adds it**.
+- A later step that adds a folder around a file may overwrite it. So a move is flagged if it changes
+  which steps have done that since the file was last added, in the final image or when a step reads
+  it. That's for flags alone, and has no bearing on refusals, costs, leftovers or private files.
 - A step reads first, and then adds and deletes in the order written.
 - In `reads`, `deletes`, `private` and `changes`, a folder covers all that's listed inside it. Only
   whole names count, so `/app` doesn't cover `/app-cache`.
@@ -114,10 +118,14 @@ Costs and private files:
   The totals are the sums of those charges, and of the layers' sizes and lingering sizes.
 
 Flags:
-- There's one flag for each final file that's new, gone or at another version, one for each step and
-  file that it reads differently, and no others. Each has what was there and what is now.
-- So an order has no flags just when it makes the same image as the listed order, and every step
-  reads the same. A move never changes which order counts as listed.
+- A file differs if it's new, gone or at another version, or if other steps have added a folder
+  around it since it was last added. There's one flag for each final file that differs, one for each
+  step and file that it reads differently, and no others. Each has what was there and what is now.
+- If folders are all that differs, the flag has a step that's over the file in just one of the two
+  orders, and which order that is. If any step is newly over it, it's one of those.
+- So an order has no flags just when it makes the same image as the listed order, every step reads
+  the same, and the same steps add folders over those files. A move never changes which order counts
+  as listed.
 - After any move, edit, undo or redo, the costs, private files and flags are those of the present
   order. Asking to save or edit an order that has flags doesn't go straight ahead.
 

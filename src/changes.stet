@@ -1,17 +1,57 @@
 // Finds how the result of one order differs from another's.
-import ./image { Content, Files, Step, Steps, content_after, content_read, have_own_names, looks_for, may_overwrite }
-import ./paths { covers }
+import ./image {
+  Content, Files, Step, Steps, content_after, content_read, have_own_names, looks_for,
+  may_overwrite,
+}
+import ./paths { covers, is_inside }
 
-part proofs/changes
+part overwrites, proofs/changes, proofs/overwrites
 
-// A file that's missing on one side is none there.
-pub data Difference { path: Text, before: Content?, after: Content? }
+// A step that adds a folder over a file in just one of two orders, and whether that's the new one.
+pub data Overwrite { step: Text, is_new: Bool }
+
+// A file that's missing on one side is none there. It has an `overwrite` if that's all that
+// differs.
+pub data Difference { path: Text, before: Content?, after: Content?, overwrite: Overwrite? = none }
+
+// Both runs of steps leave the same at this path, and the same steps may have overwritten it.
+spec fn leave_alike(before: [Frozen<Step>], after: [Frozen<Step>], file: Text) -> Bool {
+  content_after(before, file) == content_after(after, file) and every name: Text {
+    may_overwrite(before, name, file) == may_overwrite(after, name, file)
+  }
+}
+
+// If any step is newly over the file, it's one of those that's named.
+spec fn Overwrite.is_between(
+  self,
+  before: [Frozen<Step>],
+  after: [Frozen<Step>],
+  file: Text,
+) -> Bool {
+  may_overwrite(after, @step, file) == @is_new
+    and may_overwrite(before, @step, file) != @is_new
+    and (@is_new or every name: Text {
+      if may_overwrite(after, name, file) { may_overwrite(before, name, file) }
+    })
+}
+
+// This is truly how two runs of steps differ at its path.
+spec fn Difference.is_between(self, before: [Frozen<Step>], after: [Frozen<Step>]) -> Bool {
+  @before == content_after(before, @path)
+    and @after == content_after(after, @path)
+    and if @overwrite is some(overwrite) {
+      @before == @after and overwrite.is_between(before, after, @path)
+    } else {
+      @before != @after
+    }
+}
 
 fn differences(before: Files, after: Files) -> List<Difference> {
   claim every found in result {
     found.before == before.get(found.path)
       and found.after == after.get(found.path)
       and found.before != found.after
+      and found.overwrite is none
   }
 
   claim every path: Text {
@@ -36,24 +76,46 @@ spec fn are_final_changes(
   before: [Frozen<Step>],
   after: [Frozen<Step>],
 ) -> Bool {
-  (every found in changed {
-    found.before == content_after(before, found.path)
-      and found.after == content_after(after, found.path)
-      and found.before != found.after
-  })
+  (every found in changed { found.is_between(before, after) })
     and (every path: Text {
-      if content_after(before, path) != content_after(after, path) {
+      if not leave_alike(before, after, path) {
         any found in changed { found.path == path }
       }
     })
     and changed.all_distinct(found => found.path)
 }
 
-// Returns each file of the final image that's new, gone or at another version.
-pub fn in_final_image(before: [Frozen<Step>], after: [Frozen<Step>]) -> List<Difference> {
-  claim are_final_changes(result, before, after)
+// Returns each file of the final image that's new, gone, at another version or under other folders.
+fn in_final_image(
+  before: [Frozen<Step>],
+  after: [Frozen<Step>],
+  was_at: [Size],
+  enclosed: Enclosed,
+) -> List<Difference> {
+  proved require enclosed.is_of(after)
 
-  differences(image.files_after(before), image.files_after(after))
+  claim if is_matching(was_at, before, after) { are_final_changes(result, before, after) }
+
+  proof only_enclosed_are_overwritten(enclosed, Runs {
+    before,
+    after,
+    was_at,
+    was: before.size,
+    at: after.size,
+  })
+
+  var overwritten = Map<Text, Difference>()
+  batches = enclosed.in_batches(enclosed.files.keys())
+  enclosed.note_overwrites(
+    edit overwritten,
+    batches,
+    before,
+    after,
+    was_at,
+    before.size,
+    after.size,
+  )
+  differences(image.files_after(before), image.files_after(after)) + overwritten.values()
 }
 
 // A step doesn't read the same as it did at this path, so what it makes may differ too.
@@ -72,9 +134,7 @@ spec fn is_read_differently(
   after: [Frozen<Step>],
   at: Int,
 ) -> Bool {
-  difference.before == content_read(before, was, difference.path)
-    and difference.after == content_read(after, at, difference.path)
-    and difference.before != difference.after
+  looks_for(after[at].value, difference.path) and difference.is_between(before[..was], after[..at])
 }
 
 // There are no false alarms, nothing is missed, and no step is flagged twice for one file.
@@ -96,7 +156,8 @@ spec fn are_input_changes(
       every at in 0..after.size {
         every file: Text {
           if before[was].name == after[at].name
-              and content_read(before, was, file) != content_read(after, at, file) {
+              and looks_for(after[at].value, file)
+              and not leave_alike(before[..was], after[..at], file) {
             any change in changed {
               change.reader == after[at].name and change.difference.path == file
             }
@@ -108,18 +169,31 @@ spec fn are_input_changes(
 }
 
 // Returns one change for each step and file. Both orders are of the same steps.
-pub fn in_inputs(before: [Frozen<Step>], after: [Frozen<Step>]) -> List<InputChange> {
-  claim if is_reordering(before, after) { are_input_changes(result, before, after) }
+fn in_inputs(
+  before: [Frozen<Step>],
+  after: [Frozen<Step>],
+  was_at: [Size],
+  writers: Writers,
+  enclosed: Enclosed,
+) -> List<InputChange> {
+  proved require lists_writers(writers, after) and enclosed.is_of(after)
 
-  was_at = positions_before(before, after)
-  batches = batches_by_path(after)
+  claim if is_matching(was_at, before, after) { are_input_changes(result, before, after) }
+
+  batches = batches_by_path(after, writers)
+  enclosed_batches = enclosed.batches_by_path(after)
   var changed = List<InputChange>()
   for at, reader in after {
-    invariant if is_reordering(before, after) {
+    invariant if is_matching(was_at, before, after) {
       are_changes_up_to(changed, before, after, was_at, at)
     }
 
     found = read_differently(before, after, was_at, batches, at)
+      + enclosed.read_overwritten(before, after, was_at, enclosed_batches, at)
+    prove if is_matching(was_at, before, after) {
+      are_read_differently(found, before, was_at[at], after, at)
+    }
+
     changed.append(found.map(difference => InputChange { reader: reader.name, difference }))
   }
 
@@ -145,10 +219,11 @@ fn positions_before(before: [Frozen<Step>], after: [Frozen<Step>]) -> List<Size>
 // time.
 type Batches = Map<List<Size>, List<Text>>
 
-fn writers_by_file(steps: [Frozen<Step>]) -> Map<Text, List<Size>> {
-  claim every file: Text {
-    are_writers(result.get(file) else [], steps, steps.size, file)
-  }
+// For each file, the positions of the steps that add or delete it.
+type Writers = Map<Text, List<Size>>
+
+fn writers_by_file(steps: [Frozen<Step>]) -> Writers {
+  claim lists_writers(result, steps)
 
   var writers = Map<Text, List<Size>>()
   for at, step in steps {
@@ -175,22 +250,25 @@ fn writers_by_file(steps: [Frozen<Step>]) -> Map<Text, List<Size>> {
   writers
 }
 
+fn paths_read(steps: [Frozen<Step>]) -> List<Text> {
+  Set.of(steps.flat_map(step => copy step.needs)).keys()
+}
+
 // Returns the files that are covered by each path that a step reads.
-fn batches_by_path(steps: [Frozen<Step>]) -> Map<Text, Batches> {
+fn batches_by_path(steps: [Frozen<Step>], writers: Writers) -> Map<Text, Batches> {
+  proved require lists_writers(writers, steps)
+
   claim every path, batches in result { are_batches(batches, steps, path) }
 
-  writers = writers_by_file(steps)
   written = paths.Index.new(writers.keys())
   prove every file: Text {
     if any step in steps { step.writes(file) } { written.holds(file) }
   }
 
-  Map.of(Set.of(steps.flat_map(step => copy step.needs)).keys(), path => {
-    (copy path, in_batches(written.within(path), writers))
-  })
+  Map.of(paths_read(steps), path => (copy path, in_batches(written.within(path), writers)))
 }
 
-fn in_batches(files: [Text], writers: Map<Text, List<Size>>) -> Batches {
+fn in_batches(files: [Text], writers: Writers) -> Batches {
   claim every key, batch in result {
     every file in batch { files.has(file) and writers.get(file) == key }
   }
@@ -214,7 +292,7 @@ fn read_differently(
   proved require every path, batched in batches { are_batches(batched, after, path) }
 
   claim if is_matching(was_at, before, after) {
-    are_read_differently(result, before, was_at[at], after, at)
+    are_other_contents(result, before, was_at[at], after, at)
   }
 
   spec reader = Reader { before, after, was_at, at }
@@ -229,30 +307,28 @@ fn read_differently(
         _rest.has(key) or every file in batch { reader.is_settled(had, has, file) }
       }
 
-      (last_before, last_after) = last_writers(writers, was_at, at)
-      proof last_writers_decide(reader, writers, last_before, last_after)
+      (last_before, last_after) = last_writers(writers, was_at, was_at[at], at)
+      proof last_writers_decide(reader.runs(), writers, last_before, last_after)
       if last_before == last_after { continue }
       if last_before is some(writer) { note_additions(edit had, after[writer].value, files) }
       if last_after is some(writer) { note_additions(edit has, after[writer].value, files) }
     }
 
     // A file that no step writes is in no batch, and is never read.
-    proof last_writers_decide(reader, [], none, none)
+    proof last_writers_decide(reader.runs(), [], none, none)
   }
 
   differences(had, has)
 }
 
-// Returns which of these writers ran last before the step at this position, and which does now.
-fn last_writers(writers: [Size], was_at: [Size], at: Size) -> (Size?, Size?) {
-  claim if writers.is_sorted()
-      and at < was_at.size
-      and every each in writers { each < was_at.size } {
-    are_last(result.0, result.1, writers, was_at, at)
+// Returns which of these writers ran last before position `was`, and which now does before `at`.
+fn last_writers(writers: [Size], was_at: [Size], was: Size, at: Size) -> (Size?, Size?) {
+  claim if writers.is_sorted() and every each in writers { each < was_at.size } {
+    are_last(result.0, result.1, writers, was_at, was, at)
   }
 
   (
-    writers.filter(each => was_at[each] < was_at[at]).max_by(each => was_at[each]),
+    writers.filter(each => was_at[each] < was).max_by(each => was_at[each]),
     writers.last_where(each => each < at),
   )
 }
@@ -278,12 +354,6 @@ pub spec fn Changes.are_between(self, before: [Frozen<Step>], after: [Frozen<Ste
   are_final_changes(@files, before, after) and are_input_changes(@inputs, before, after)
 }
 
-// Both runs of steps leave the same at this path, and the same steps may have overwritten it.
-spec fn leave_alike(before: [Frozen<Step>], after: [Frozen<Step>], file: Text) -> Bool {
-  content_after(before, file) == content_after(after, file)
-    and every name: Text { may_overwrite(before, name, file) == may_overwrite(after, name, file) }
-}
-
 // Both orders make the same image, and each step reads the same in both.
 pub spec fn build_alike(before: [Frozen<Step>], after: [Frozen<Step>]) -> Bool {
   every file: Text {
@@ -298,13 +368,18 @@ pub spec fn build_alike(before: [Frozen<Step>], after: [Frozen<Step>]) -> Bool {
 }
 
 pub fn between(before: [Frozen<Step>], after: [Frozen<Step>]) -> Changes {
-  claim are_final_changes(result.files, before, after)
   claim if is_reordering(before, after) { result.are_between(before, after) }
 
   // The harm: an order that builds something else never passes as having no flags.
   claim if is_reordering(before, after) { (result.count() == 0) == build_alike(before, after) }
 
-  Changes { files: in_final_image(before, after), inputs: in_inputs(before, after) }
+  was_at = positions_before(before, after)
+  writers = writers_by_file(after)
+  enclosed = Enclosed.new(after, writers)
+  Changes {
+    files: in_final_image(before, after, was_at, enclosed),
+    inputs: in_inputs(before, after, was_at, writers, enclosed),
+  }
 }
 
 pub fn Changes.count(self) -> Int { @files.size + @inputs.size }

@@ -80,11 +80,17 @@ proof fn sorts_together(file: [u8], folder: [u8]) {
   if folder.size > 0 and file.size > 0 { sorts_together(file[1..], folder[1..]) }
 }
 
-// Returns the paths here that are folders above this one.
-pub fn Index.folders_around(self, path: Str) -> List<Text> {
-  var folders = List<Text>()
+// Returns every folder that this path is inside.
+pub fn folders_around(path: Str) -> List<Str> {
+  claim every folder: Text { result.has(folder) == is_inside(path, folder) }
+
+  var folders = List<Str>()
   for at, byte in path.bytes {
-    if byte == '/' and @has(path[..at]) { folders.push(path[..at]) }
+    invariant every folder: Text {
+      folders.has(folder) == (folder.size < at and is_inside(path, folder))
+    }
+
+    if byte == '/' { folders.push(path[..at]) }
   }
 
   folders

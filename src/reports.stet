@@ -1,6 +1,6 @@
 // The wording of the reports that appear beside the outline.
 import ./amounts { format_size, format_time }
-import ./changes { Changes, Difference, InputChange }
+import ./changes { Changes, Difference, InputChange, Overwrite }
 import ./history { Charge, Cost, Update }
 import ./image { Content, Step }
 import ./layout { Layout }
@@ -151,6 +151,7 @@ pub fn change_list(changes: Changes) -> List<Line> {
 }
 
 fn file_change(difference: Difference) -> Text {
+  if difference.overwrite is some(overwrite) { return "{difference.path} {risk(overwrite)}" }
   if difference.before is none { return "{difference.path} is now in the final image" }
   if difference.after is none { return "{difference.path} is gone from the final image" }
   "{difference.path} ends up as {versions(difference)}"
@@ -158,9 +159,17 @@ fn file_change(difference: Difference) -> Text {
 
 fn input_change(change: InputChange) -> Text {
   InputChange { reader, difference } = change
+  if difference.overwrite is some(overwrite) {
+    return "“{reader}” reads {difference.path}, which {risk(overwrite)}"
+  }
+
   if difference.before is none { return "“{reader}” now also reads {difference.path}" }
   if difference.after is none { return "“{reader}” no longer reads {difference.path}" }
   "“{reader}” reads {difference.path} as {versions(difference)}"
+}
+
+fn risk(overwrite: Overwrite) -> Text {
+  "{if overwrite.is_new { "may" } else { "no longer may" }} be overwritten by “{overwrite.step}”"
 }
 
 fn versions(difference: Difference) -> Text {

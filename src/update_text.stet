@@ -35,7 +35,12 @@ pub fn StepFinder.new(steps: [Frozen<Step>]) -> StepFinder {
 fn StepFinder.affected_by(edit self, path: Str) -> Set<Text> {
   @affected.get_or_insert_by(path, () => {
     var related = @index.within(path)
-    if not paths.is_in_image(path) { related.append(@index.folders_around(path)) }
+    if not paths.is_in_image(path) {
+      for folder in paths.folders_around(path) {
+        if @index.has(folder) { related.push(folder) }
+      }
+    }
+
     Set.of(related.flat_map(each => copy @steps_by_path[each]))
   })
 }

@@ -4,6 +4,8 @@ part of changes
 // `was_at` takes each step of `after` to the same step of `before`, and leaves none of those out.
 spec fn is_matching(was_at: [Size], before: [Frozen<Step>], after: [Frozen<Step>]) -> Bool {
   was_at.size == after.size
+    and have_own_names(before)
+    and have_own_names(after)
     and (every at in 0..after.size {
       was_at[at] < before.size and identical(before[was_at[at]], after[at])
     })
@@ -24,6 +26,12 @@ spec fn are_writers(writers: [Size], steps: [Frozen<Step>], end: Int, file: Text
         any each in writers { each == at }
       }
     }
+}
+
+spec fn lists_writers(writers: Writers, steps: [Frozen<Step>]) -> Bool {
+  every file: Text {
+    are_writers(writers.get(file) else [], steps, steps.size, file)
+  }
 }
 
 proof fn one_more_writer(writers: [Size], steps: [Frozen<Step>], at: Size, file: Text) {
@@ -52,12 +60,13 @@ spec fn are_last(
   last_after: Size?,
   writers: [Size],
   was_at: [Size],
+  was: Size,
   at: Size,
 ) -> Bool {
-  (if last_before is some(last) { writers.has(last) and was_at[last] < was_at[at] } else { true })
+  (if last_before is some(last) { writers.has(last) and was_at[last] < was } else { true })
     and (if last_after is some(last) { writers.has(last) and last < at } else { true })
     and every each in writers {
-      (was_at[each] >= was_at[at] or last_before is some(last) and was_at[each] <= was_at[last])
+      (was_at[each] >= was or last_before is some(last) and was_at[each] <= was_at[last])
         and (each >= at or last_after is some(latest) and each <= latest)
     }
 }
@@ -76,37 +85,40 @@ proof fn is_left_alone(steps: [Frozen<Step>], start: Int, end: Int, file: Text) 
   if start < end { is_left_alone(steps, start, end - 1, file) }
 }
 
-// The step at position `at` of `after`. What follows says nothing of orders that don't match.
+// The first `was` steps of `before`, and the first `at` of `after`. What follows says nothing of
+// orders that don't match.
+spec data Runs { before: Steps, after: Steps, was_at: List<Size>, was: Size, at: Size }
+
+spec fn Runs.are_matched(self) -> Bool {
+  @was <= @before.size and @at <= @after.size and is_matching(@was_at, @before, @after)
+}
+
+proof fn last_writers_decide(runs: Runs, writers: [Size], last_before: Size?, last_after: Size?) {
+  spec (before, after, was_at, was, at) = (runs.before, runs.after, runs.was_at, runs.was, runs.at)
+
+  claim every file: Text {
+    if runs.are_matched()
+        and are_writers(writers, after, after.size, file)
+        and are_last(last_before, last_after, writers, was_at, was, at) {
+      content_after(before[..was], file) == left_by(after, last_before, file)
+        and content_after(after[..at], file) == left_by(after, last_after, file)
+    }
+  } by {
+    is_left_alone(before, if last_before is some(last) { was_at[last] + 1 } else { 0 }, was, file)
+    is_left_alone(after, if last_after is some(last) { last + 1 } else { 0 }, at, file)
+  }
+}
+
+// The step at position `at` of `after`.
 spec data Reader { before: Steps, after: Steps, was_at: List<Size>, at: Size }
 
 spec fn Reader.is_in_both(self) -> Bool {
   @at < @after.size and is_matching(@was_at, @before, @after)
 }
 
-proof fn last_writers_decide(
-  reader: Reader,
-  writers: [Size],
-  last_before: Size?,
-  last_after: Size?,
-) {
-  spec (before, after, was_at, at) = (reader.before, reader.after, reader.was_at, reader.at)
-
-  claim every file: Text {
-    if reader.is_in_both()
-        and are_writers(writers, after, after.size, file)
-        and are_last(last_before, last_after, writers, was_at, at) {
-      content_after(before[..was_at[at]], file) == left_by(after, last_before, file)
-        and content_after(after[..at], file) == left_by(after, last_after, file)
-    }
-  } by {
-    is_left_alone(
-      before,
-      if last_before is some(last) { was_at[last] + 1 } else { 0 },
-      was_at[at],
-      file,
-    )
-    is_left_alone(after, if last_after is some(last) { last + 1 } else { 0 }, at, file)
-  }
+// The steps that run before it.
+spec fn Reader.runs(self) -> Runs {
+  Runs { before: @before, after: @after, was_at: @was_at, was: @was_at.get(@at) else 0, at: @at }
 }
 
 // `had` and `has` say what's read of this file, or else leave it out because it's read the same.
@@ -126,6 +138,25 @@ spec fn Reader.has_compared(self, had: Files, has: Files, compared: [Text]) -> B
   }
 }
 
+// These are the files that the step finds in just one order, or at another version.
+spec fn are_other_contents(
+  found: [Difference],
+  before: [Frozen<Step>],
+  was: Int,
+  after: [Frozen<Step>],
+  at: Int,
+) -> Bool {
+  (every difference in found {
+    is_read_differently(difference, before, was, after, at) and difference.overwrite is none
+  })
+    and (every file: Text {
+      if content_read(before, was, file) != content_read(after, at, file) {
+        any difference in found { difference.path == file }
+      }
+    })
+    and found.all_distinct(difference => difference.path)
+}
+
 spec fn are_read_differently(
   found: [Difference],
   before: [Frozen<Step>],
@@ -135,7 +166,7 @@ spec fn are_read_differently(
 ) -> Bool {
   (every difference in found { is_read_differently(difference, before, was, after, at) })
     and (every file: Text {
-      if content_read(before, was, file) != content_read(after, at, file) {
+      if looks_for(after[at].value, file) and not leave_alike(before[..was], after[..at], file) {
         any difference in found { difference.path == file }
       }
     })
@@ -158,7 +189,8 @@ spec fn are_changes_up_to(
   })
     and (every at in 0..end {
       every file: Text {
-        if content_read(before, was_at[at], file) != content_read(after, at, file) {
+        if looks_for(after[at].value, file)
+            and not leave_alike(before[..was_at[at]], after[..at], file) {
           any change in changed {
             change.reader == after[at].name and change.difference.path == file
           }

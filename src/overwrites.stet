@@ -1,0 +1,264 @@
+// Finds the files that are the same in two orders, except for the folders added over them.
+part of changes
+
+// The positions of the steps that add or delete a file, and the groups of the folders around it.
+data Surroundings { writers: List<Size>, groups: List<Size> }
+
+// The files that have a listed folder around them. Folders that the same steps add are one group,
+// and `adders` has the positions of those steps for each. So hundreds of steps may add one folder,
+// without a copy of that list for each file inside.
+data Enclosed { files: Map<Text, Surroundings>, adders: List<List<Size>> }
+
+fn Enclosed.new(steps: [Frozen<Step>], writers: Writers) -> Enclosed {
+  proved require lists_writers(writers, steps)
+
+  claim result.is_of(steps)
+
+  around = listed_folders_around(writers)
+  (group_of, adders) =
+    group_folders(Set.of(around.values().flat_map(each => copy each)), steps, writers)
+  var files = Map<Text, Surroundings>()
+  for file, folders in around {
+    invariant every each, surroundings in files { surroundings.are_of(each, steps, adders) }
+    invariant every each, _ in around { _rest.has(each) or files.has(each) }
+
+    groups = folders.map(folder => group_of[folder])
+    proof groups_hold_adders(file, folders, groups, adders, steps, writers)
+    files[file] = Surroundings { writers: writers[file], groups }
+  }
+
+  Enclosed { files, adders }
+}
+
+// Leaves out the files that have none.
+fn listed_folders_around(writers: Writers) -> Map<Text, List<Text>> {
+  claim every file, folders in result { writers.has(file) and are_around(folders, file, writers) }
+  claim every file, _ in writers { result.has(file) or are_around([], file, writers) }
+
+  var around = Map<Text, List<Text>>()
+  for file, _ in writers {
+    invariant every each, folders in around {
+      writers.has(each) and are_around(folders, each, writers)
+    }
+
+    invariant every each, _ in writers {
+      _rest.has(each) or around.has(each) or are_around([], each, writers)
+    }
+
+    folders =
+      paths.folders_around(file).filter(folder => writers.has(folder)).map(folder => copy folder)
+    prove are_around(folders, file, writers)
+    if not folders.is_empty() { around[file] = folders }
+  }
+
+  around
+}
+
+// Returns each folder's group, and the positions of each group's adders.
+fn group_folders(
+  folders: Set<Text>,
+  steps: [Frozen<Step>],
+  writers: Writers,
+) -> (Map<Text, Size>, List<List<Size>>) {
+  proved require lists_writers(writers, steps)
+
+  claim every folder, group in result.0 {
+    group < result.1.size and are_adders(result.1[group], steps, folder)
+  }
+
+  groups = folders.keys().group_by(folder => adders_of(folder, steps, writers))
+  var group_of = Map<Text, Size>(), adders = List<List<Size>>()
+  for positions, members in groups {
+    invariant every folder, group in group_of {
+      group < adders.size and are_adders(adders[group], steps, folder)
+    }
+
+    prove every folder in members { are_adders(positions, steps, folder) }
+    adders.push(positions)
+    for folder in members { group_of[folder] = adders.size - 1 }
+  }
+
+  (group_of, adders)
+}
+
+fn adders_of(folder: Text, steps: [Frozen<Step>], writers: Writers) -> List<Size> {
+  claim if lists_writers(writers, steps) { are_adders(result, steps, folder) }
+
+  writers[folder].filter(at => steps[at].adds.has(folder))
+}
+
+// Files with the same surroundings are overwritten alike, so they're compared a batch at a time.
+type EnclosedBatches = Map<Surroundings, List<Text>>
+
+fn Enclosed.in_batches(self, files: [Text]) -> EnclosedBatches {
+  claim every surroundings, batch in result {
+    every file in batch { files.has(file) and @files.get(file) == surroundings }
+  }
+
+  claim every file in files { is_batched(result, file) }
+
+  files.group_by(file => copy @files[file])
+}
+
+// Returns the batches that are covered by each path that a step reads.
+fn Enclosed.batches_by_path(self, steps: [Frozen<Step>]) -> Map<Text, EnclosedBatches> {
+  claim every path, batches in result { @are_batches(batches, path) }
+
+  index = paths.Index.new(@files.keys())
+  Map.of(paths_read(steps), path => (copy path, @in_batches(index.within(path))))
+}
+
+// Compares the folders over the files that the step at this position of `after` reads.
+fn Enclosed.read_overwritten(
+  self,
+  before: [Frozen<Step>],
+  after: [Frozen<Step>],
+  was_at: [Size],
+  batches: Map<Text, EnclosedBatches>,
+  at: Size,
+) -> List<Difference> {
+  proved require at < after.size and @is_of(after)
+  proved require every path, batched in batches { @are_batches(batched, path) }
+
+  claim if is_matching(was_at, before, after) {
+    (every found in result {
+      is_read_differently(found, before, was_at[at], after, at) and found.overwrite is not none
+    })
+      and (every file: Text {
+        if looks_for(after[at].value, file)
+            and is_overwritten(before[..was_at[at]], after[..at], file) {
+          any found in result { found.path == file }
+        }
+      })
+      and result.all_distinct(found => found.path)
+  }
+
+  was = was_at[at]
+  spec runs = Runs { before, after, was_at, was, at }
+  var found = Map<Text, Difference>()
+  for done, path in after[at].needs {
+    invariant runs.are_overwrites(found)
+    invariant every file: Text {
+      if runs.are_matched() {
+        found.has(file)
+          == (runs.is_overwritten(file)
+            and any each in after[at].needs[..done] { covers(each, file) })
+      }
+    }
+
+    proof only_enclosed_are_overwritten(self, runs)
+    @note_overwrites(edit found, batches[path], before, after, was_at, was, at)
+  }
+
+  found.values()
+}
+
+// Compares these files as the first `was` steps of `before` leave them, and as the first `at` of
+// `after` do.
+fn Enclosed.note_overwrites(
+  self,
+  edit found: Map<Text, Difference>,
+  batches: EnclosedBatches,
+  before: [Frozen<Step>],
+  after: [Frozen<Step>],
+  was_at: [Size],
+  was: Size,
+  at: Size,
+) {
+  spec runs = Runs { before, after, was_at, was, at }
+  proved require @is_of(after) and runs.are_overwrites(found)
+  proved require every surroundings, files in batches {
+    every file in files { @files.get(file) == surroundings }
+  }
+
+  claim runs.are_overwrites(found)
+  claim every file: Text {
+    if runs.are_matched() {
+      found.has(file)
+        == ((old found).has(file) or (is_batched(batches, file) and runs.is_overwritten(file)))
+    }
+  }
+
+  for surroundings, files in batches {
+    invariant runs.are_overwrites(found)
+    invariant every file, _ in found { (old found).has(file) or is_batched(batches, file) }
+    invariant every file, _ in old found { found.has(file) }
+    invariant every key, batch in batches {
+      _rest.has(key) or every file in batch {
+        if runs.are_matched() and runs.is_overwritten(file) { found.has(file) }
+      }
+    }
+
+    (last_before, last_after) = last_writers(surroundings.writers, was_at, was, at)
+    proof last_writers_decide(runs, surroundings.writers, last_before, last_after)
+    (some(had_from), some(has_from)) = (last_before, last_after) else continue
+    adders = surroundings.groups.flat_map(group => copy @adders[group])
+    prove every file in files { are_folder_adders(adders, after, file) } by {
+      prove surroundings.are_of(file, after, @adders)
+    }
+
+    changed = changed_overwriter(adders, was_at, (was_at[had_from], was), (has_from, at))
+    prove every file in files {
+      if runs.are_matched() { runs.is_decided(file, changed) }
+    } by {
+      overwriters_decide(runs, surroundings.writers, adders, had_from, has_from, changed, file)
+    }
+
+    (adder, is_new) = changed else continue
+    overwrite = Overwrite { step: after[adder].name, is_new }
+    note_overwrite(
+      edit found,
+      overwrite,
+      before[was_at[had_from]].value,
+      after[has_from].value,
+      files,
+    )
+  }
+}
+
+// Notes those of the files that both steps add alike. Any other is missing, or differs anyway.
+fn note_overwrite(
+  edit found: Map<Text, Difference>,
+  overwrite: Overwrite,
+  had_from: Step,
+  has_from: Step,
+  files: [Text],
+) {
+  claim every path: Text {
+    content = has_from.adds.get(path)
+    found.get(path)
+      == if files.has(path) and content is not none and had_from.adds.get(path) == content {
+        Difference { path, before: content, after: content, overwrite }
+      } else {
+        (old found).get(path)
+      }
+  }
+
+  for path in files {
+    content = has_from.adds.get(path) else continue
+    if had_from.adds.get(path) == content {
+      found[path] = Difference { path, before: content, after: content, overwrite }
+    }
+  }
+}
+
+// Returns one of the adders that's between the two positions of just one order, and whether that's
+// the new order. A new danger comes before one that has gone.
+fn changed_overwriter(
+  adders: [Size],
+  was_at: [Size],
+  then: (Size, Size),
+  now: (Size, Size),
+) -> (Size, Bool)? {
+  claim if every each in adders { each < was_at.size } {
+    is_changed_overwriter(result, adders, was_at, then, now)
+  }
+
+  if adders.last_where(at => is_in(now, at) and not is_in(then, was_at[at])) is some(adder) {
+    return (adder, true)
+  }
+
+  (try adders.last_where(at => is_in(then, was_at[at]) and not is_in(now, at)), false)
+}
+
+fn is_in(gap: (Size, Size), at: Size) -> Bool { gap.0 < at < gap.1 }

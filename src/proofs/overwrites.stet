@@ -1,0 +1,207 @@
+// Why looking between a file's last writer and its reader finds just the steps that may overwrite
+// it.
+part of changes
+
+spec fn are_adders(adders: [Size], steps: [Frozen<Step>], folder: Text) -> Bool {
+  every at: Size {
+    adders.has(at) == (at < steps.size and steps[at].adds.has(folder))
+  }
+}
+
+spec fn are_folder_adders(adders: [Size], steps: [Frozen<Step>], file: Text) -> Bool {
+  (every at in adders { at < steps.size and steps[at].adds_around(file) })
+    and every at in 0..steps.size {
+      if steps[at].adds_around(file) {
+        any each in adders { each == at }
+      }
+    }
+}
+
+spec fn are_around(folders: [Text], file: Text, writers: Writers) -> Bool {
+  every folder: Text {
+    folders.has(folder) == (writers.has(folder) and is_inside(file, folder))
+  }
+}
+
+spec fn Surroundings.are_of(self, file: Text, steps: [Frozen<Step>], adders: [List<Size>]) -> Bool {
+  are_writers(@writers, steps, steps.size, file)
+    and (every group in @groups { group < adders.size })
+    and every at: Size {
+      (any group in @groups { adders[group].has(at) })
+        == (at < steps.size and steps[at].adds_around(file))
+    }
+}
+
+proof fn groups_hold_adders(
+  file: Text,
+  folders: [Text],
+  groups: List<Size>,
+  adders: [List<Size>],
+  steps: [Frozen<Step>],
+  writers: Writers,
+) {
+  require lists_writers(writers, steps) and writers.has(file) and are_around(folders, file, writers)
+  require groups.size == folders.size
+  require every i in 0..groups.size {
+    groups[i] < adders.size and are_adders(adders[groups[i]], steps, folders[i])
+  }
+
+  claim Surroundings { writers: writers[file], groups }.are_of(file, steps, adders)
+
+  prove every step in steps {
+    every folder: Text {
+      if step.adds.has(folder) and is_inside(file, folder) { folders.has(folder) }
+    }
+  }
+}
+
+// A file is left out only if no step writes it, or none adds a folder around it.
+spec fn Enclosed.is_of(self, steps: [Frozen<Step>]) -> Bool {
+  (every file, surroundings in @files { surroundings.are_of(file, steps, @adders) })
+    and every file: Text {
+      if (any step in steps { step.writes(file) })
+          and any step in steps { step.adds_around(file) } {
+        @files.has(file)
+      }
+    }
+}
+
+spec fn is_batched(batches: EnclosedBatches, file: Text) -> Bool {
+  any _, files in batches { files.has(file) }
+}
+
+// Between them, these have just the enclosed files that the path covers.
+spec fn Enclosed.are_batches(self, batches: EnclosedBatches, path: Text) -> Bool {
+  (every surroundings, files in batches {
+    every file in files { covers(path, file) and @files.get(file) == surroundings }
+  })
+    and every file, _ in @files {
+      if covers(path, file) { is_batched(batches, file) }
+    }
+}
+
+// The folders over this file are all that differs.
+spec fn is_overwritten(before: [Frozen<Step>], after: [Frozen<Step>], file: Text) -> Bool {
+  content_after(before, file) == content_after(after, file) and not leave_alike(before, after, file)
+}
+
+spec fn Runs.is_overwritten(self, file: Text) -> Bool {
+  @are_matched() and is_overwritten(@before[..@was], @after[..@at], file)
+}
+
+spec fn Runs.are_overwrites(self, found: Map<Text, Difference>) -> Bool {
+  every file, difference in found {
+    difference.path == file
+      and difference.overwrite is not none
+      and if @are_matched() { difference.is_between(@before[..@was], @after[..@at]) }
+  }
+}
+
+proof fn only_enclosed_are_overwritten(enclosed: Enclosed, runs: Runs) {
+  require enclosed.is_of(runs.after)
+
+  claim every file: Text {
+    if runs.is_overwritten(file) { enclosed.files.has(file) }
+  } by {
+    last_writers_decide(runs, [], none, none)
+  }
+}
+
+spec fn is_changed_overwriter(
+  changed: (Size, Bool)?,
+  adders: [Size],
+  was_at: [Size],
+  then: (Size, Size),
+  now: (Size, Size),
+) -> Bool {
+  (if changed is some((adder, is_new)) {
+    adders.has(adder) and is_in(now, adder) == is_new and is_in(then, was_at[adder]) != is_new
+  } else {
+    every at in adders {
+      if is_in(then, was_at[at]) { is_in(now, at) }
+    }
+  })
+    and (changed is some((_, true)) or every at in adders {
+      if is_in(now, at) { is_in(then, was_at[at]) }
+    })
+}
+
+// The step at `last` adds the file, and no later one before `end` writes it.
+proof fn overwriters_follow(steps: [Frozen<Step>], last: Int, end: Int, file: Text) {
+  require 0 <= last < end <= steps.size and steps[last].adds.has(file)
+  require every at in last + 1..end { not steps[at].writes(file) }
+
+  claim every name: Text {
+    may_overwrite(steps[..end], name, file)
+      == any at in last + 1..end { steps[at].name == name and steps[at].adds_around(file) }
+  }
+
+  is_left_alone(steps, last + 1, end, file)
+}
+
+// If both writers add the file alike, `changed` says how else it differs.
+spec fn Runs.is_decided(self, file: Text, changed: (Size, Bool)?) -> Bool {
+  (before, after) = (@before[..@was], @after[..@at])
+  content = content_after(after, file)
+  if content is none or content_after(before, file) != content { return not @is_overwritten(file) }
+  (adder, is_new) = changed else return leave_alike(before, after, file)
+  adder < @after.size
+    and Overwrite { step: @after[adder].name, is_new }.is_between(before, after, file)
+}
+
+proof fn overwriters_decide(
+  runs: Runs,
+  writers: [Size],
+  adders: [Size],
+  had_from: Size,
+  has_from: Size,
+  changed: (Size, Bool)?,
+  file: Text,
+) {
+  spec (before, after, was_at, was, at) = (runs.before, runs.after, runs.was_at, runs.was, runs.at)
+
+  require runs.are_matched() and are_writers(writers, after, after.size, file)
+  require are_last(had_from, has_from, writers, was_at, was, at)
+  require are_folder_adders(adders, after, file)
+  require is_changed_overwriter(changed, adders, was_at, (was_at[had_from], was), (has_from, at))
+
+  claim runs.is_decided(file, changed)
+
+  last_writers_decide(runs, writers, had_from, has_from)
+  if not after[had_from].adds.has(file) or not after[has_from].adds.has(file) { return }
+
+  overwriters_follow(before, was_at[had_from], was, file)
+  overwriters_follow(after, has_from, at, file)
+  prove every each in adders {
+    may_overwrite(after[..at], after[each].name, file) == is_in((has_from, at), each)
+  }
+
+  prove every each in adders {
+    may_overwrite(before[..was], after[each].name, file)
+      == is_in((was_at[had_from], was), was_at[each])
+  } by {
+    prove before[was_at[each]].name == after[each].name
+  }
+
+  prove every j in 0..after.size {
+    if before[was_at[j]].adds_around(file) {
+      any each in adders { after[each].name == before[was_at[j]].name }
+    }
+  } by {
+    prove identical(before[was_at[j]], after[j])
+  }
+
+  prove every i in 0..before.size {
+    if before[i].adds_around(file) {
+      any each in adders { after[each].name == before[i].name }
+    }
+  } by {
+    prove any j in 0..after.size { was_at[j] == i }
+  }
+
+  prove every name: Text {
+    if may_overwrite(before[..was], name, file) or may_overwrite(after[..at], name, file) {
+      any each in adders { after[each].name == name }
+    }
+  }
+}
