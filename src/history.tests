@@ -1,3 +1,4 @@
+import ./analysis { Analysis }
 import ./blocks
 import ./plan
 
@@ -54,4 +55,37 @@ test "an update changes the steps of all its lines, and of every path on a line"
 test "a change to a source reruns the steps that read it, or a folder around or inside it" {
   expect charged_for("changes {each("src/app", "src/app/a/b.c", "src")}") == (1, 4320, 230)
   expect charged_for("changes src/apple") fails blocks.Mistake { .. }
+}
+
+// Returns the cost of the patch to a Node app, whose first step reads these paths on line 3.
+fn package_patch(reads: Str) -> Cost {
+  parsed = plan.parse("""
+    step Copy the manifests
+      takes 1s
+      reads {reads}
+      adds /app/package.json 2kB
+    layer
+    step Install packages
+      takes 90s
+      reads /app/package.json
+      adds /app/node_modules 200MB
+    layer
+    step Copy the app
+      takes 2s
+      reads src package-lock.json
+      adds /app/src 4MB
+    patch Update a package
+      changes package-lock.json
+    """)
+
+  Analysis.new(parsed.outline.layout, parsed).totals.history
+}
+
+const whole_app = Cost { ms: 93_000, bytes: 204_002_000 }
+const last_layer = Cost { ms: 2000, bytes: 4_000_000 }
+
+test "a pattern is refused, since it would make a patch look cheap" {
+  expect package_patch("package*.json") fails blocks.Mistake { line: 3, .. }
+  expect package_patch("package.json package-lock.json") == whole_app
+  expect package_patch("pages/[id].js") == last_layer
 }
