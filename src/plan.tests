@@ -1,3 +1,4 @@
+import shlex
 import ./blocks { Mistake }
 import ./moves
 
@@ -70,6 +71,37 @@ test "a mistake about a file is reported with its line" {
   expect mistake("step A;reads") == "2: expected a path"
   expect mistake("step A;reads 'a") == "2: a quote isn't closed"
   expect mistake("step A;{each("reads", "deletes")} /typo") == "2: no step adds /typo"
+}
+
+const no_patterns = "a path can't have `*` in it, so list the files or name their folder"
+
+test "on every line that names a path, * is refused and any other character is ordinary" {
+  character = Char(u8(each(32..127)))
+  name = each("a{character}", "a/{character}b/c")
+  (file, source) = (shlex.quote("/{name}"), shlex.quote(name))
+  last_line = each(
+    "reads src {source}",
+    "reads /c {file}",
+    "adds {file} 1",
+    "deletes /c {file}",
+    "private /c {file}",
+    "patch P\nchanges src {source}",
+    "patch P\nchanges /c {file}",
+  )
+
+  listing = if character == '*' { "" } else { "reads {source}\nadds {file} 1\n" }
+  text = "step A\ntakes 1s\nreads src\nadds /c 1\n{listing}step B\ntakes 1s\n{last_line}"
+  if character == '*' {
+    expect mistake(text) == "{text.lines().size}: {no_patterns}"
+  } else {
+    expect parse(text) succeeds
+  }
+}
+
+test "* is refused however it's quoted, and only in a path" {
+  path = each("*", "\"*.c\"", `a\*`, `$'\x2a'`, "**/a")
+  expect mistake("step A;takes 1s;reads {path}") == "3: {no_patterns}"
+  expect mistake("step *;takes 1s;adds /a 1 1.* # *;patch *;reruns *") == "none"
 }
 
 test "a plan that can't be built is refused" {
