@@ -77,7 +77,8 @@ update Release 4.1
 ```
 
 - A path that starts with `/` is in the image. Any other is a source, such as your code. Put quotes
-  around one that has spaces.
+  around one that has spaces. There are no patterns: a path with `*` is refused, even in quotes, so
+  list the files or name their folder. Other characters, such as `[`, are ordinary.
 - `adds` takes a path, a size and perhaps a version. One line may stand for a whole folder, but it
   counts as one file. It doesn't make, replace or ship any file inside it, so **a private file has to
   be listed in every step that adds it**.

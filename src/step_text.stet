@@ -93,5 +93,10 @@ fn words_on(line: Line) -> List<Text> {
 }
 
 fn parse_path(line: Line, word: Str) -> Text {
+  // A pattern would be taken for one name, and miss changes to the files that it matches.
+  if word.has('*') {
+    fail line.mistake("a path can't have `*` in it, so list the files or name their folder")
+  }
+
   paths.normalize(word) else fail line.mistake("name a file or a folder, without `..`")
 }
