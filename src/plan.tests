@@ -73,6 +73,15 @@ test "a mistake about a file is reported with its line" {
   expect mistake("step A;{each("reads", "deletes")} /typo") == "2: no step adds /typo"
 }
 
+const size_first = "the size comes first and then the version, as in `adds /bin/sh 1MB 5.2`"
+
+test "a size and a version the wrong way round are refused" {
+  expect mistake("step A;takes 1s;adds /usr/bin/gcc 12 240MB") == "3: {size_first}"
+
+  (words, bytes) = each(("240MB 12", 240_000_000), ("12 3", 12), ("12B 240MB", 12))
+  expect steps_of("step A;takes 1s;adds /a {words}")[0].adds["/a"].bytes == bytes
+}
+
 const no_patterns = "a path can't have `*` in it, so list the files or name their folder"
 
 test "on every line that names a path, * is refused and any other character is ordinary" {
