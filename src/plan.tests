@@ -82,6 +82,20 @@ test "a size and a version the wrong way round are refused" {
   expect steps_of("step A;takes 1s;adds /a {words}")[0].adds["/a"].bytes == bytes
 }
 
+test "a line is refused just when its version has a size's unit and its size has none" {
+  numbers: List<Text> = ["0", "12", "3.0", "12.", "1e3", "1E3"]
+  units = ["B", "b", "k", "kB", "MB", "mb", "Mi", "GiB", "TB", " MB"]
+  sizes = ["12", "3.0", "1e3"].flat_map(number => units.map(unit => "{number}{unit}"))
+  other_versions: List<Text> = ["v1", "1.2.3", "1.1.1k", "2rc", "1.0-beta", "hardened"]
+
+  size = (numbers + sizes)[each(0..numbers.size + sizes.size)]
+  versions = numbers + sizes + other_versions
+  version = versions[each(0..versions.size)]
+  is_swapped = numbers.has(size) and sizes.has(version)
+  expect mistake("step A;takes 1s;adds /a '{size}' '{version}'")
+    == if is_swapped { "3: {size_first}" } else { "none" }
+}
+
 const no_patterns = "a path can't have `*` in it, so list the files or name their folder"
 
 test "on every line that names a path, * is refused and any other character is ordinary" {
