@@ -8,9 +8,8 @@
   If a single step does both, it isn't that file's maker, so the same move is allowed and flagged.
 - **Should a plan be able to name the top folder?** `reads .`, as for `COPY . .`, and `adds / 80MB`
   are refused, so the folders inside have to be listed.
-- **Should likely slips be refused?** `adds /gcc 12 240MB` is 12 bytes at the version 240MB.
-  `reads usr/bin/gcc` is a source, so the step may pass that file's maker. Refusing these would stop
-  plans that open today.
+- **Should likely slips be refused?** `reads usr/bin/gcc` is a source, so the step may pass that
+  file's maker. Refusing it would stop plans that open today.
 - **Do hundreds of steps ever read or delete one very large folder?** That's slow, and a move with tens
   of millions of flags could run out of memory and lose unsaved work. README.md has the figures. One
   cure for flags is one for each step and folder, where today's rule is one for each step and file.

@@ -79,9 +79,10 @@ update Release 4.1
 - A path that starts with `/` is in the image. Any other is a source, such as your code. Put quotes
   around one that has spaces. There are no patterns: a path with `*` is refused, even in quotes, so
   list the files or name their folder. Other characters, such as `[`, are ordinary.
-- `adds` takes a path, a size and perhaps a version. One line may stand for a whole folder, but it
-  counts as one file. It doesn't make, replace or ship any file inside it, so **a private file has to
-  be listed in every step that adds it**.
+- `adds` takes a path, a size and perhaps a version. A size with no unit is in bytes, but `12 240MB`
+  is refused as the wrong way round. If you mean it, write `12B 240MB`.
+- One `adds` line may stand for a whole folder, but it counts as one file. It doesn't make, replace
+  or ship any file inside it, so **a private file has to be listed in every step that adds it**.
 - A later step that adds a folder around a file may overwrite it. So a move is flagged if it changes
   which steps have done that since the file was last added, in the final image or when a step reads
   it. That's for flags alone, and has no bearing on refusals, costs, leftovers or private files.

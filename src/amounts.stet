@@ -47,4 +47,9 @@ pub fn format_time(ms: Int) -> Text {
 // As in Docker's listings, a kB is 1,000 bytes.
 pub fn parse_size(text: Str) -> Size? { Size.of(try settings.SizeBase.decimal.parse_size(text)) }
 
+// The e in 1e3 isn't a unit, so only the end counts.
+pub fn is_size_with_unit(text: Str) -> Bool {
+  parse_size(text) is not none and text.bytes.last() is some(last) and last.is_letter()
+}
+
 pub fn format_size(bytes: Int) -> Text { printf.format_size(bytes, :decimal) }
