@@ -58,7 +58,7 @@ test "a change to a source reruns the steps that read it, or a folder around or 
 }
 
 // Returns the cost of the patch to a Node app, whose first step reads these paths on line 3.
-fn package_patch(reads: Str) -> Cost {
+fn package_patch(reads: Str, changes: Str = "package-lock.json") -> Cost {
   parsed = plan.parse("""
     step Copy the manifests
       takes 1s
@@ -75,7 +75,7 @@ fn package_patch(reads: Str) -> Cost {
       reads src package-lock.json
       adds /app/src 4MB
     patch Update a package
-      changes package-lock.json
+      changes {changes}
     """)
 
   Analysis.new(parsed.outline.layout, parsed).totals.history
@@ -88,4 +88,12 @@ test "a pattern is refused, since it would make a patch look cheap" {
   expect package_patch("package*.json") fails blocks.Mistake { line: 3, .. }
   expect package_patch("package.json package-lock.json") == whole_app
   expect package_patch("pages/[id].js") == last_layer
+}
+
+test ". is the folder of every source, and covers nothing in the image" {
+  top = each(".", "./")
+  expect package_patch(top, each("package-lock.json", ".", "./", "README.md")) == whole_app
+  expect package_patch("package.json", top) == whole_app
+  expect package_patch(top, "/app/src") == last_layer
+  expect package_patch("/") fails blocks.Mistake { line: 3, .. }
 }

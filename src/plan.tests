@@ -73,6 +73,20 @@ test "a mistake about a file is reported with its line" {
   expect mistake("step A;{each("reads", "deletes")} /typo") == "2: no step adds /typo"
 }
 
+test "/ alone is refused everywhere, with advice that fits" {
+  root = each("/", "//", "/.")
+  lines = each("reads {root}", "adds {root} 1", "deletes {root}", "private {root}")
+  expect mistake("step A;takes 1s;{lines}") == "3: instead of /, name the folders inside it"
+  expect mistake("patch P;changes {root}") == "2: instead of /, name the folders inside it"
+}
+
+test ". is refused where a path has to be in the image, and an empty path everywhere" {
+  expect mistake("step A;takes 1s;reads .;adds . 1") == "4: a path in the image starts with /"
+  expect mistake("step A;takes 1s;adds /a 1;{each("deletes", "private")} .") == "4: no step adds ."
+  expect mistake("step A;takes 1s;adds /a 1;patch P;changes .") == "5: no step reads or adds ."
+  expect mistake("step A;takes 1s;reads {each("''", "..", "./..")}").starts_with("3: name a file")
+}
+
 const size_first = "the size comes first and then the version, as in `adds /bin/sh 1MB 5.2`"
 
 test "a size and a version the wrong way round are refused" {
