@@ -35,6 +35,7 @@ fn Place.path(self) -> Str {
 }
 
 table Source | path: Str {
+  top        | "."
   src        | "src"
   app        | "src/app"
   main       | "src/app/main.c"
@@ -44,6 +45,7 @@ table Source | path: Str {
 
 // The source itself, and those that are inside it.
 table sources_in(source: Source) -> List<Source> {
+  :top => Source.all
   :src => [:src, :app, :main, :apple]
   :app => [:app, :main]
   else => [source]

@@ -1,12 +1,13 @@
 // Reads the blocks of a plan that describe its history.
 import ./blocks { Block }
 import ./history { Update }
-import ./image { Step }
-import ./paths
+import ./image { Step, Steps }
+import ./paths { covers }
 import ./step_text
 
 // Finds the steps that a change to a file affects.
 pub type StepFinder {
+  steps: Steps,
   step_names: Set<Text>,
   // The names of the steps that add each file in the image, or that read each source.
   steps_by_path: Map<Text, List<Text>>,
@@ -14,17 +15,40 @@ pub type StepFinder {
   // The answers so far. A history may name one large folder thousands of times.
   affected: Map<Text, Set<Text>> = Map(),
 }
+  claim lists_sources(@steps_by_path, @steps)
+  claim every path, _ in @steps_by_path { @index.holds(path) }
+  claim every path, names in @affected { has_readers(names, @steps, path) }
+
+spec fn lists_sources(steps_by_path: Map<Text, List<Text>>, steps: [Frozen<Step>]) -> Bool {
+  every step in steps {
+    every source in step.sources { steps_by_path.get(source) is some(names) and names.has(step.name) }
+  }
+}
+
+// If the path is a source, these names include each step that reads it or a folder around it.
+spec fn has_readers(names: Set<Text>, steps: [Frozen<Step>], path: Str) -> Bool {
+  paths.is_in_image(path) or every step in steps {
+    if any source in step.sources { source == "." or covers(source, path) } { names.has(step.name) }
+  }
+}
 
 pub fn StepFinder.new(steps: [Frozen<Step>]) -> StepFinder {
   var steps_by_path = Map<Text, List<Text>>()
-  for step in steps {
+  for at, step in steps {
+    invariant lists_sources(steps_by_path, steps[..at])
+
     // A step has to run again even for a file that it adds and then deletes.
-    for path in Set.of(step.sources + step.makes) {
+    own = Set.of(step.sources + step.makes)
+    for path in own {
+      invariant lists_sources(steps_by_path, steps[..at])
+      invariant every each in own { _rest.has(each) or steps_by_path.get(each) is some(names) and names.has(step.name) }
+
       steps_by_path.get_or_insert(path, []).push(step.name)
     }
   }
 
   StepFinder {
+    steps,
     step_names: Set.of(steps.map(step => copy step.name)),
     index: paths.Index.new(steps_by_path.keys()),
     steps_by_path,
@@ -33,6 +57,9 @@ pub fn StepFinder.new(steps: [Frozen<Step>]) -> StepFinder {
 
 // A step that reads a folder of sources is affected by a change to anything in it.
 fn StepFinder.affected_by(edit self, path: Str) -> Set<Text> {
+  // The harm: a change to a source never passes over a step that reads it.
+  claim has_readers(result, @steps, path)
+
   @affected.get_or_insert_by(path, () => {
     var related = @index.within(path)
     if not paths.is_in_image(path) {
