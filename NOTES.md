@@ -6,8 +6,6 @@
   earlier copy. That's a further file, which calls for a flag, but it has also passed a maker of that
   file, which is never allowed. The move is refused. With no earlier copy, it's allowed.
   If a single step does both, it isn't that file's maker, so the same move is allowed and flagged.
-- **Should a plan be able to name the top folder?** `reads .`, as for `COPY . .`, and `adds / 80MB`
-  are refused, so the folders inside have to be listed.
 - **Should likely slips be refused?** `reads usr/bin/gcc` is a source, so the step may pass that
   file's maker. Refusing it would stop plans that open today.
 - **Do hundreds of steps ever read or delete one very large folder?** That's slow, and a move with tens
@@ -26,6 +24,7 @@
 8. Any move that changes what a step reads is refused or flagged.
 9. A move that changes which folders are added over a final file, or over a file that a step reads,
    is refused or flagged.
+10. A change to a source is charged to every step that reads it or a folder around it.
 
 ## Other rules that a user would notice
 - Costs and flags are compared with the order "as listed": the file as opened, or the last edit of
@@ -41,7 +40,7 @@
   A refusal names the file itself, and not the folder that's read.
 - A step that adds a file and then deletes it isn't that file's maker, so a reader may pass it. A
   change to the file still reruns it.
-- A change to a source reruns the steps that read it, a folder around it, or anything inside it.
+- A change to a folder of sources also reruns the steps that read anything inside it.
 - A move that makes a step find a further file, or another version, is flagged once for each step
   and file, even if the final labels are the same. If the step is now below that file's maker, only
   undo takes the move back.

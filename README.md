@@ -89,6 +89,8 @@ update Release 4.1
 - A step reads first, and then adds and deletes in the order written.
 - In `reads`, `deletes`, `private` and `changes`, a folder covers all that's listed inside it. Only
   whole names count, so `/app` doesn't cover `/app-cache`.
+- In `reads` and `changes`, `.` or `./` is the folder that holds every source. It covers nothing in
+  the image. `/` alone is refused, so name the folders inside it.
 - A step reads the files that are there when it runs. Each path that it reads in the image has to
   cover at least one by then, but a folder needs no `adds` line of its own.
 - A `patch` is a security patch, and an `update` is anything else. `changes` reruns the steps that
@@ -118,6 +120,7 @@ Costs and private files:
   from the image is missed. The total counts each one once.
 - Each update is charged the time and size of every layer from the first that has a step it changes.
   The totals are the sums of those charges, and of the layers' sizes and lingering sizes.
+- Looking up a changed source finds every step that reads it or a folder around it, such as `.`.
 
 Flags:
 - A file differs if it's new, gone or at another version, or if other steps have added a folder
@@ -136,7 +139,7 @@ made on a row of the outline, and that each update changes some step, are checke
 
 ## What's only tested
 - Reading the plan, which includes what each step adds and deletes, which files are private, and
-  which steps an update changes.
+  which steps an update changes, apart from that one rule about looking up a source.
 - Writing it back and saving it, so that it opens as the same order with all its comments.
 - What each key does, where the selection goes, and which order undo and redo go back to.
 - The names in a refusal, the notice of what the last move changed, the `!` beside a step, the Runs

@@ -3,12 +3,16 @@
 
 pub fn is_in_image(path: Str) -> Bool { path.starts_with("/") }
 
+// The folder that holds every source, and nothing in the image.
+pub const all_sources = "."
+
 // Returns the one spelling by which a path is compared, so that a second spelling can't hide a
-// file. It's none if the path has `..` in it, or names the root.
+// file. It's none if the path is empty or has `..` in it.
 pub fn normalize(written: Str) -> Text? {
   names = written.split('/').filter(name => name != "" and name != ".")
-  if names.is_empty() or names.has("..") { return none }
-  if is_in_image(written) { "/{names.join("/")}" } else { names.join("/") }
+  if written.is_empty() or names.has("..") { return none }
+  if is_in_image(written) { return "/{names.join("/")}" }
+  if names.is_empty() { all_sources } else { names.join("/") }
 }
 
 // Only whole names count, so /app-cache isn't inside /app.
@@ -80,7 +84,7 @@ proof fn sorts_together(file: [u8], folder: [u8]) {
   if folder.size > 0 and file.size > 0 { sorts_together(file[1..], folder[1..]) }
 }
 
-// Returns every folder that this path is inside.
+// Returns the folders that this path is inside, as far as it names them.
 pub fn folders_around(path: Str) -> List<Str> {
   claim every folder: Text { result.has(folder) == is_inside(path, folder) }
 

@@ -1,7 +1,8 @@
 test "a path has one spelling" {
   expect normalize(each("/etc/ssl", "/etc//ssl/", "/./etc/ssl/.")) == "/etc/ssl"
   expect normalize("./src/") == "src"
-  expect normalize(each("", "/", ".", "/etc/../root")) is none
+  expect normalize(each(".", "./", "././")) == "." and normalize(each("/", "//.")) == "/"
+  expect normalize(each("", "/etc/../root")) is none
 }
 
 test "a folder holds what's inside it, and not names that merely start alike" {

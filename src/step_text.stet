@@ -105,5 +105,10 @@ fn parse_path(line: Line, word: Str) -> Text {
     fail line.mistake("a path can't have `*` in it, so list the files or name their folder")
   }
 
-  paths.normalize(word) else fail line.mistake("name a file or a folder, without `..`")
+  path = paths.normalize(word) else fail line.mistake("name a file or a folder, without `..`")
+  if path == "/" {
+    fail line.mistake("instead of /, name the folders inside it")
+  }
+
+  path
 }

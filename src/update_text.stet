@@ -2,7 +2,7 @@
 import ./blocks { Block }
 import ./history { Update }
 import ./image { Step, Steps }
-import ./paths { covers }
+import ./paths { all_sources, covers }
 import ./step_text
 
 // Finds the steps that a change to a file affects.
@@ -21,7 +21,9 @@ pub type StepFinder {
 
 spec fn lists_sources(steps_by_path: Map<Text, List<Text>>, steps: [Frozen<Step>]) -> Bool {
   every step in steps {
-    every source in step.sources { steps_by_path.get(source) is some(names) and names.has(step.name) }
+    every source in step.sources {
+      steps_by_path.get(source) is some(names) and names.has(step.name)
+    }
   }
 }
 
@@ -41,7 +43,9 @@ pub fn StepFinder.new(steps: [Frozen<Step>]) -> StepFinder {
     own = Set.of(step.sources + step.makes)
     for path in own {
       invariant lists_sources(steps_by_path, steps[..at])
-      invariant every each in own { _rest.has(each) or steps_by_path.get(each) is some(names) and names.has(step.name) }
+      invariant every each in own {
+        _rest.has(each) or steps_by_path.get(each) is some(names) and names.has(step.name)
+      }
 
       steps_by_path.get_or_insert(path, []).push(step.name)
     }
@@ -60,16 +64,28 @@ fn StepFinder.affected_by(edit self, path: Str) -> Set<Text> {
   // The harm: a change to a source never passes over a step that reads it.
   claim has_readers(result, @steps, path)
 
-  @affected.get_or_insert_by(path, () => {
-    var related = @index.within(path)
-    if not paths.is_in_image(path) {
-      for folder in paths.folders_around(path) {
-        if @index.has(folder) { related.push(folder) }
-      }
-    }
+  if not @affected.has(path) {
+    @affected[path] = Set.of(@related_paths(path).flat_map(each => copy @steps_by_path[each]))
+  }
 
-    Set.of(related.flat_map(each => copy @steps_by_path[each]))
-  })
+  @affected[path]
+}
+
+// Returns the known paths that this one covers and, for a source, the folders around it.
+fn StepFinder.related_paths(self, path: Str) -> List<Text> {
+  claim every source, _ in @steps_by_path {
+    if not paths.is_in_image(path) and (source == "." or covers(source, path)) {
+      result.has(source)
+    }
+  }
+
+  if paths.is_in_image(path) { return @index.within(path) }
+  if path == all_sources {
+    return @steps_by_path.keys().filter(each => not paths.is_in_image(each))
+  }
+
+  around = [all_sources[..]] + paths.folders_around(path)
+  @index.within(path) + around.filter(folder => @index.has(folder)).map(folder => copy folder)
 }
 
 pub fn parse(block: Block, edit finder: StepFinder) -> Update {

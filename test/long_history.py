@@ -12,6 +12,8 @@ STEPS, PATHS_PER_STEP, PATCHES = 500, 200, 5000
 CASES = {
     "a folder in the image": ("adds /app/{step}/{path} 1kB", "changes /app"),
     "a folder of sources": ("reads src/{step}/{path}", "changes src"),
+    "all of the sources": ("reads src/{step}/{path}", "changes ./{dots}"),
+    "many files, when all sources are read": ("reads .", "changes src/{patch}.c"),
     "a folder, spelled many ways": ("adds /app/{step}/{path} 1kB", "changes /app/{dots}"),
     "a file that every step adds": ("adds /app/log 1kB", "changes /app/log"),
     "many files of a folder that's read": ("reads src", "changes src/{patch}.c"),
