@@ -42,6 +42,18 @@ test "no text makes the reader panic" (text: Text) { _ = mistake(text) }
 
 fn steps_of(lines: Str) -> image.Steps { parse(lines.replace(";", "\n")).outline.layout.steps }
 
+test "a comment may follow a duration, and is saved as written" {
+  text = "layer\n\nstep A\n  takes 1m 30s # measured in June\n"
+  expect parse(text).outline.layout.steps[0].ms == 90_000 and parse(text).text() == text
+  expect mistake("step A;takes {each("# soon", "40s#1")}")
+    == "2: expected a duration, such as 40s or 2m30s"
+}
+
+test "a # is part of a step's name or an update's title" {
+  update = parse("step Fix #12\ntakes 1s\npatch Issue #3\nreruns Fix #12").updates.value[0]
+  expect update.title == "Issue #3" and update.changed_steps == Set.of(["Fix #12"])
+}
+
 test "a step's files are read" {
   steps =
     steps_of("step A;takes 1s;adds '/my file' 2kB 1.0 # why;step B;takes 1s;reads src/ '/my file'")
