@@ -49,6 +49,35 @@ test "a comment may follow a duration, and is saved as written" {
     == "2: expected a duration, such as 40s or 2m30s"
 }
 
+test "any comment after a line of durations, sizes or paths changes nothing, and is saved" (
+  words: Text,
+) {
+  var lines: List<Text> = [
+    "private /key",
+    "step A",
+    "takes 1m 30s",
+    "adds /key 1",
+    "adds /a 2kB 1.0",
+    "step B",
+    "takes 2s",
+    "reads src /a",
+    "deletes /key",
+    "patch P",
+    "changes src",
+  ]
+
+  bare = parse(lines.join("\n"))
+  comment = each(" #", "\t# it's 5s * \"", " # ") + words.words().list().join(" ")
+  for edit line in lines {
+    if line.cut(' ').0 is not "step" | "patch" { line.add(comment) }
+  }
+
+  commented = parse(lines.join("\n"))
+  expect commented.outline == bare.outline and commented.updates == bare.updates
+  expect commented.private == bare.private
+  expect_saved_whole(commented, lines.join("\n"))
+}
+
 test "a # is part of a step's name or an update's title" {
   update = parse("step Fix #12\ntakes 1s\npatch Issue #3\nreruns Fix #12").updates.value[0]
   expect update.title == "Issue #3" and update.changed_steps == Set.of(["Fix #12"])
