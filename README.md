@@ -86,6 +86,8 @@ update Release 4.1
 - A later step that adds a folder around a file may overwrite it. So a move is flagged if it changes
   which steps have done that since the file was last added, in the final image or when a step reads
   it. That's for flags alone, and has no bearing on refusals, costs, leftovers or private files.
+- A word that starts with `#` begins a comment after a duration, a size, a version or a path. In a
+  step's name or an update's title, `#` is part of it.
 - A step reads first, and then adds and deletes in the order written.
 - In `reads`, `deletes`, `private` and `changes`, a folder covers all that's listed inside it. Only
   whole names count, so `/app` doesn't cover `/app-cache`.

@@ -16,7 +16,7 @@ pub fn parse(block: Block, listed: paths.Index) -> Step {
       "takes" => {
         if has_duration { fail line.mistake("this step already has a duration") }
         has_duration = true
-        step.ms = amounts.parse_time(line.rest)
+        step.ms = amounts.parse_time(without_comment(line))
           else fail line.mistake("expected a duration, such as 40s or 2m30s")
       }
       "reads" => for path in paths_on(line) {
@@ -93,6 +93,12 @@ pub fn paths_on(line: Line) -> List<Text> {
   words = words_on(line)
   if words.is_empty() { fail line.mistake("expected a path") }
   words.map(word => parse_path(line, word))
+}
+
+// As in `words_on`, a comment starts at a # that begins a word. A duration has no quotes to hide
+// one.
+fn without_comment(line: Line) -> Text {
+  line.rest.words().list().split_where(word => word.starts_with("#"))[0].join(" ")
 }
 
 fn words_on(line: Line) -> List<Text> {
