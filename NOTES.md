@@ -1,16 +1,7 @@
 # Notes
 
 ## Open questions
-- **What if a step reads a file only once it has moved?** Say that one layer replaces a file and then
-  deletes it, and a step below reads the file's folder. Above that layer, the step would find the
-  earlier copy. That's a further file, which calls for a flag, but it has also passed a maker of that
-  file, which is never allowed. The move is refused. With no earlier copy, it's allowed.
-  If a single step does both, it isn't that file's maker, so the same move is allowed and flagged.
-- **Should likely slips be refused?** `reads usr/bin/gcc` is a source, so the step may pass that
-  file's maker. Refusing it would stop plans that open today.
-- **Do hundreds of steps ever read or delete one very large folder?** That's slow, and a move with tens
-  of millions of flags could run out of memory and lose unsaved work. README.md has the figures. One
-  cure for flags is one for each step and folder, where today's rule is one for each step and file.
+None.
 
 ## Rules that must always hold
 1. No step is moved above one that makes a file it reads, by name or through a folder, even if an
@@ -38,6 +29,9 @@
   a signal, ends the program without saving.
 - A move is refused if a file that any step now finds would be deleted before that step reads it.
   A refusal names the file itself, and not the folder that's read.
+- A step may not pass the maker of a file that it would find only after the move. Say that a layer
+  replaces a file and then deletes it. A reader of its folder can't move above that layer, if it would
+  then find the earlier copy.
 - A step that adds a file and then deletes it isn't that file's maker, so a reader may pass it. A
   change to the file still reruns it.
 - A change to a folder of sources also reruns the steps that read anything inside it.

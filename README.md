@@ -76,9 +76,10 @@ update Release 4.1
   reruns Compile
 ```
 
-- A path that starts with `/` is in the image. Any other is a source, such as your code. Put quotes
-  around one that has spaces. There are no patterns: a path with `*` is refused, even in quotes, so
-  list the files or name their folder. Other characters, such as `[`, are ordinary.
+- A path that starts with `/` is in the image. Any other is a source, such as your code. So
+  `reads usr/bin/gcc` is a source, even if a step adds `/usr/bin/gcc`.
+- Put quotes around a path that has spaces. There are no patterns: a path with `*` is refused, even
+  in quotes, so list the files or name their folder. Other characters, such as `[`, are ordinary.
 - `adds` takes a path, a size and perhaps a version. A size with no unit is in bytes, but `12 240MB`
   is refused as the wrong way round. If you mean it, write `12B 240MB`.
 - One `adds` line may stand for a whole folder, but it counts as one file. It doesn't make, replace
@@ -152,8 +153,14 @@ From their text to their moves, refusals, charges, leftovers and flags, they're 
 model that shares none of the program's rules. Saving is tried with crashes, a full disk and two
 copies at once.
 
+## Limits
 A plan of 500 steps, 100,000 files and 5,000 patches opens in about 0.4 s, and a move takes about
-0.2 s. Flags add to that, since one is kept for each step and file. A move that puts 100,000 further
-files before 500 readers takes half a minute and 17 GB. Deleting a folder costs time for every file
-that's listed in it, too. If all 500 steps delete a folder of 100,000 files, opening and each move
-take 10 s, and 3.6 GB.
+0.2 s. If every step also adds a folder around all of those files, a move takes up to five times as
+long.
+
+Hundreds of steps that read or delete one huge folder cost far more:
+- One flag is kept for each step and file. A move that puts 100,000 further files before 500 readers
+  takes half a minute and 17 GB. One that adds a folder over those files has as many flags. Such a
+  move could run out of memory and lose unsaved work.
+- Deleting a folder costs time for every file that's listed in it. If all 500 steps delete a folder
+  of 100,000 files, opening and each move take 10 s, and 3.6 GB.
