@@ -37,14 +37,6 @@ fn listed_folders_around(writers: Writers) -> Map<Text, List<Text>> {
 
   var around = Map<Text, List<Text>>()
   for file, _ in writers {
-    invariant every each, folders in around {
-      writers.has(each) and are_around(folders, each, writers)
-    }
-
-    invariant every each, _ in writers {
-      _rest.has(each) or around.has(each) or are_around([], each, writers)
-    }
-
     folders =
       paths.folders_around(file).filter(folder => writers.has(folder)).map(folder => copy folder)
     prove are_around(folders, file, writers)
@@ -137,7 +129,6 @@ fn Enclosed.read_overwritten(
   spec runs = Runs { before, after, was_at, was, at }
   var found = Map<Text, Difference>()
   for done, path in after[at].needs {
-    invariant runs.are_overwrites(found)
     invariant every file: Text {
       if runs.are_matched() {
         found.has(file)

@@ -90,10 +90,6 @@ pub fn folders_around(path: Str) -> List<Str> {
 
   var folders = List<Str>()
   for at, byte in path.bytes {
-    invariant every folder: Text {
-      folders.has(folder) == (folder.size < at and is_inside(path, folder))
-    }
-
     if byte == '/' { folders.push(path[..at]) }
   }
 

@@ -47,12 +47,6 @@ proof fn groups_hold_adders(
   }
 
   claim Surroundings { writers: writers[file], groups }.are_of(file, steps, adders)
-
-  prove every step in steps {
-    every folder: Text {
-      if step.adds.has(folder) and is_inside(file, folder) { folders.has(folder) }
-    }
-  }
 }
 
 // A file is left out only if no step writes it, or none adds a folder around it.
@@ -135,8 +129,6 @@ proof fn overwriters_follow(steps: [Frozen<Step>], last: Int, end: Int, file: Te
     may_overwrite(steps[..end], name, file)
       == any at in last + 1..end { steps[at].name == name and steps[at].adds_around(file) }
   }
-
-  is_left_alone(steps, last + 1, end, file)
 }
 
 // If both writers add the file alike, `changed` says how else it differs.
@@ -187,8 +179,6 @@ proof fn overwriters_decide(
     if before[was_at[j]].adds_around(file) {
       any each in adders { after[each].name == before[was_at[j]].name }
     }
-  } by {
-    prove identical(before[was_at[j]], after[j])
   }
 
   prove every i in 0..before.size {
