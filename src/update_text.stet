@@ -7,6 +7,7 @@ import ./step_text
 
 // Finds the steps that a change to a file affects.
 pub type StepFinder {
+  // Only the claims read these.
   steps: Steps,
   step_names: Set<Text>,
   // The names of the steps that add each file in the image, or that read each source.
