@@ -16,6 +16,9 @@ None.
 9. A move that changes which folders are added over a final file, or over a file that a step reads,
    is refused or flagged.
 10. A change to a source is charged to every step that reads it or a folder around it.
+11. Taking a suggestion keeps every rule of a move, and neither adds nor clears a flag.
+12. No private file lingers in a suggestion, however many steps there are.
+13. A suggestion's row shows the totals that I get by taking it.
 
 ## Other rules that a user would notice
 - Costs and flags are compared with the order "as listed": the file as opened, or the last edit of
@@ -49,6 +52,9 @@ None.
 - A flag about folders names one step, even if several differ. If any is newly over the file, it's
   one of those. These flags come after the others for the final image, or for the same reader.
 - A private file is exposed wherever it ships, including in the final image.
+- A suggestion may put other steps in the first step's layer. Steps that share a layer in a
+  suggestion are in their present order.
+- Taking a suggestion that is the present order leaves the selection alone too, even on a layer.
 - A layer that loses its last step disappears.
 - Saving keeps comments and wording. It puts one blank line between blocks, ends lines with LF, and
   moves any history or `private` line that was between steps to below them.
