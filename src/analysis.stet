@@ -5,7 +5,14 @@ import ./layout { Layout }
 import ./plan { Plan }
 import ./shipping { Shipment }
 
-pub data Totals { history: Cost, image_bytes: Int, lingering_bytes: Int, exposed_files: Int }
+pub data Totals {
+  history: Cost,
+  // The part of the history's rebuilding that's for security patches.
+  patch_ms: Int,
+  image_bytes: Int,
+  lingering_bytes: Int,
+  exposed_files: Int,
+}
 
 pub data Analysis {
   shipments: List<Shipment>,
@@ -33,6 +40,7 @@ pub spec fn Analysis.is_of(self, layout: Layout, private: Set<Text>, updates: [U
       history.is_charge(@charges[i], layout.steps, @shipments, update)
     })
     and @totals.add_up(@shipments, @charges)
+    and history.is_patch_total(@totals.patch_ms, updates, @charges)
 }
 
 // The layout is one of this plan's steps.
@@ -56,6 +64,7 @@ pub fn Analysis.new(layout: Layout, plan: Plan) -> Analysis {
 
   totals = Totals {
     history: history.total(charges),
+    patch_ms: history.patch_total(plan.updates.value, charges),
     image_bytes: shipments.sum(shipment => shipment.bytes),
     lingering_bytes: shipments.sum(shipment => shipment.lingering_bytes),
     exposed_files: Set.of(shipments.flat_map(shipment => copy shipment.exposed)).size,

@@ -78,3 +78,24 @@ pub fn total(charges: [Charge]) -> Cost {
 
   Cost { ms: charges.sum(each => each.cost.ms), bytes: charges.sum(each => each.cost.bytes) }
 }
+
+pub spec fn is_patch_total(ms: Int, updates: [Update], charges: [Charge]) -> Bool {
+  charges.size == updates.size
+    and ms == range_list(0, updates.size).sum(i => {
+      if updates[i].is_security_patch { charges[i].cost.ms } else { 0 }
+    })
+}
+
+// Returns the time spent rebuilding for security patches. There's a charge for each update.
+pub fn patch_total(updates: [Update], charges: [Charge]) -> Int {
+  require charges.size == updates.size
+
+  claim is_patch_total(result, updates, charges)
+
+  var ms = 0
+  for i, update in updates {
+    if update.is_security_patch { ms += charges[i].cost.ms }
+  }
+
+  ms
+}

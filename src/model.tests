@@ -216,7 +216,7 @@ fn expect_charges(revised: Plan, analysis: Analysis, model: ModelPlan) {
   layers = model.layers
   expect revised.updates.size == model.updates.size and analysis.charges.size == model.updates.size
 
-  var total = Cost { ms: 0, bytes: 0 }
+  var total = Cost { ms: 0, bytes: 0 }, patch_ms = 0
   for i, update in model.updates {
     touched = flat(layers).filter(step => update.touches(step))
     expect revised.updates.value[i].changed_steps == Set.of(touched.map(step => copy step.name))
@@ -227,9 +227,10 @@ fn expect_charges(revised: Plan, analysis: Analysis, model: ModelPlan) {
     bytes = size_of(layers[first_layer..])
     expect analysis.charges[i] == Charge { first_layer, cost: Cost { ms, bytes } }
     total = Cost { ms: total.ms + ms, bytes: total.bytes + bytes }
+    if update.is_patch { patch_ms += ms }
   }
 
-  expect analysis.totals.history == total
+  expect analysis.totals.history == total and analysis.totals.patch_ms == patch_ms
 }
 
 fn expect_shipments(revised: Plan, analysis: Analysis, model: ModelPlan) {
