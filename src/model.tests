@@ -9,6 +9,7 @@ import ./moves { Move, NoMove, Row }
 import ./outline { Refusal }
 import ./plan { Plan }
 import ./reports
+import ./ties { Ties }
 
 // With so few files, steps often meet on one.
 table File | path: Str {
@@ -588,4 +589,60 @@ test "a plan opens just when each path that's read covers a file by then" (
   } else {
     expect plan.parse(plan_of([steps]).text()) fails Mistake { .. }
   }
+}
+
+// A path that a step uses, as its line names it. A file that the step adds and then deletes is left
+// to the line that deletes it.
+type Use = reads | adds | deletes
+
+fn ModelStep.used_paths(self) -> List<(Use, Text)> {
+  @actions.filter_map(action => match action {
+    :reads(place) => some((Use.reads, copy place.path()))
+    :reads_source(_) => none
+    :adds(file, _) => if run([self]).has(file) { some((Use.adds, copy file.path)) } else { none }
+    :deletes(place) => some((Use.deletes, copy place.path()))
+  })
+}
+
+fn must_keep_order(upper: ModelStep, lower: ModelStep) -> Bool {
+  upper.name == "S" or upper.used_paths().any(((use, path)) => {
+    lower.used_paths().any(((other_use, other)) => {
+      overlap = "{path}/".starts_with("{other}/") or "{other}/".starts_with("{path}/")
+      overlap and (use != other_use or use is :adds)
+    })
+  })
+}
+
+fn expect_ties(listed: ModelPlan) {
+  (steps, model) = (plan.parse(listed.text()).outline.layout.steps, flat(listed.layers))
+  found = Ties.new(steps, ties.users_by_path(steps))
+  for lower in 0..steps.size {
+    for upper in 0..lower {
+      is_tied = must_keep_order(model[upper], model[lower])
+      expect found.has(upper, lower) == is_tied and found.has(lower, upper) == is_tied
+    }
+  }
+}
+
+test "the steps that have to keep their order are the model's" (sketches: List<Sketch>) {
+  expect_ties(plan_of(build([], sketches.first_items(8))))
+}
+
+test "every two uses of every two paths are tied as in the model" {
+  places = File.all.map(file => Place.file(file)) + [Place.lib]
+  additions = File.all.map(file => Action.adds(file, Edition { bytes: 1, label: none }))
+  actions = places.map(place => Action.reads(place))
+    + places.map(place => Action.deletes(place))
+    + additions
+    + [Action.reads_source(:src)]
+  kinds: List<List<Action>> = actions.map(action => [copy action])
+    + [[additions[2], :deletes(:lib)], [:deletes(:lib), additions[2]]]
+
+  sketches = List.filled_by(2, _ => Sketch {
+    opens_layer: true,
+    seconds: 1,
+    actions: kinds[each(0..kinds.size)],
+  })
+
+  expect_ties(plan_of(build([], sketches)))
 }
