@@ -136,6 +136,22 @@ fn Swap.apply_to<T: Copy + Owned>(self, items: [T]) -> List<T> {
   items[..@start] + items[@middle..@end] + items[@start..@middle] + items[@end..]
 }
 
+// New layers for a layout's steps, each of which is given by its present position.
+pub type Arrangement = List<List<Size>>
+
+pub fn order_of(arrangement: [List<Size>]) -> List<Size> {
+  arrangement.flat_map(layer => copy layer)
+}
+
+pub fn Layout.arranged(self, arrangement: Arrangement) -> Layout {
+  var arranged = Layout.new()
+  for layer in arrangement {
+    for place, at in layer { arranged.push(@steps[at], place == 0) }
+  }
+
+  arranged
+}
+
 // Puts a boundary between layers just above this step, or takes it away.
 pub fn Layout.set_boundary(edit self, at: Size, is_boundary: Bool) {
   require 0 < at < @steps.size

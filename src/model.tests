@@ -646,3 +646,32 @@ test "every two uses of every two paths are tied as in the model" {
 
   expect_ties(plan_of(build([], sketches)))
 }
+
+// Every order of these steps in which those that have to keep their order do.
+fn allowed_orders(steps: [ModelStep]) -> List<List<ModelStep>> {
+  if steps.is_empty() { return [[]] }
+  var orders = List<List<ModelStep>>()
+  for at, first in steps {
+    if steps[..at].any(upper => must_keep_order(upper, first)) { continue }
+    for rest in allowed_orders(steps[..at] + steps[at + 1..]) { orders.push([copy first] + rest) }
+  }
+
+  orders
+}
+
+test "an order that keeps the ties can be taken, breaks no rule of a move and has no flags" (
+  absent: List<Place>,
+  sketches: List<Sketch>,
+) {
+  listed = plan_of(build(absent.first_items(2), sketches.first_items(4)))
+  (opened, steps) = (plan.parse(listed.text()), flat(listed.layers))
+  present = opened.outline.layout.steps
+  found = Ties.new(present, ties.users_by_path(present))
+  for order in allowed_orders(steps) {
+    layers = order.chunks(2).map(layer => copy layer)
+    var revised = copy opened
+    revised.outline.rearrange(layers.map(layer => layer.map(step => position(steps, step))), found)
+    expect layers_of(revised, steps) == layers and refusals(steps, order) == []
+    expect changes.between(present, revised.outline.layout.steps).count() == 0
+  }
+}

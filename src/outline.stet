@@ -1,6 +1,7 @@
 // A layout that can be built, and the only ways to change one.
 import ./image { Step, can_build, content_after, finds, have_own_names }
-import ./layout { Layout, Swap }
+import ./layout { Arrangement, Layout, Swap }
+import ./ties { Ties }
 
 part proofs/outline
 
@@ -158,4 +159,11 @@ pub fn Outline.set_boundary(edit self, at: Size, is_boundary: Bool) {
   claim @layout.opens_layer == (old @layout.opens_layer).with_item_at(at, is_boundary)
 
   @layout.set_boundary(at, is_boundary)
+}
+
+// Reorders and regroups the steps all at once. The ties are those of the present order.
+pub fn Outline.rearrange(edit self, arrangement: Arrangement, ties: Ties) {
+  require ties.allow(layout.order_of(arrangement))
+
+  @layout = @layout.arranged(arrangement)
 }

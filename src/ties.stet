@@ -70,3 +70,11 @@ fn tie(edit around: List<BitSet>, inner: BitSet, outer: [BitSet]) {
 pub fn Ties.has(self, one: Size, other: Size) -> Bool {
   one == 0 or other == 0 or @around[one].has(other) or @around[other].has(one)
 }
+
+// Returns whether this order has each present position once, and keeps all the tied steps in order.
+pub fn Ties.allow(self, order: [Size]) -> Bool {
+  order.sorted() == List.filled_by(@around.size, at => at)
+    and order.size.all_below(lower => lower.all_below(upper => {
+      order[upper] < order[lower] or not @has(order[upper], order[lower])
+    }))
+}
