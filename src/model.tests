@@ -1,14 +1,19 @@
 // Compares the program, from a plan's text to its totals, with a slow model that's written from the
 // spec's words and uses none of the program's rules.
+import random
 import ./analysis { Analysis }
 import ./blocks { Mistake }
 import ./changes { Difference }
+import ./exact
 import ./history { Charge, Cost }
 import ./image { Content }
+import ./layout { Arrangement }
 import ./moves { Move, NoMove, Row }
 import ./outline { Refusal }
 import ./plan { Plan }
+import ./ranking { Goal }
 import ./reports
+import ./summaries { Summary }
 import ./ties { Ties }
 
 // With so few files, steps often meet on one.
@@ -673,5 +678,135 @@ test "an order that keeps the ties can be taken, breaks no rule of a move and ha
     revised.outline.rearrange(layers.map(layer => layer.map(step => position(steps, step))), found)
     expect layers_of(revised, steps) == layers and refusals(steps, order) == []
     expect changes.between(present, revised.outline.layout.steps).count() == 0
+  }
+}
+
+fn groupings(order: [ModelStep]) -> List<Layers> {
+  if order.is_empty() { return [[]] }
+  var found = List<Layers>()
+  for size in 1..=order.size {
+    for rest in groupings(order[size..]) { found.push([copy order[..size]] + rest) }
+  }
+
+  found
+}
+
+fn ModelPlan.lets_private_file_linger(self, layers: Layers) -> Bool {
+  layers.size.any_below(index => run(layers[index]).any((file, _) => {
+    @is_private(file) and layers[index + 1..].any(later => later.any(step => step.writes(file)))
+  }))
+}
+
+// The index of each step's layer, and its place in that layer.
+fn places(layers: Layers) -> Map<Text, (Size, Size)> {
+  var found = Map<Text, (Size, Size)>()
+  for index, layer in layers {
+    for place, step in layer { found[step.name] = (index, place) }
+  }
+
+  found
+}
+
+fn disturbed_pairs(before: Layers, after: Layers) -> Int {
+  (was, now) = (places(before), places(after))
+  was.keys().sum(one => was.keys().count(other => {
+    regrouped = (was[one].0 == was[other].0) != (now[one].0 == now[other].0)
+    was[one] < was[other] and (now[one] > now[other] or regrouped)
+  }))
+}
+
+// Returns the amounts that rank these layers, for each goal. Less is better.
+fn ModelPlan.ranks(self, layers: Layers) -> List<List<Int>> {
+  sizes = layers.map(layer => size_of([layer]))
+  var seconds = 0, patch_seconds = 0, bytes = 0
+  for update in @updates {
+    first = layers.find_where(layer => layer.any(step => update.touches(step))) else panic("lost")
+    rebuilding = layers[first..].sum(layer => layer.sum(step => step.seconds))
+    seconds += rebuilding
+    if update.is_patch { patch_seconds += rebuilding }
+    bytes += sizes[first..].sum()
+  }
+
+  (image, disturbed) = (sizes.sum(), disturbed_pairs(@layers, layers))
+  Goal.all.map(goal => match goal {
+    :downloads => [bytes, seconds, image, disturbed]
+    :rebuilding => [seconds, bytes, image, disturbed]
+    :patches => [patch_seconds, seconds, bytes, image, disturbed]
+  })
+}
+
+// Returns the best rank for each goal, among the allowed groupings of these orders.
+fn ModelPlan.best_ranks(self, orders: [List<ModelStep>]) -> List<List<Int>> {
+  ranks = orders
+    .flat_map(order => groupings(order))
+    .filter(layers => not @lets_private_file_linger(layers))
+    .map(layers => @ranks(layers))
+  Goal.all.map(
+    goal => ranks.map(each => copy each[Int(goal)]).min() else panic("one layer is allowed")
+  )
+}
+
+// Returns the arrangement's layers, once it's seen to keep the rules for a suggestion.
+fn ModelPlan.expect_allowed(self, arrangement: Arrangement) -> Layers {
+  steps = flat(@layers)
+  layers = arrangement.map(layer => layer.map(at => copy steps[at]))
+  order = flat(layers)
+  expect order.size == steps.size and steps.all(step => order.has(step))
+  for lower, step in steps {
+    for upper in steps[..lower] {
+      expect position(order, upper) < position(order, step) or not must_keep_order(upper, step)
+    }
+  }
+
+  expect not @lets_private_file_linger(layers)
+  layers
+}
+
+fn ModelPlan.summaries(self) -> List<Summary> {
+  opened = plan.parse(@text())
+  users = ties.users_by_path(opened.outline.layout.steps)
+  summaries.summarize(opened, users, Ties.new(opened.outline.layout.steps, users))
+}
+
+// Unlike generated plans, these have few enough ties to leave a choice, and amounts so small that
+// two choices often cost the same.
+fn loose_plan(seed: u32, step_count: Size) -> ModelPlan {
+  var rng = random.new(seed)
+  files = List.filled_by(3, _ => File.all[rng.below(File.all.size)])
+  sketches = List.filled_by(step_count - 1, _ => {
+    actions = List.filled_by(rng.below(3), _ => {
+      file = files[rng.below(files.size)]
+      match rng.below(5) {
+        0 => Action.reads(:file(file))
+        1 | 2 => Action.deletes(:file(file))
+        else => Action.adds(file, Edition { bytes: u8(rng.below(4)), label: none })
+      }
+    })
+
+    Sketch { opens_layer: rng.chance(0.6), seconds: u8(rng.below(4)), actions }
+  })
+
+  layers =
+    build(if rng.chance(0.8) { [:file(:key), :file(:app), :file(:cache)] } else { [] }, sketches)
+  steps = flat(layers)
+  updates = List.filled_by(rng.below(2 * step_count), _ => ModelUpdate {
+    is_patch: rng.chance(0.5),
+    changes: List.filled_by(
+      rng.between(1, 2),
+      _ => Change.reruns(steps[rng.below(step_count)].name),
+    ),
+  })
+
+  ModelPlan { layers, private: files[..rng.below(3)].map(file => Place.file(file)), updates }
+}
+
+test "with few steps, the arrangement that's found is the best of all that are allowed" (
+  seed: u32,
+) {
+  listed = loose_plan(seed, each(1, 4, 6))
+  best = listed.best_ranks(allowed_orders(flat(listed.layers)))
+  for goal in Goal.all {
+    layers = listed.expect_allowed(exact.best_arrangement(listed.summaries(), goal))
+    expect listed.ranks(layers)[Int(goal)] == best[Int(goal)]
   }
 }
