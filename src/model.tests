@@ -5,6 +5,7 @@ import ./analysis { Analysis }
 import ./blocks { Mistake }
 import ./changes { Difference }
 import ./exact
+import ./grouping
 import ./history { Charge, Cost }
 import ./image { Content }
 import ./layout { Arrangement }
@@ -808,5 +809,19 @@ test "with few steps, the arrangement that's found is the best of all that are a
   for goal in Goal.all {
     layers = listed.expect_allowed(exact.best_arrangement(listed.summaries(), goal))
     expect listed.ranks(layers)[Int(goal)] == best[Int(goal)]
+  }
+}
+
+test "an order is given the best of its allowed groupings" (seed: u32, choice: u16) {
+  listed = loose_plan(seed, 7)
+  steps = flat(listed.layers)
+  orders = allowed_orders(steps)
+  order = orders[choice % orders.size]
+  best = listed.best_ranks([order])
+  for goal in Goal.all {
+    settled = grouping.settle(listed.summaries(), order.map(step => position(steps, step)), goal)
+    layers = listed.expect_allowed(settled.arrangement)
+    rank = listed.ranks(layers)[Int(goal)]
+    expect rank <= best[Int(goal)] and rank == listed.best_ranks([flat(layers)])[Int(goal)]
   }
 }
