@@ -97,3 +97,13 @@ fn best_from(start: Size, joinings: [Joining], runs: [Runs], best: [Best], goal:
 
   found else panic("the last layer lets nothing linger")
 }
+
+// Returns a measure of how long `regroup` takes: a little for each pair of steps, each word of a
+// set of updates and each hider.
+pub fn work(steps: [Summary]) -> Int {
+  steps.sum(
+    step => steps.size
+      + step.changed_by.all.key().size
+      + step.hidings.sum(each => 4 * each.hiders.size)
+  )
+}

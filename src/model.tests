@@ -5,6 +5,7 @@ import ./analysis { Analysis }
 import ./blocks { Mistake }
 import ./changes { Difference }
 import ./exact
+import ./greedy
 import ./grouping
 import ./history { Charge, Cost }
 import ./image { Content }
@@ -14,6 +15,7 @@ import ./outline { Refusal }
 import ./plan { Plan }
 import ./ranking { Goal }
 import ./reports
+import ./search
 import ./summaries { Summary }
 import ./ties { Ties }
 
@@ -824,4 +826,41 @@ test "an order is given the best of its allowed groupings" (seed: u32, choice: u
     rank = listed.ranks(layers)[Int(goal)]
     expect rank <= best[Int(goal)] and rank == listed.best_ranks([flat(layers)])[Int(goal)]
   }
+}
+
+test "the search for many steps keeps the rules, and does at least as well as regrouping" (
+  seed: u32,
+) {
+  listed = loose_plan(seed, each(1, 4, 7))
+  regrouped = listed.best_ranks([flat(listed.layers)])
+  for goal in Goal.all {
+    layers = listed.expect_allowed(search.good_arrangement(listed.summaries(), goal))
+    rank = listed.ranks(layers)[Int(goal)]
+    expect rank <= regrouped[Int(goal)] and rank == listed.best_ranks([flat(layers)])[Int(goal)]
+  }
+}
+
+test "on plans that are small enough to tell, that search nearly always finds the best" {
+  var misses = 0
+  for seed in 0..50 {
+    listed = loose_plan(u32(seed), 10)
+    steps = listed.summaries()
+    for goal in Goal.all {
+      found = listed.expect_allowed(search.good_arrangement(steps, goal))
+      best = listed.expect_allowed(exact.best_arrangement(steps, goal))
+      if listed.ranks(found)[Int(goal)] != listed.ranks(best)[Int(goal)] { misses += 1 }
+    }
+  }
+
+  expect misses <= 5
+}
+
+// The greedy order is all that the largest plans get, as few moves can be tried on them.
+test "an order that's built from the top keeps the ties" (seed: u32) {
+  listed = loose_plan(seed, 20)
+  steps = listed.summaries()
+  goal = each(Goal.all)
+  present = List.filled_by(steps.size, at => Size(at))
+  together: Arrangement = present.chunks(each(1, 3, 20)).map(layer => copy layer)
+  _ = listed.expect_allowed([greedy.order(steps, goal, together)])
 }

@@ -15,6 +15,13 @@ pub fn Updates.add_all(edit self, other: Updates) {
 
 pub fn Updates.runs(self) -> Runs { Runs { updates: @all.count(), patches: @patches.count() } }
 
+pub fn Updates.runs_besides(self, other: Updates) -> Runs {
+  Runs {
+    updates: @all.count() - @all.count_shared(other.all),
+    patches: @patches.count() - @patches.count_shared(other.patches),
+  }
+}
+
 // Files that one step adds, and that later steps delete or replace. They linger unless one of the
 // `hiders` is in the same layer. In any order that keeps the ties, one of those writes them next.
 pub data Hiding { hiders: List<Size>, bytes: Int = 0, is_private: Bool = false }
