@@ -77,3 +77,7 @@ pub fn Analysis.new(layout: Layout, plan: Plan) -> Analysis {
 pub fn Analysis.exposes(self, layout: Layout, at: Size) -> Bool {
   @shipments[layout.layer_index(at)].exposed.any(path => layout.steps[at].adds.has(path))
 }
+
+pub fn Analysis.final_private_files(self) -> Int {
+  @shipments.sum(shipment => shipment.exposed.count(path => not shipment.lingering.has(path)))
+}

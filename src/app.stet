@@ -10,6 +10,7 @@ import ./outline { Refusal, keeps_inputs }
 import ./plan { Plan }
 import ./plan_file { ChangedOnDisk, PlanFile }
 import ./reports { Line }
+import ./suggestions { Suggestion }
 
 // The reports that can be shown beside the outline.
 pub table Tab | title: Str {
@@ -21,7 +22,13 @@ pub table Tab | title: Str {
 
 pub type AfterSaving = stay | quit
 
-pub type Dialog = quit | save_flagged(AfterSaving) | overwrite(AfterSaving) | edit_flagged | help
+pub type Dialog =
+  | quit
+  | save_flagged(AfterSaving)
+  | overwrite(AfterSaving)
+  | edit_flagged
+  | suggestions
+  | help
 
 // The order as it was listed, in the file or by the last edit, which moves are compared with.
 // `edition` counts those edits.
@@ -53,6 +60,8 @@ pub type App {
   pub readonly analysis: Frozen<Analysis>,
   pub readonly baseline: Frozen<Baseline>,
   pub readonly changes: Frozen<Changes>,
+  // This is empty until they've been asked for in the present order.
+  pub readonly suggestions: List<Frozen<Suggestion>> = [],
   // A position in `rows`.
   pub selected: Size = 0,
   pub tab: Tab = :details,
@@ -122,6 +131,12 @@ pub fn App.move(edit self, move: Move) {
   @selected = @rows().find(moved_to) else panic("a row that has moved is still in the outline")
 }
 
+pub fn App.suggest(edit self) {
+  if @layout().steps.is_empty() { return @say("There's nothing to order.", :muted) }
+  @suggestions = suggestions.suggest(@plan.value).map(each => Frozen.of(each))
+  @dialog = :suggestions
+}
+
 // An edit starts a new comparison, which would clear any flags, so they have to be accepted first.
 pub fn App.ask_to_edit(edit self) {
   claim before App.start_editing(app) { app.builds_as_listed() }
@@ -174,6 +189,7 @@ fn App.restore(edit self, snapshot: Snapshot) {
   @baseline = snapshot.baseline
   @changes = Frozen.of(changes.between(@baseline.layout.steps, layout.steps))
   @analysis = Frozen.of(Analysis.new(layout, @plan.value))
+  @suggestions = []
   @is_saved = @saved_text.value == @plan.value.text()
   @selected = snapshot.selected
   @notice = if previous.baseline.edition == @baseline.edition {

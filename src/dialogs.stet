@@ -2,6 +2,7 @@
 import extra/term_ui as ui
 import ./app { App, Dialog }
 import ./reports
+import ./suggestion_text
 import ./tables { style_of }
 
 // How many flags the question about them has room for.
@@ -12,6 +13,7 @@ const help = """
   K J  or Shift-↑ ↓  move it. At a layer's edge, a step joins the next one
   n                  start a new layer at this step
   m                  merge this layer with the one above
+  b                  suggest the best order and layers
   u r                undo, redo
   1 2 3 4            choose a report. Tab goes there to scroll, and back
   e                  edit the steps, private files and history
@@ -30,11 +32,13 @@ table title_of(dialog: Dialog) -> Str {
   :save_flagged(_) => "Save an order with flags?"
   :overwrite(_)    => "The file has changed"
   :edit_flagged    => "Editing starts a new comparison, and accepts these flags"
+  :suggestions     => "Suggestions"
   :help            => "Help"
 }
 
 pub fn show(edit app: App, dialog: Dialog) {
-  ui.dialog(title_of(dialog), title_of(dialog), width: :fixed(76), () => {
+  columns: Size = if dialog is :suggestions { 80 } else { 76 }
+  ui.dialog(title_of(dialog), title_of(dialog), width: :fixed(columns), () => {
     match dialog {
       :quit => {
         choices("s save and quit  d discard and quit")
@@ -50,6 +54,10 @@ pub fn show(edit app: App, dialog: Dialog) {
         ui.text("Something else has changed the file since you opened it. Saving would lose that.")
         choices("o overwrite it")
         if is_typed('o') { app.save(next, may_overwrite: true) }
+      }
+      :suggestions => {
+        for line in suggestion_text.lines(app) { ui.text(line.text, style: style_of(line.tone)) }
+        ui.text("Esc go back", style: style_of(:heading))
       }
       :help => {
         ui.text(help)

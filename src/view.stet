@@ -6,7 +6,7 @@ import ./editor
 import ./reports { Line }
 import ./tables { style_of }
 
-const key_summary = "J K move  n new layer  m merge up  u undo  e edit  s save  ? help  q quit"
+const key_summary = "J K move  n new layer  m merge  b best  u undo  e edit  s save  ? help  q quit"
 
 // From this width, the report goes beside the outline and not below it.
 const wide_columns = 130
@@ -66,6 +66,7 @@ fn handle_keys(edit app: App) {
   if is_typed('J') or ui.is_pressed(:down, mods: :shift) { app.move(:down) }
   if is_typed('n') { app.move(:split) }
   if is_typed('m') { app.move(:merge) }
+  if is_typed('b') { app.suggest() }
   if is_typed('u') { app.undo() }
   if is_typed('r') { app.redo() }
   if is_typed('k') and app.selected > 0 { app.selected -= 1 }
