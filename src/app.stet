@@ -137,6 +137,24 @@ pub fn App.suggest(edit self) {
   @dialog = :suggestions
 }
 
+// Takes the suggestion with this index, as one move.
+pub fn App.take_suggestion(edit self, index: Size) {
+  require index < @suggestions.size
+
+  @dialog = none
+  suggestion = @suggestions[index]
+  if suggestion.value.is_present_in(@plan.value) {
+    return @say("Suggestion {index + 1} is the present order.", :muted)
+  }
+
+  selected = @selected_step() else panic("a plan with suggestions has steps")
+  @revise(suggestion.plan, @baseline)
+  @selected = @rows()
+      .find_where(row => row is :step(at) and @layout().steps[at].name == selected.name)
+    else panic("a step that has moved is still in the outline")
+  @say("Took suggestion {index + 1}.", :good)
+}
+
 // An edit starts a new comparison, which would clear any flags, so they have to be accepted first.
 pub fn App.ask_to_edit(edit self) {
   claim before App.start_editing(app) { app.builds_as_listed() }

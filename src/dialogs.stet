@@ -57,7 +57,10 @@ pub fn show(edit app: App, dialog: Dialog) {
       }
       :suggestions => {
         for line in suggestion_text.lines(app) { ui.text(line.text, style: style_of(line.tone)) }
-        ui.text("Esc go back", style: style_of(:heading))
+        choices("1 2 3 take that suggestion")
+        for index in 0..app.suggestions.size {
+          if is_typed(Char(u8('1' + index))) { app.take_suggestion(index) }
+        }
       }
       :help => {
         ui.text(help)

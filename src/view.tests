@@ -534,6 +534,61 @@ test "with all of its warnings and huge amounts, the dialog still fits a small t
   expect screen.contains("Suggestions") and screen.contains("Esc go back")
 }
 
+test "a suggestion is taken as one move, which is undone, redone and saved like any other" {
+  var desk = Desk.new()
+  screen = desk.press("b1")
+  expect screen.contains("Took suggestion 1.") and not screen.contains("Suggestions")
+  expect screen.contains("This order 1h 27m 712.0 MB 305.0 MB 5.0 MB 0 files 0\n")
+  expect screen.contains("As listed 1h 44m 6.2 GB") and screen.contains("unsaved")
+  expect saved() == example and desk.app.tab is :details
+
+  expect not desk.press("u").contains("unsaved") and desk.app.plan.value == plan.parse(example)
+  expect desk.press("u").contains("There's nothing to undo.")
+  expect desk.press("rs").contains("Saved.")
+  expect saved().contains("the company's own packages.\nstep Copy the deploy key\n")
+  expect Desk.new(saved()).press("").contains("As listed 1h 27m 712.0 MB")
+}
+
+test "taking a suggestion gives the totals of its row" {
+  (key, amounts) = each(
+    ("1", "1h 27m 50m 46s 712.0 MB 305.0 MB 6 0"),
+    ("2", "56m 10s 34m 58s 1.3 GB 665.0 MB 8 0"),
+    ("3", "56m 25s 32m 33s 1.4 GB 665.0 MB 8 0"),
+  )
+
+  screen = Desk.new().press("b{key}b")
+  expect screen.contains("Present {amounts}") and screen.contains("{key} (present) {amounts}")
+}
+
+test "taking a suggestion selects the same step, or the first of the layer that was selected" {
+  (row, step) = each(("Install nginx", "Install nginx"), ("Layer 4", "Fetch private packages"))
+  var desk = Desk.new()
+  desk.go_to(row)
+  _ = desk.press("b{each(1, 2, 3)}")
+  expect ui.highlighted_text(desk.render()).contains(step)
+  _ = desk.press("u")
+  expect ui.highlighted_text(desk.render()).contains(row)
+}
+
+test "taking the present order says so, and leaves undo, redo and the saved state alone" {
+  var desk = packages_desk()
+  screen = desk.press("jjmub3")
+  expect screen.contains("Suggestion 3 is the present order.") and not screen.contains("unsaved")
+  expect not screen.contains("Suggestions") and desk.app.selected_row() == :layer(1)
+  expect desk.press("u").contains("There's nothing to undo.")
+  expect desk.press("r").contains("Layer 1 12s")
+}
+
+test "taking a suggestion keeps the flags that there were" {
+  var desk = Desk.new()
+  desk.go_to("Harden nginx")
+  expect desk.press("KKb{each(1, 2, 3)}").contains("0 files 1\n")
+  expect ui.highlighted_text(desk.render()).contains("Harden nginx")
+  names = desk.app.layout().steps.map(step => copy step.name)
+  expect names.filter(name => name.ends_with("nginx")) == ["Harden nginx", "Install nginx"]
+  expect desk.press("s").contains("Save an order with flags?")
+}
+
 test "the help fits a small terminal" {
   var desk = Desk.new(size: (80, 24))
   screen = desk.press("?")
@@ -554,6 +609,9 @@ const every_key = [
   "K",
   "n",
   "m",
+  "b",
+  "b1",
+  "b3",
   "u",
   "r",
   "1",
