@@ -29,6 +29,12 @@ class Screen:
             assert select.select([self.keyboard], [], [], seconds)[0], f"it didn't show {expected}"
             output += os.read(self.keyboard, 65536)
 
+    def cpu_seconds(self):
+        """The processor time so far. Unlike the clock, it leaves out the scripts that run alongside."""
+        with open(f"/proc/{self.program.pid}/stat") as file:
+            fields = file.read().rpartition(")")[2].split()
+        return (int(fields[11]) + int(fields[12])) / os.sysconf("SC_CLK_TCK")
+
     def quit(self):
         os.write(self.keyboard, b"q")
         try:
