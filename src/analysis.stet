@@ -46,6 +46,7 @@ pub spec fn Analysis.is_of(self, layout: Layout, private: Set<Text>, updates: [U
 // The layout is one of this plan's steps.
 pub fn Analysis.new(layout: Layout, plan: Plan) -> Analysis {
   claim result.is_of(layout, plan.private.value, plan.updates.value)
+  claim result.shipments.map(shipment => shipment.layer) == layout.layers()
 
   // The harm: it never counts no private files when one can be unpacked from the image.
   claim every shipment in result.shipments {

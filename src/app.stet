@@ -77,6 +77,9 @@ pub type App {
   claim @baseline.value.is_for(@plan.value)
   claim @analysis.value.is_of(@plan.outline.layout, @plan.private.value, @plan.updates.value)
   claim @changes.value.are_between(@baseline.layout.steps, @plan.outline.layout.steps)
+  // Any suggestions are for the present order, and their totals were worked out in the same way.
+  claim @analysis.totals == Analysis.new(@plan.outline.layout, @plan.value).totals
+  claim every each in @suggestions { each.value.is_for(@plan.value) }
 
 pub fn App.new(take file: PlanFile, take plan: Plan) -> App {
   baseline = Baseline.new(plan, 0)
@@ -141,14 +144,26 @@ pub fn App.suggest(edit self) {
 pub fn App.take_suggestion(edit self, index: Size) {
   require index < @suggestions.size
 
+  spec taken = (old @suggestions)[index]
+  claim identical(@plan.value, taken.plan)
+  claim identical(@baseline, old @baseline)
+  claim keeps_inputs(old @plan.outline.layout.steps, @plan.outline.layout.steps)
+  claim @changes.value.are_among(old @changes.value)
+    and (old @changes.value).are_among(@changes.value)
+  claim @analysis.totals == taken.totals
+
   @dialog = none
   suggestion = @suggestions[index]
-  if suggestion.value.is_present_in(@plan.value) {
+  if suggestion.is_present {
     return @say("Suggestion {index + 1} is the present order.", :muted)
   }
 
   selected = @selected_step() else panic("a plan with suggestions has steps")
+  spec (was, flags) = (@plan.outline.layout.steps, @changes.value)
   @revise(suggestion.plan, @baseline)
+  proof changes.flags_stay(
+    @baseline.layout.steps, was, @plan.outline.layout.steps, flags, @changes.value,
+  )
   @selected = @rows()
       .find_where(row => row is :step(at) and @layout().steps[at].name == selected.name)
     else panic("a step that has moved is still in the outline")

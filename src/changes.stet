@@ -15,7 +15,7 @@ pub data Overwrite { step: Text, is_new: Bool }
 pub data Difference { path: Text, before: Content?, after: Content?, overwrite: Overwrite? = none }
 
 // Both runs of steps leave the same at this path, and the same steps may have overwritten it.
-spec fn leave_alike(before: [Frozen<Step>], after: [Frozen<Step>], file: Text) -> Bool {
+pub spec fn leave_alike(before: [Frozen<Step>], after: [Frozen<Step>], file: Text) -> Bool {
   content_after(before, file) == content_after(after, file) and every name: Text {
     may_overwrite(before, name, file) == may_overwrite(after, name, file)
   }
@@ -383,3 +383,20 @@ pub fn between(before: [Frozen<Step>], after: [Frozen<Step>]) -> Changes {
 }
 
 pub fn Changes.count(self) -> Int { @files.size + @inputs.size }
+
+// Each of these flags is one of the others too: it's about the same file and reader, with the same
+// versions.
+pub spec fn Changes.are_among(self, others: Changes) -> Bool {
+  (every found in @files {
+    any other in others.files { found.is_like(other) }
+  })
+    and every change in @inputs {
+      any other in others.inputs {
+        change.reader == other.reader and change.difference.is_like(other.difference)
+      }
+    }
+}
+
+spec fn Difference.is_like(self, other: Difference) -> Bool {
+  @path == other.path and @before == other.before and @after == other.after
+}

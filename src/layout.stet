@@ -143,11 +143,20 @@ pub fn order_of(arrangement: [List<Size>]) -> List<Size> {
   arrangement.flat_map(layer => copy layer)
 }
 
+pub fn Layout.arrangement(self) -> Arrangement {
+  @layers().map(layer => List.filled_by(layer.end - layer.start, i => Size(layer.start + i)))
+}
+
 pub fn Layout.arranged(self, arrangement: Arrangement) -> Layout {
-  var arranged = Layout.new()
-  for layer in arrangement {
-    for place, at in layer { arranged.push(@steps[at], place == 0) }
+  spec order = order_of(arrangement)
+  claim result.steps.size == order.size
+  claim every at in 0..order.size {
+    order[at] < @steps.size and identical(result.steps[at], @steps[order[at]])
   }
+
+  opens_layer = arrangement.flat_map(layer => List.filled_by(layer.size, place => place == 0))
+  var arranged = Layout.new()
+  for place, at in order_of(arrangement) { arranged.push(@steps[at], opens_layer[place]) }
 
   arranged
 }

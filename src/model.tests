@@ -678,7 +678,8 @@ test "an order that keeps the ties can be taken, breaks no rule of a move and ha
   for order in allowed_orders(steps) {
     layers = order.chunks(2).map(layer => copy layer)
     var revised = copy opened
-    revised.outline.rearrange(layers.map(layer => layer.map(step => position(steps, step))), found)
+    expect found.allow(order.map(step => position(steps, step)))
+    revised.outline.rearrange(layers.map(layer => layer.map(step => position(steps, step))))
     expect layers_of(revised, steps) == layers and refusals(steps, order) == []
     expect changes.between(present, revised.outline.layout.steps).count() == 0
   }

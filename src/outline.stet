@@ -1,7 +1,8 @@
 // A layout that can be built, and the only ways to change one.
+import ./changes { build_alike }
 import ./image { Step, can_build, content_after, finds, have_own_names }
 import ./layout { Arrangement, Layout, Swap }
-import ./ties { Ties }
+import ./ties { keeps_ties }
 
 part proofs/outline
 
@@ -161,9 +162,16 @@ pub fn Outline.set_boundary(edit self, at: Size, is_boundary: Bool) {
   @layout.set_boundary(at, is_boundary)
 }
 
-// Reorders and regroups the steps all at once. The ties are those of the present order.
-pub fn Outline.rearrange(edit self, arrangement: Arrangement, ties: Ties) {
-  require ties.allow(layout.order_of(arrangement))
+// Reorders and regroups the steps all at once.
+pub fn Outline.rearrange(edit self, arrangement: Arrangement) {
+  spec was = old @layout.steps
+  spec order = layout.order_of(arrangement)
+  proved require keeps_ties(@layout.steps, layout.order_of(arrangement))
 
-  @layout = @layout.arranged(arrangement)
+  claim ties.is_reordered(was, @layout.steps, order)
+  claim build_alike(was, @layout.steps)
+
+  arranged = @layout.arranged(arrangement)
+  proof ties.kept_ties_change_nothing(was, arranged.steps, order)
+  @layout = arranged
 }

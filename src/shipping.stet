@@ -155,6 +155,32 @@ fn note_writes(edit next_write: Map<Text, Size>, steps: [Frozen<Step>], layer: L
   }
 }
 
+// None of these layers ships a private file that a later step deletes or replaces.
+pub spec fn have_no_private_leftover(
+  layers: [Layer],
+  steps: [Frozen<Step>],
+  private: Set<Text>,
+) -> Bool {
+  every layer in layers {
+    layer.start <= layer.end <= steps.size and every path in private {
+      content_after(steps[layer.start..layer.end], path) is none
+        or not is_written_from(steps, layer.end, path)
+    }
+  }
+}
+
+pub fn has_private_leftover(shipped: [Shipment]) -> Bool {
+  claim every layout: Layout {
+    every private: Set<Text> {
+      if not result and are_shipments(shipped, layout, private) {
+        have_no_private_leftover(shipped.map(shipment => shipment.layer), layout.steps, private)
+      }
+    }
+  }
+
+  shipped.any(shipment => shipment.exposed.any(path => shipment.lingering.has(path)))
+}
+
 proof fn is_found_by(
   shipped: [Shipment],
   steps: [Frozen<Step>],

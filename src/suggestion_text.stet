@@ -23,7 +23,7 @@ pub fn lines(app: App) -> List<Line> {
 fn comparison(app: App) -> List<Line> {
   var rows: List<List<Text>> = [headings, cells("Present", app.layout(), app.analysis.totals)]
   for index, each in app.suggestions {
-    mark = if each.value.is_present_in(app.plan.value) { " (present)" } else { "" }
+    mark = if each.is_present { " (present)" } else { "" }
     rows.push(cells("{index + 1}{mark}", each.plan.outline.layout, each.totals))
   }
 

@@ -23,7 +23,7 @@ fn amounts_of(totals: Totals) -> Text {
 
 fn totals_of(plan: Plan) -> Totals { Analysis.new(plan.outline.layout, plan).totals }
 
-fn is_left_as_it_is(plan: Plan) -> Bool { suggest(plan).all(each => each.is_present_in(plan)) }
+fn is_left_as_it_is(plan: Plan) -> Bool { suggest(plan).all(each => each.is_present) }
 
 test "the example plan has three different suggestions" {
   suggested = suggest(plan.parse(example))
@@ -54,11 +54,11 @@ test "what changes often goes last, unless patches come first" {
 
   suggested = suggest(listed)
   for each in suggested[..2] {
-    expect each.sketch() == "Base | Packages | App" and not each.is_present_in(listed)
+    expect each.sketch() == "Base | Packages | App" and not each.is_present
     expect amounts_of(each.totals) == "1m 38s, 1m 32s, 216.0 MB, 304.0 MB"
   }
 
-  expect suggested[2].is_present_in(listed)
+  expect suggested[2].is_present
 }
 
 test "the base stays first, however often it's patched" {

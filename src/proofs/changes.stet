@@ -199,3 +199,83 @@ spec fn are_changes_up_to(
     })
     and changed.all_distinct(change => (change.reader, change.difference.path))
 }
+
+// Two orders that build alike have the same flags.
+pub proof fn flags_stay(
+  listed: [Frozen<Step>],
+  was: [Frozen<Step>],
+  now: [Frozen<Step>],
+  had: Changes,
+  has: Changes,
+) {
+  require is_reordering(listed, was) and is_reordering(listed, now) and build_alike(was, now)
+  require had.are_between(listed, was) and has.are_between(listed, now)
+
+  claim had.are_among(has) and has.are_among(had)
+
+  prove build_alike(now, was)
+
+  flags_carry_over(listed, was, now, had, has)
+  flags_carry_over(listed, now, was, has, had)
+}
+
+proof fn flags_carry_over(
+  listed: [Frozen<Step>],
+  was: [Frozen<Step>],
+  now: [Frozen<Step>],
+  had: Changes,
+  has: Changes,
+) {
+  require is_reordering(listed, was) and is_reordering(listed, now) and build_alike(was, now)
+  require had.are_between(listed, was) and has.are_between(listed, now)
+
+  claim had.are_among(has)
+
+  prove every found in had.files { not leave_alike(listed, now, found.path) }
+  prove every found in had.files {
+    any other in has.files { found.is_like(other) }
+  }
+
+  prove every change in had.inputs {
+    any other in has.inputs {
+      change.reader == other.reader and change.difference.is_like(other.difference)
+    }
+  } by {
+    input_flag_carries_over(listed, was, now, change, has.inputs)
+  }
+}
+
+proof fn input_flag_carries_over(
+  listed: [Frozen<Step>],
+  was: [Frozen<Step>],
+  now: [Frozen<Step>],
+  change: InputChange,
+  has: [InputChange],
+) {
+  require is_reordering(listed, was) and is_reordering(listed, now) and build_alike(was, now)
+  require are_input_changes(has, listed, now)
+
+  claim every first in 0..listed.size {
+    every then in 0..was.size {
+      if listed[first].name == change.reader
+          and was[then].name == change.reader
+          and is_read_differently(change.difference, listed, first, was, then) {
+        any other in has {
+          change.reader == other.reader and change.difference.is_like(other.difference)
+        }
+      }
+    }
+  } by {
+    if listed[first].name == change.reader
+        and was[then].name == change.reader
+        and is_read_differently(change.difference, listed, first, was, then) {
+      found = now.find_where(step => step.name == change.reader)
+      prove found is not none
+      if found is some(at) {
+        prove identical(now[at], was[then]) and have_own_names(now)
+        prove leave_alike(was[..then], now[..at], change.difference.path)
+        prove not leave_alike(listed[..first], now[..at], change.difference.path)
+      }
+    }
+  }
+}
