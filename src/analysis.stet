@@ -71,6 +71,9 @@ pub fn Analysis.new(layout: Layout, plan: Plan) -> Analysis {
     exposed_files: Set.of(shipments.flat_map(shipment => copy shipment.exposed)).size,
   }
 
+  // Without this step, the proof takes a long search.
+  prove totals.add_up(shipments, charges)
+
   Analysis { shipments, charges, totals }
 }
 

@@ -186,7 +186,6 @@ fn tie(edit around: List<BitSet>, inner: BitSet, outer: BitSet) {
   if outer.is_empty() { return }
   members = inner.list()
   for done, at in members {
-    invariant keeps_members(old around, around)
     invariant every each in members[..done] {
       each < around.size and every other: Size {
         if outer.has(other) { around[each].has(other) }

@@ -215,6 +215,7 @@ pub proof fn flags_stay(
 
   prove build_alike(now, was)
 
+  // No flag is cleared, and by the same argument the other way round, none is added.
   flags_carry_over(listed, was, now, had, has)
   flags_carry_over(listed, now, was, has, had)
 }
@@ -230,11 +231,6 @@ proof fn flags_carry_over(
   require had.are_between(listed, was) and has.are_between(listed, now)
 
   claim had.are_among(has)
-
-  prove every found in had.files { not leave_alike(listed, now, found.path) }
-  prove every found in had.files {
-    any other in has.files { found.is_like(other) }
-  }
 
   prove every change in had.inputs {
     any other in has.inputs {

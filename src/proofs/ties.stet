@@ -129,7 +129,6 @@ proof fn same_writers_leave_alike(
   (had_from, has_from) = (last_writer(was, then, file), last_writer(now, at, file))
   writers_keep_order(was, now, order, file)
   last_adder_stays(was, now, order, then, at, had_from, has_from, file)
-  prove content_after(was[..then], file) == content_after(now[..at], file)
   prove every name: Text {
     may_overwrite(was[..then], name, file) == may_overwrite(now[..at], name, file)
   } by {
@@ -194,16 +193,9 @@ proof fn last_adder_stays(
     had_from == order[has_from]
   }
 
-  if has_from >= 0 {
-    prove was[order[has_from]].writes(file) and order[has_from] <= had_from
-  }
-
   if had_from < 0 { return }
   found = order.find(Size(had_from))
   prove found is not none
-  moved_to = found else return
-  prove identical(now[moved_to], was[had_from]) and now[moved_to].writes(file)
-  prove moved_to <= has_from
 }
 
 proof fn overwriters_follow_last_writer(steps: [Frozen<Step>], end: Int, name: Text, file: Text) {
@@ -225,14 +217,6 @@ proof fn ties_to_writer(step: Step, writer: Step, file: Text) {
 proof fn ties_to_reader(step: Step, reader: Step, file: Text) {
   claim if looks_for(reader, file) and (step.writes(file) or step.adds_around(file)) {
     are_tied(step, reader)
-  }
-
-  prove every path: Text {
-    every folder: Text {
-      if covers(path, file) and is_inside(file, folder) {
-        covers(path, folder) or covers(folder, path)
-      }
-    }
   }
 }
 
