@@ -16,6 +16,7 @@ import ./plan { Plan }
 import ./ranking { Goal }
 import ./reports
 import ./search
+import ./suggestions
 import ./summaries { Summary }
 import ./ties { Ties }
 
@@ -864,4 +865,19 @@ test "an order that's built from the top keeps the ties" (seed: u32) {
   present = List.filled_by(steps.size, at => Size(at))
   together: Arrangement = present.chunks(each(1, 3, 20)).map(layer => copy layer)
   _ = listed.expect_allowed([greedy.order(steps, goal, together)])
+}
+
+test "suggestions for plans on either side of 14 steps agree with the model" (seed: u32) {
+  listed = loose_plan(seed, each(8, 15, 20))
+  (opened, steps) = (plan.parse(listed.text()), flat(listed.layers))
+  for goal, suggestion in suggestions.suggest(opened) {
+    layers = layers_of(suggestion.plan, steps)
+    _ = listed.expect_allowed(layers.map(layer => layer.map(step => position(steps, step))))
+    expect suggestion.is_present == (layers == listed.layers)
+    expect_analysis(suggestion.plan, ModelPlan { ..listed, layers })
+    expect plan.parse(suggestion.plan.text()).outline == suggestion.plan.outline
+    if not listed.lets_private_file_linger(listed.layers) {
+      expect listed.ranks(layers)[goal] <= listed.ranks(listed.layers)[goal]
+    }
+  }
 }
