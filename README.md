@@ -3,7 +3,7 @@
 A terminal outline of the steps that build a server's image. Reorder them and group them into
 layers, and it replays your history of updates to total the rebuilding and downloading. It shows the
 files that linger after deletion, exposes the private ones, flags any move that changes the final
-files, and saves the revised order.
+files, suggests the best order and layers, and saves the revised order.
 
     stet build
     cp examples/web-server.plan web.plan
@@ -42,10 +42,52 @@ so it's no longer shipped, and the history's downloads fall from 6.2 GB to 2.6 G
 | ↑ ↓ or `k` `j` | Selects a step or a layer |
 | `K` `J` or Shift-↑ ↓ | Moves it. At the edge of its layer, a step first joins the next one |
 | `n`, `m` | Starts a new layer at this step, or merges this layer with the one above |
+| `b` | Suggests the best order and layers. `1`, `2` or `3` then takes a suggestion |
 | `u`, `r` | Undoes, redoes |
 | `1` to `4`, Tab | Shows details, each update's cost, leftovers or flags. Tab goes there to scroll |
 | `e` | Edits the plan's text. Ctrl-S applies it |
 | `s`, `q`, `?` | Saves, quits, or explains the keys and columns |
+
+## Suggestions
+Press `b` on the example plan. Then `1` cuts its downloads to 712.0 MB, and stops the key shipping.
+
+```
+╭ Suggestions ─────────────────────────────────────────────────────────────────╮
+│          Rebuilding  Patches  Downloads     Image  Layers  Private           │
+│ Present      1h 44m  54m 11s     6.2 GB  669.0 MB       6        1           │
+│ 1            1h 27m  50m 46s   712.0 MB  305.0 MB       6        0           │
+│ 2           56m 10s  34m 58s     1.3 GB  665.0 MB       8        0           │
+│ 3           56m 25s  32m 33s     1.4 GB  665.0 MB       8        0           │
+│ Patches is the rebuilding for security patches alone.                        │
+│                                                                              │
+│ 1  Least downloading, then least rebuilding                                  │
+│ 2  Least rebuilding, then least downloading                                  │
+│ 3  Fastest security patches, then as 2                                       │
+│                                                                              │
+│ 1 2 3 take that suggestion  Esc go back                                      │
+╰──────────────────────────────────────────────────────────────────────────────╯
+```
+
+They're worked out from the present order, over the whole history, and exact amounts are compared.
+Among equals, the smaller image wins, and then the one that disturbs the fewest pairs of steps. A
+pair is disturbed, once, if its steps change places, come to share a layer or stop sharing one. The
+same plan always gives the same suggestions, and any that is the present order is marked so.
+
+A suggestion may reorder and regroup the steps, within these rules:
+- The first step stays first, since it's the base image.
+- Two steps are *tied*, and keep their order, if they use the same path in the image or one's path
+  is inside the other's, unless both uses are reads or both are deletes. A use is a read, an add or
+  a delete. A file that a step adds and then deletes counts as deleted. Sources tie nothing.
+- No private file lingers, whatever that costs, so a suggestion may cost more than the present
+  order. None can remove a private file from the final image, and the dialog counts those.
+
+With up to 14 steps, each suggestion is the best that these rules allow. With more, it may miss the
+best, and the dialog says so. It still tries other orders, and no allowed grouping of its order
+ranks better. If no private file lingers in the present order, a suggestion never ranks below it.
+
+Taking a suggestion is one move, which one `u` takes back. It leaves "As listed" and your flags as
+they were, and it's unsaved until you save. The selected step stays selected, and if a layer was
+selected, its first step now is. Taking the present order changes nothing.
 
 ## Plans
 A plan is a text file. To start one, name a file that doesn't exist and press `e`.
@@ -122,7 +164,8 @@ Costs and private files:
 - The private files found in a layer are just those that it ships, and none that could be unpacked
   from the image is missed. The total counts each one once.
 - Each update is charged the time and size of every layer from the first that has a step it changes.
-  The totals are the sums of those charges, and of the layers' sizes and lingering sizes.
+  The totals are the sums of those charges, of the patches' times, and of the layers' sizes and
+  lingering sizes.
 - Looking up a changed source finds every step that reads it or a folder around it, such as `.`.
 
 Flags:
@@ -137,30 +180,47 @@ Flags:
 - After any move, edit, undo or redo, the costs, private files and flags are those of the present
   order. Asking to save or edit an order that has flags doesn't go straight ahead.
 
+Suggestions:
+- An order that keeps tied steps in order makes the same image, and every step reads the same. So
+  taking a suggestion loses, repeats or alters no step, puts none above one that makes a file it
+  reads, and leaves none without a file that it found.
+- After taking one, the flags are for the same files, readers and versions as before.
+- The suggestions are always those for the present order, and taking one gives its order, its layers
+  and its totals.
+
 These hold of every call that returns. It isn't proved that the program never panics. That a move is
-made on a row of the outline, and that each update changes some step, are checked as it runs.
+made on a row of the outline, and that each update changes some step, are checked as it runs. So is
+every suggestion, however many steps it has: that the first step stays first, that tied steps keep
+their order, and that no private file lingers. Those checks are proved to miss nothing.
 
 ## What's only tested
 - Reading the plan, which includes what each step adds and deletes, which files are private, and
   which steps an update changes, apart from that one rule about looking up a source.
 - Writing it back and saving it, so that it opens as the same order with all its comments.
+- That the search always passes those checks, ties no steps needlessly, and ranks as well as is said
+  above. Also which suggestion is marked as the present order, and the count of final private files.
 - What each key does, where the selection goes, and which order undo and redo go back to.
 - The names in a refusal, the notice of what the last move changed, the `!` beside a step, the Runs
   column, and all the wording and drawing.
 
 Plans are drawn at random, with folders, sources, private paths, updates and files with no version.
 From their text to their moves, refusals, charges, leftovers and flags, they're compared with a slow
-model that shares none of the program's rules. Saving is tried with crashes, a full disk and two
-copies at once.
+model that shares none of the program's rules. For up to six steps, that model also ranks every
+allowed order and grouping, to check the best suggestion. Saving is tried with crashes, a full disk
+and two copies at once.
 
 ## Limits
 A plan of 500 steps, 100,000 files and 5,000 patches opens in about 0.4 s, and a move takes about
 0.2 s. If every step also adds a folder around all of those files, a move takes up to five times as
 long.
 
+Suggestions may take two seconds for up to 40 steps, and ten for a plan of that size. Both take
+about a second or less. The search stops after a fixed amount of work, so with hundreds of steps it
+tries few orders besides the handful that it builds first. With 3,000 steps it takes 10 s.
+
 Hundreds of steps that read or delete one huge folder cost far more:
 - One flag is kept for each step and file. A move that puts 100,000 further files before 500 readers
   takes half a minute and 17 GB. One that adds a folder over those files has as many flags. Such a
   move could run out of memory and lose unsaved work.
 - Deleting a folder costs time for every file that's listed in it. If all 500 steps delete a folder
-  of 100,000 files, opening and each move take 10 s, and 3.6 GB.
+  of 100,000 files, opening, `b` and each move take about 10 s, and 3.6 GB.
