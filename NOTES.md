@@ -1,14 +1,16 @@
 # Notes
 
 ## Open questions
-None.
+- Should `h` hide a private file that's under 1 MB? Its ticket makes no exception, but keys are
+  tiny, and rule 4 says that every one is exposed. So a private file stays in Leftovers and in its
+  layer's Details, and the Hidden line doesn't count it.
 
 ## Rules that must always hold
 1. No step is moved above one that makes a file it reads, by name or through a folder, even if an
    earlier maker would still supply it. Every step finds a file at each path that it reads.
 2. Moving and grouping never lose, repeat or alter a step, and a refused move changes nothing.
 3. A file deleted or replaced in a later layer still counts as shipped.
-4. Every private file that any layer ships is exposed.
+4. Every private file that any layer ships is exposed, even while small files are hidden.
 5. An update is charged for the step that it changes and for everything after it.
 6. Any move that changes the final set of files or their versions is flagged.
 7. What I save opens again as the order I saw, and saving loses nothing that I wrote.
@@ -19,6 +21,8 @@ None.
 11. Taking a suggestion keeps every rule of a move, and neither adds nor clears a flag.
 12. No private file lingers in a suggestion, however many steps there are.
 13. A suggestion's row shows the totals that I get by taking it.
+14. The Hidden line gives the number and total size of just the files that its report left out.
+15. `h` changes no total, flag or saved plan, and pressing it twice gives the reports that I had.
 
 ## Other rules that a user would notice
 - Costs and flags are compared with the order "as listed": the file as opened, or the last edit of
@@ -55,6 +59,7 @@ None.
 - A suggestion may put other steps in the first step's layer. Steps that share a layer in a
   suggestion are in their present order.
 - Taking a suggestion that is the present order leaves the selection alone too, even on a layer.
+- `h` leaves a report scrolled where it was, unless it changes what that report lists.
 - A layer that loses its last step disappears.
 - Saving keeps comments and wording. It puts one blank line between blocks, ends lines with LF, and
   moves any history or `private` line that was between steps to below them.
