@@ -65,6 +65,7 @@ pub type App {
   // A position in `rows`.
   pub selected: Size = 0,
   pub tab: Tab = :details,
+  pub readonly hides_small_files: Bool = false,
   // What came of the last action.
   pub notice: Line? = none,
   pub dialog: Dialog? = none,
@@ -267,6 +268,11 @@ pub fn App.save(edit self, next: AfterSaving, may_overwrite: Bool = false) {
 
 pub fn App.say(edit self, text: Str, tone: reports.Tone) { @notice = Line { text, tone } }
 
+pub fn App.toggle_hiding(edit self) {
+  @hides_small_files = not @hides_small_files
+  @say(if @hides_small_files { "Hiding small files." } else { "Showing all files." }, :plain)
+}
+
 pub fn App.report(self) -> List<Line> {
   match @tab {
     :details => match @selected_row() {
@@ -276,6 +282,6 @@ pub fn App.report(self) -> List<Line> {
     }
     :history => reports.replay(@plan.updates.value, @baseline.analysis.charges, @analysis.charges)
     :changes => reports.change_list(@changes.value)
-    :leftovers => reports.leftovers(@layout(), @analysis.shipments)
+    :leftovers => reports.leftovers(@layout(), @analysis.shipments, @hides_small_files)
   }
 }

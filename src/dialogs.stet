@@ -16,6 +16,7 @@ const help = """
   b                  suggest the best order and layers
   u r                undo, redo
   1 2 3 4            choose a report. Tab goes there to scroll, and back
+  h                  hide files under 1 MB, unless private, or show them
   e                  edit the steps, private files and history
   s q                save, quit
 

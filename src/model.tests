@@ -245,7 +245,7 @@ fn expect_charges(revised: Plan, analysis: Analysis, model: ModelPlan) {
 
 fn expect_shipments(revised: Plan, analysis: Analysis, model: ModelPlan) {
   (layers, steps) = (model.layers, flat(model.layers))
-  report = reports.leftovers(revised.outline.layout, analysis.shipments)
+  report = reports.leftovers(revised.outline.layout, analysis.shipments, hides_small: false)
   var lingering = 0, exposed = Set<Text>()
   for index, layer in layers {
     var hiders = Map<Text, Size>()

@@ -1,6 +1,7 @@
 // The wording of the reports that appear beside the outline.
 import ./amounts { format_size, format_time }
 import ./changes { Changes, Difference, InputChange, Overwrite }
+import ./hiding { FileLine }
 import ./history { Charge, Cost, Update }
 import ./image { Content, Step }
 import ./layout { Layout }
@@ -50,8 +51,8 @@ fn fate(layout: Layout, shipment: Shipment, path: Text) -> Text {
 }
 
 // Lists the private files that are shipped, and then the other files that linger, largest first.
-pub fn leftovers(layout: Layout, shipments: [Shipment]) -> List<Line> {
-  var private = List<Line>(), others = List<(Size, Line)>()
+pub fn leftovers(layout: Layout, shipments: [Shipment], hides_small: Bool) -> List<Line> {
+  var private = List<Line>(), others = List<FileLine>()
   for index, shipment in shipments {
     exposed = Set.of(shipment.exposed)
     for path, content in shipment.files {
@@ -61,7 +62,7 @@ pub fn leftovers(layout: Layout, shipments: [Shipment]) -> List<Line> {
       if exposed.has(path) {
         private.push(Line { text: "Private: {text}", tone: :alarm })
       } else {
-        others.push((content.bytes, Line { text }))
+        others.push(FileLine { line: Line { text }, bytes: content.bytes, is_private: false })
       }
     }
   }
@@ -70,8 +71,18 @@ pub fn leftovers(layout: Layout, shipments: [Shipment]) -> List<Line> {
     private.push(Line { text: "No layer ships a private file.", tone: :good })
   }
 
-  others.sort_by_int(((bytes, _)) => -bytes)
-  private + others.map(((_, line)) => copy line)
+  others.sort_by_int(file => -file.bytes)
+  private + file_lines(others, hides_small)
+}
+
+// The lines of the files that aren't hidden, and then one about those that are.
+fn file_lines(take files: List<FileLine>, hides_small: Bool) -> List<Line> {
+  listing = hiding.listing(files, hides_small)
+  if listing.hidden_files == 0 { return listing.lines }
+
+  count = listing.hidden_files.with_noun("file", "files")
+  text = "Hidden: {count} under 1 MB, {format_size(listing.hidden_bytes)} in all."
+  listing.lines + [Line { text, tone: :muted }]
 }
 
 // Lists what each update costs in this order, with the security patches first. `before` and `now`

@@ -75,6 +75,7 @@ fn handle_keys(edit app: App) {
     if is_typed(Char(u8('1' + Int(tab)))) { app.tab = tab }
   }
 
+  if is_typed('h') { app.toggle_hiding() }
   if is_typed('e') { app.ask_to_edit() }
   if is_typed('?') { app.dialog = :help }
   if is_typed('s') { app.ask_to_save(:stay) }

@@ -589,11 +589,128 @@ test "taking a suggestion keeps the flags that there were" {
   expect desk.press("s").contains("Save an order with flags?")
 }
 
+// A plan that leaves a cache of mostly small files behind.
+const cache_plan = """
+  step Base; takes 10s; adds /os 100MB; adds /etc/motd 2kB; layer
+  step Install; takes 60s; adds /app 40MB; adds /cache/a 1MB; adds /cache/b 600kB
+  adds /cache/c 700kB; adds /cache/lock 0B; layer
+  step Clean; takes 1s; deletes /cache /etc/motd
+  """
+
+fn cache_desk(text: Str = cache_plan) -> Desk { Desk.new(text.replace("; ", "\n")) }
+
+// Returns the report after these keys, with each file's line cut short after its path.
+fn Desk.listed(edit self, keys: Str) -> List<Text> {
+  _ = @press(keys)
+  @app.report().map(line => copy line.text.cut_text(" (").0)
+}
+
+const none_private = "No layer ships a private file."
+const four_hidden = "Hidden: 4 files under 1 MB, 1.3 MB in all."
+const motd_hidden = "Hidden: 1 file under 1 MB, 2.0 kB in all."
+
+test "h hides the small leftovers and changes no total, and another h shows them" {
+  var desk = cache_desk()
+  expect desk.listed("3")
+    == [none_private, "/cache/a", "/cache/c", "/cache/b", "/etc/motd", "/cache/lock"]
+  before = desk.app.report()
+
+  screen = desk.press("h")
+  expect screen.contains("Hiding small files.") and screen.contains(four_hidden)
+  expect screen.contains("This order 0s 0 B 142.3 MB 2.3 MB 0 files 0\n")
+  expect desk.listed("") == [none_private, "/cache/a", four_hidden]
+  expect desk.press("h").contains("Showing all files.") and desk.app.report() == before
+}
+
+test "a file of 999,999 bytes is small" {
+  expect cache_desk(cache_plan.replace("/cache/a 1MB", "/cache/a 999999B")).listed("3h")
+    == [none_private, "Hidden: 5 files under 1 MB, 2.3 MB in all."]
+}
+
+test "a file that's left out for two layers counts twice" {
+  expect cache_desk(cache_plan.replace("lock 0B", "lock 0B; adds /etc/motd 3kB")).listed("3h")
+    == [none_private, "/cache/a", "Hidden: 5 files under 1 MB, 1.3 MB in all."]
+}
+
+test "the Hidden line follows a move, and h isn't there to undo" {
+  var desk = cache_desk()
+  _ = desk.press("3h")
+  desk.go_to("Clean")
+  expect desk.listed("m") == [none_private, motd_hidden]
+  expect desk.listed("u") == [none_private, "/cache/a", four_hidden]
+  expect desk.press("u").contains("There's nothing to undo.")
+}
+
+test "h hides no flag" {
+  var desk = cache_desk()
+  _ = desk.press("h")
+  desk.go_to("Clean")
+  expect desk.press("KK").contains("0 files 4\n")
+  expect desk.listed("4").sorted()
+    == ["a", "b", "c", "lock"].map(name => "/cache/{name} is now in the final image")
+}
+
+test "hiding isn't unsaved work, and is off when the plan is opened again" {
+  var desk = cache_desk()
+  all_leftovers = desk.listed("3")
+  _ = desk.press("hq")
+  expect desk.session.has_quit() and Desk.new(saved()).listed("3") == all_leftovers
+}
+
+test "h does nothing in a dialog" {
+  (keys, title) = each(
+    ("?", "Help"),
+    ("b", "Suggestions"),
+    ("q", "aren't saved"),
+    ("s", "Save an order with flags?"),
+    ("e", "accepts these flags"),
+  )
+
+  var desk = cache_desk()
+  desk.go_to("Clean")
+  before = desk.listed("KK3{each("", "h")}")
+  expect desk.press("{keys}h").contains(title) and desk.listed(escape) == before
+}
+
+test "h types an h in the editor" {
+  var desk = cache_desk()
+  expect desk.listed("3e\r# h{apply}").size == 6 and desk.app.plan.value.text().contains("# h\n")
+}
+
+test "hiding stays as it was set through moves, suggestions, edits, undo, redo and saving" {
+  is_hiding = each(false, true)
+  var desk = cache_desk()
+  desk.go_to("Install")
+  if is_hiding { _ = desk.press("h") }
+  for keys in ["m", "b1", "e\r# Why{apply}", "u", "u", "u", "r", "s"][..] {
+    was = (desk.app.plan.value.text(), desk.app.is_saved)
+    _ = desk.press(keys)
+    expect (desk.app.plan.value.text(), desk.app.is_saved) != was
+    expect desk.app.hides_small_files == is_hiding
+  }
+}
+
+test "after the example's first suggestion, one small leftover is hidden" {
+  var desk = Desk.new()
+  expect desk.listed("b13h") == [none_private, "/usr/lib/libssl.so", motd_hidden]
+  expect desk.press("").contains("305.0 MB 5.0 MB 0 files")
+}
+
+test "a small private file stays in Leftovers, and isn't counted as hidden" {
+  screen = screen_after("3h")
+  expect screen.contains("Private: /root/.ssh/deploy_key (3.0 kB) ships in layer 3")
+  expect screen.contains("! Copy the deploy key") and not screen.contains(none_private)
+
+  expect cache_desk("private /cache/b; {cache_plan}").listed("3h")
+    == ["Private: /cache/b", "/cache/a", "Hidden: 3 files under 1 MB, 702.0 kB in all."]
+}
+
 test "the help fits a small terminal" {
   var desk = Desk.new(size: (80, 24))
   screen = desk.press("?")
   expect screen.contains("select a step") and screen.contains("Esc go back")
   expect screen.contains("b suggest the best") and screen.contains("b best")
+  expect screen.contains("│ h hide files under 1 MB, unless private, or show them │")
   expect screen.contains("? help q quit") and not desk.press(escape).contains("select a step")
 }
 
@@ -618,6 +735,7 @@ const every_key = [
   "2",
   "3",
   "4",
+  "h",
   "\t",
   "e",
   "s",

@@ -1,0 +1,28 @@
+// Which files a report leaves out while small files are hidden.
+import ./reports { Line }
+
+// A file is small if it's under 1 MB.
+const small_below = 1_000_000
+
+// A report's line about one file that a layer ships.
+pub data FileLine { line: Line, bytes: Size, is_private: Bool }
+
+// The lines that remain, and what was left out.
+pub data Listing { lines: List<Line>, hidden_files: Int, hidden_bytes: Int }
+
+// A private file is never hidden, since a key is tiny and has to be exposed.
+fn FileLine.can_hide(self) -> Bool { @bytes < small_below and not @is_private }
+
+pub fn listing(take files: List<FileLine>, hides_small: Bool) -> Listing {
+  var lines = List<Line>(), hidden_files = 0, hidden_bytes = 0
+  for file in take files {
+    if hides_small and file.can_hide() {
+      hidden_files += 1
+      hidden_bytes += file.bytes
+    } else {
+      lines.push(file.line)
+    }
+  }
+
+  Listing { lines, hidden_files, hidden_bytes }
+}
