@@ -276,7 +276,8 @@ pub fn App.toggle_hiding(edit self) {
 pub fn App.report(self) -> List<Line> {
   match @tab {
     :details => match @selected_row() {
-      some(:layer(index)) => reports.layer_details(@layout(), @analysis.shipments[index], index)
+      some(:layer(index)) =>
+        reports.layer_details(@layout(), @analysis.shipments[index], index, @hides_small_files)
       some(:step(at)) => reports.step_details(@layout().steps[at].value)
       none => [Line { text: "This plan has no steps yet. Press e to list them." }]
     }

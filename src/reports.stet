@@ -33,14 +33,26 @@ pub fn step_details(step: Step) -> List<Line> {
     + step.deletes.map(path => Line { text: "deletes {path}" })
 }
 
-pub fn layer_details(layout: Layout, shipment: Shipment, index: Size) -> List<Line> {
-  count = shipment.files.size.with_noun("file", "files")
-  [Line { text: "Layer {index + 1} ships {count}", tone: :heading }]
-    + shipment.files.map((path, content) => if shipment.lingering.has(path) {
+pub fn layer_details(
+  layout: Layout,
+  shipment: Shipment,
+  index: Size,
+  hides_small: Bool,
+) -> List<Line> {
+  exposed = Set.of(shipment.exposed)
+  files = shipment.files.map((path, content) => {
+    line = if shipment.lingering.has(path) {
       Line { text: "{path} ({describe(content)}), {fate(layout, shipment, path)}", tone: :warning }
     } else {
       Line { text: "{path} ({describe(content)})" }
-    })
+    }
+
+    FileLine { line, bytes: content.bytes, is_private: exposed.has(path) }
+  })
+
+  count = shipment.files.size.with_noun("file", "files")
+  [Line { text: "Layer {index + 1} ships {count}", tone: :heading }]
+    + file_lines(files, hides_small)
 }
 
 // Says what later layers do with a file that this layer ships.

@@ -622,6 +622,22 @@ test "h hides the small leftovers and changes no total, and another h shows them
   expect desk.press("h").contains("Showing all files.") and desk.app.report() == before
 }
 
+test "h hides a layer's small files, but its heading counts them and a step's details list them" {
+  var desk = cache_desk()
+  expect desk.listed("h") == ["Layer 1 ships 2 files", "/os", motd_hidden]
+  expect desk.listed("jj")
+    == ["Layer 2 ships 5 files", "/app", "/cache/a", "Hidden: 3 files under 1 MB, 1.3 MB in all."]
+  expect desk.listed("jj") == ["Layer 3 ships 0 files"]
+  expect desk.listed("k")
+    == ["Install"]
+      + ["app", "cache/a", "cache/b", "cache/c", "cache/lock"].map(name => "adds    /{name}")
+}
+
+test "there's a Hidden line even if all that's hidden is empty" {
+  expect Desk.new("step A\ntakes 1s\nadds /lock 0B").listed("h")
+    == ["Layer 1 ships 1 file", "Hidden: 1 file under 1 MB, 0 B in all."]
+}
+
 test "a file of 999,999 bytes is small" {
   expect cache_desk(cache_plan.replace("/cache/a 1MB", "/cache/a 999999B")).listed("3h")
     == [none_private, "Hidden: 5 files under 1 MB, 2.3 MB in all."]
@@ -703,6 +719,16 @@ test "a small private file stays in Leftovers, and isn't counted as hidden" {
 
   expect cache_desk("private /cache/b; {cache_plan}").listed("3h")
     == ["Private: /cache/b", "/cache/a", "Hidden: 3 files under 1 MB, 702.0 kB in all."]
+}
+
+test "a small private file stays in its layer's details too" {
+  expect cache_desk("private /cache/b; {cache_plan}").listed("hjj") == [
+    "Layer 2 ships 5 files",
+    "/app",
+    "/cache/a",
+    "/cache/b",
+    "Hidden: 2 files under 1 MB, 700.0 kB in all.",
+  ]
 }
 
 test "the help fits a small terminal" {
