@@ -61,6 +61,13 @@ fn tab_titles(shown: Tab) -> Text {
 
 fn paragraph(line: Line) { ui.text(line.text, style: style_of(line.tone)) }
 
+// A report that this doesn't change stays scrolled where it was.
+fn toggle_hiding(edit app: App) {
+  before = app.report()
+  app.toggle_hiding()
+  if app.report() != before { ui.scroll_to("report", 0) }
+}
+
 fn handle_keys(edit app: App) {
   if is_typed('K') or ui.is_pressed(:up, mods: :shift) { app.move(:up) }
   if is_typed('J') or ui.is_pressed(:down, mods: :shift) { app.move(:down) }
@@ -75,7 +82,7 @@ fn handle_keys(edit app: App) {
     if is_typed(Char(u8('1' + Int(tab)))) { app.tab = tab }
   }
 
-  if is_typed('h') { app.toggle_hiding() }
+  if is_typed('h') { toggle_hiding(edit app) }
   if is_typed('e') { app.ask_to_edit() }
   if is_typed('?') { app.dialog = :help }
   if is_typed('s') { app.ask_to_save(:stay) }

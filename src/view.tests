@@ -731,6 +731,45 @@ test "a small private file stays in its layer's details too" {
   ]
 }
 
+// Every report of this plan is too long for the screen, and its first step adds one more file.
+fn long_desk(extra_file: Str, columns: Int = 80) -> Desk {
+  files = List.filled_by(40, i => "adds /f/{i} 1MB\n").join("")
+  text = "step A\ntakes 1s\n{files}adds {extra_file}\nlayer\nstep D\ntakes 1s\ndeletes /f\n"
+  Desk.new(text + List.filled_by(40, i => "patch P{i}\nreruns A\n").join(""), size: (columns, 24))
+}
+
+const page_down = "\x1b[6~"
+
+test "a report starts from its top when h changes it, wherever the focus is" {
+  (key, top) = each(("1", "Layer 1 ships 41 files"), ("3", none_private))
+  var desk = long_desk("/f/small 1kB", each(80, 140))
+  expect desk.press("{key}\t").contains(top)
+
+  tab = each("", "\t")
+  for notice in ["Hiding small files.", "Showing all files."][..] {
+    expect not desk.press(page_down).contains(top)
+    screen = desk.press("{tab}h{tab}")
+    expect screen.contains(top) and screen.contains(notice)
+  }
+}
+
+test "a report that h doesn't change stays scrolled where it was" {
+  (keys, extra_file) = each(
+    ("1", "/f/large 1MB"),
+    ("3", "/stays 1kB"),
+    ("j1", "/f/small 1kB"),
+    ("2", "/f/small 1kB"),
+    ("J4", "/f/small 1kB"),
+  )
+
+  var desk = long_desk(extra_file)
+  at_top = desk.press("{keys}\thh")
+  scrolled = desk.press(page_down)
+  expect scrolled != at_top
+  expect desk.press("h") == scrolled.replace("Showing all files.", "Hiding small files.")
+  expect desk.press("h") == scrolled
+}
+
 test "the help fits a small terminal" {
   var desk = Desk.new(size: (80, 24))
   screen = desk.press("?")
@@ -770,7 +809,7 @@ const every_key = [
   "\r",
   "\x7f",
   "\x1b[F",
-  "\x1b[6~",
+  page_down,
   apply,
   escape,
 ]
