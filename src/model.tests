@@ -1,6 +1,7 @@
 // Compares the program, from a plan's text to its totals, with a slow model that's written from the
 // spec's words and uses none of the program's rules.
 import random
+import ./amounts { format_size }
 import ./analysis { Analysis }
 import ./blocks { Mistake }
 import ./changes { Difference }
@@ -14,7 +15,7 @@ import ./moves { Move, NoMove, Row }
 import ./outline { Refusal }
 import ./plan { Plan }
 import ./ranking { Goal }
-import ./reports
+import ./reports { Line }
 import ./search
 import ./suggestions
 import ./summaries { Summary }
@@ -176,14 +177,15 @@ fn plan_of(layers: Layers, private: [Place] = [], drawn: [ModelUpdate] = []) -> 
   ModelPlan { layers, private: copy private, updates }
 }
 
-fn ModelPlan.text(self) -> Text {
+// Each size is written as that many times `unit` bytes.
+fn ModelPlan.text(self, unit: Int = 1) -> Text {
   var text = @private.map(place => "private {place.path()}\n").join("")
   for layer in @layers {
     text.add("layer\n")
     for step in layer {
       // Updates are written between the steps, from where a save has to move them.
       if @updates.get(position(flat(@layers), step)) is some(update) { text.add(update.text()) }
-      text.add(step.text())
+      text.add(step.text(unit))
     }
   }
 
@@ -191,11 +193,12 @@ fn ModelPlan.text(self) -> Text {
   text
 }
 
-fn ModelStep.text(self) -> Text {
+fn ModelStep.text(self, unit: Int) -> Text {
   lines = @actions.map(action => match action {
     :reads(place) => "reads {place.path()}\n"
     :reads_source(source) => "reads {source.path}\n"
-    :adds(file, edition) => "adds {file.path} {edition.bytes} {edition.label?.name else ""}\n"
+    :adds(file, edition) =>
+      "adds {file.path} {edition.bytes * unit} {edition.label?.name else ""}\n"
     :deletes(place) => "deletes {place.path()}\n"
   })
 
@@ -598,6 +601,61 @@ test "a plan opens just when each path that's read covers a file by then" (
   } else {
     expect plan.parse(plan_of([steps]).text()) fails Mistake { .. }
   }
+}
+
+// A file that one layer ships, and that a report should leave out.
+data Hidden { file: File, layer: Size, bytes: Int }
+
+fn Hidden.is_told_by(self, text: Str) -> Bool {
+  text.starts_with("{@file.path} (")
+    and (text.contains("ships in layer {@layer + 1},") or not text.contains("ships in layer"))
+}
+
+fn expect_left_out(report: [Line], whole: [Line], hidden: [Hidden]) {
+  remaining = whole.filter(line => not hidden.any(each => each.is_told_by(line.text)))
+  expect remaining.size == whole.size - hidden.size
+  if hidden.is_empty() {
+    expect report == remaining
+    return
+  }
+
+  count = if hidden.size == 1 { "1 file" } else { "{hidden.size} files" }
+  total = format_size(hidden.sum(each => each.bytes))
+  expect report.size == remaining.size + 1 and report[..remaining.size] == remaining
+  expect report[remaining.size].text == "Hidden: {count} under 1 MB, {total} in all."
+}
+
+test "what's hidden from Leftovers and each layer's details agrees with the model" (
+  sketches: List<Sketch>,
+  private: List<Place>,
+) {
+  // With these, drawn sizes fall on both sides of 1 MB, and on 999,999 and 1,000,000 bytes.
+  unit = each(8000, 999_999, 1_000_000)
+  model = plan_of(build([], sketches.first_items(8)), private.first_items(2))
+  opened = plan.parse(model.text(unit))
+  (layout, layers) = (opened.outline.layout, model.layers)
+  shipments = Analysis.new(layout, opened).shipments
+
+  var leftovers = List<Hidden>()
+  for index, layer in layers {
+    small = run(layer)
+      .map((file, held) => Hidden { file, layer: index, bytes: held.bytes * unit })
+      .filter(each => each.bytes <= 999_999 and not model.is_private(each.file))
+    expect_left_out(
+      reports.layer_details(layout, shipments[index], index, hides_small: true),
+      reports.layer_details(layout, shipments[index], index, hides_small: false),
+      small,
+    )
+
+    later = flat(copy layers[index + 1..])
+    leftovers.append(small.filter(each => later.any(step => step.writes(each.file))))
+  }
+
+  expect_left_out(
+    reports.leftovers(layout, shipments, hides_small: true),
+    reports.leftovers(layout, shipments, hides_small: false),
+    leftovers,
+  )
 }
 
 // A path that a step uses, as its line names it. A file that the step adds and then deletes is left

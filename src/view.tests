@@ -826,6 +826,29 @@ test "after any keys, the selection is a row and the totals are up to date" (cho
   }
 }
 
+fn every_report(take app: App) -> List<List<Line>> {
+  Tab.all.map(tab => {
+    app.tab = tab
+    app.report()
+  })
+}
+
+test "after any keys, h changes no total, flag or plan, and a second h restores every report" (
+  choices: List<u8>,
+) {
+  var desk = Desk.new(size: (80, 24))
+  for choice in choices { _ = desk.press(every_key[choice % every_key.size]) }
+  while desk.app.dialog is not none or desk.app.draft is not none { _ = desk.press(escape) }
+
+  (before, file) = (copy desk.app, saved())
+  _ = desk.press("h")
+  expect desk.app.hides_small_files != before.hides_small_files
+  expect desk.app.analysis == before.analysis and desk.app.changes == before.changes
+  expect desk.app.plan == before.plan and desk.app.is_saved == before.is_saved and saved() == file
+  _ = desk.press("h")
+  expect every_report(desk.app) == every_report(before)
+}
+
 // Swapping these two steps is flagged.
 const two_versions = "step A\ntakes 1s\nadds /f 1 v1\nstep B\ntakes 1s\nadds /f 1 v2\n"
 
