@@ -1,5 +1,5 @@
 #!/usr/bin/env python3
-"""Opens a plan of 500 steps, 100,000 files and 5,000 patches in $PROGRAM, moves layers and saves."""
+"""Opens a plan of 500 steps, 100,000 files and 5,000 patches in $PROGRAM, hides, moves and saves."""
 from screen import Screen
 
 STEPS, FILES_PER_STEP, PATCHES = 500, 200, 5000
@@ -28,6 +28,9 @@ with Screen("large.plan") as screen:
     screen.press(b"", b"347h 55m")
     screen.press(b"2", b"5,000 security patches")
     screen.press(b"3", b"Private: /app/0/0 ")
+    # The even steps' files linger, and those of Step 0 are private, so 249 * 200 are hidden.
+    screen.press(b"h\t\x1b[F", b"Hidden: 49,800 files under 1 MB, 49.8 MB in all.")
+    screen.press(b"h\t", b"Private: /app/0/0 ")
     screen.press(b"jjjjK", "“Step 2” needs /app/1/0, which “Step 1” makes".encode())
     # Step 3 no longer deletes Step 2's files, so they're in the final image and the 248 later
     # readers find them. Step 2 finds those of Step 3. That's 250 * 200 flags.
