@@ -269,6 +269,13 @@ pub fn App.save(edit self, next: AfterSaving, may_overwrite: Bool = false) {
 pub fn App.say(edit self, text: Str, tone: reports.Tone) { @notice = Line { text, tone } }
 
 pub fn App.toggle_hiding(edit self) {
+  // It isn't a move. The plan, its totals and flags, and what undo goes back to are all left alone.
+  claim identical(self, App {
+    ..old self,
+    hides_small_files: not old @hides_small_files,
+    notice: @notice,
+  })
+
   @hides_small_files = not @hides_small_files
   @say(if @hides_small_files { "Hiding small files." } else { "Showing all files." }, :plain)
 }
