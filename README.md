@@ -45,8 +45,21 @@ so it's no longer shipped, and the history's downloads fall from 6.2 GB to 2.6 G
 | `b` | Suggests the best order and layers. `1`, `2` or `3` then takes a suggestion |
 | `u`, `r` | Undoes, redoes |
 | `1` to `4`, Tab | Shows details, each update's cost, leftovers or flags. Tab goes there to scroll |
+| `h` | Hides files under 1 MB from Leftovers and a layer's Details, or shows them again |
 | `e` | Edits the plan's text. Ctrl-S applies it |
 | `s`, `q`, `?` | Saves, quits, or explains the keys and columns |
+
+## Hiding small files
+After `h`, Leftovers and a layer's Details leave out the files that are under 1,000,000 bytes, and a
+report that has left any out ends with a line such as this:
+
+    Hidden: 4 files under 1 MB, 1.3 MB in all.
+
+**A private file is never hidden,** however small it is. A file that's left out for two layers counts
+twice. A layer's heading, the totals, the outline and the other reports still count every file.
+
+Hiding is off at the start, and stays as you set it until you quit. It isn't a move, so `u` doesn't
+take it back, and it isn't saved.
 
 ## Suggestions
 Press `b` on the example plan. Then `1` cuts its downloads to 712.0 MB, and stops the key shipping.
@@ -188,6 +201,13 @@ Suggestions:
 - The suggestions are always those for the present order, and taking one gives its order, its layers
   and its totals.
 
+Hiding:
+- Of the files that a report would list, hiding leaves out just those that are under 1 MB and aren't
+  marked as private. The rest keep their lines and order, and the number and size that are hidden are
+  those of the files left out.
+- Turning hiding on or off changes nothing else but the notice: not the plan, its totals, its flags,
+  whether it's saved, or what undo and redo go back to.
+
 These hold of every call that returns. It isn't proved that the program never panics. That a move is
 made on a row of the outline, and that each update changes some step, are checked as it runs. So is
 every suggestion, however many steps it has: that the first step stays first, that tied steps keep
@@ -199,15 +219,17 @@ their order, and that no private file lingers. Those checks are proved to miss n
 - Writing it back and saving it, so that it opens as the same order with all its comments.
 - That the search always passes those checks, ties no steps needlessly, and ranks as well as is said
   above. Also which suggestion is marked as the present order, and the count of final private files.
+- That each report gives the hiding rule the right files, sizes and private marks, and puts its
+  answer in the Hidden line. Also that hiding stays as it was set, and when a report scrolls to its top.
 - What each key does, where the selection goes, and which order undo and redo go back to.
 - The names in a refusal, the notice of what the last move changed, the `!` beside a step, the Runs
   column, and all the wording and drawing.
 
 Plans are drawn at random, with folders, sources, private paths, updates and files with no version.
-From their text to their moves, refusals, charges, leftovers and flags, they're compared with a slow
-model that shares none of the program's rules. For up to six steps, that model also ranks every
-allowed order and grouping, to check the best suggestion. Saving is tried with crashes, a full disk
-and two copies at once.
+From their text to their moves, refusals, charges, leftovers, hidden files and flags, they're compared
+with a slow model that shares none of the program's rules. For up to six steps, that model also ranks
+every allowed order and grouping, to check the best suggestion. Saving is tried with crashes, a full
+disk and two copies at once.
 
 ## Limits
 A plan of 500 steps, 100,000 files and 5,000 patches opens in about 0.4 s, and a move takes about
