@@ -158,38 +158,40 @@ update Release 4.1
 The proofs start from the steps, private files and updates as they were read from the plan, and stop
 at the numbers and lists that the screen is drawn from.
 
+**They cover only the files that each step lists.** A folder with one `adds` line counts as one file.
+So a private file inside it isn't found, and a move that lets it bring back a deleted file isn't
+flagged.
+
 Moves:
-- A step reads a file by name or through a folder. Steps as listed are accepted just when each path
-  that's read covers a file by then, and that holds after every move. No two steps have one name.
-- No move puts a step above one that makes a file it reads, in its old place or its new one, or
-  leaves any step without a file that it found. A change of places is refused for nothing else. A step
-  doesn't count as making a file that it adds and then deletes.
-- A step passes its neighbor in its layer, and a layer passes the next layer, with every step still
-  grouped with the same others. A split, a merge, or a step that leaves its layer changes just that
-  grouping, and is turned down only if it would change nothing.
+- Every step finds a file at each path that it reads in the image, as listed and after every move.
+  No two steps have one name.
+- No move puts a step above one that makes a file it reads, by name or through a folder, before or
+  after the move. Nor does it leave any step without a file that it found. A change of places is
+  refused for nothing else. A step doesn't count as making a file that it adds and then deletes.
+- When two steps or two layers change places, every step still shares a layer with the same others.
+  A split, a merge, or a step that leaves its layer changes just that grouping, and is turned down
+  only if it would change nothing.
 - No move loses, repeats or alters a step, and a refused move leaves the order and layers alone.
 
 Costs and private files:
 - Every step is in exactly one layer. A layer ships just what its own steps leave, and its size
   counts all of that, whatever later layers delete.
-- A file lingers just when a later layer deletes or replaces it. The step that's found to hide it
-  is the first to do so, and a layer's lingering size is the sum of those files.
-- The private files found in a layer are just those that it ships, and none that could be unpacked
-  from the image is missed. The total counts each one once.
+- A file lingers just when a later layer deletes or replaces it, and the first step to do so is the
+  one that's blamed. A layer's lingering size is the sum of those files.
+- The private files found in a layer are just those that it ships, even if a later layer deletes
+  them. The total counts each one once.
 - Each update is charged the time and size of every layer from the first that has a step it changes.
   The totals are the sums of those charges, of the patches' times, and of the layers' sizes and
   lingering sizes.
 - Looking up a changed source finds every step that reads it or a folder around it, such as `.`.
 
 Flags:
-- A file differs if it's new, gone or at another version, or if other steps have added a folder
-  around it since it was last added. There's one flag for each final file that differs, one for each
-  step and file that it reads differently, and no others. Each has what was there and what is now.
-- If folders are all that differs, the flag has a step that's over the file in just one of the two
-  orders, and which order that is. If any step is newly over it, it's one of those.
-- So an order has no flags just when it makes the same image as the listed order, every step reads
-  the same, and the same steps add folders over those files. A move never changes which order counts
-  as listed.
+- There's one flag for each final file that differs from the listed order's, one for each step and
+  file that it reads differently, and no others. Each says what was there and what is now.
+- A file differs if it's new, gone, or of another version or size. It also differs if the steps that
+  may overwrite it, by adding a folder around it, aren't the same ones. That flag names a step that
+  now may overwrite it, or else one that no longer may.
+- A move never changes which order counts as listed.
 - After any move, edit, undo or redo, the costs, private files and flags are those of the present
   order. Asking to save or edit an order that has flags doesn't go straight ahead.
 
@@ -198,20 +200,20 @@ Suggestions:
   taking a suggestion loses, repeats or alters no step, puts none above one that makes a file it
   reads, and leaves none without a file that it found.
 - After taking one, the flags are for the same files, readers and versions as before.
-- The suggestions are always those for the present order, and taking one gives its order, its layers
-  and its totals.
+- Each suggestion rearranges the present plan's steps, and taking one gives its order, its layers and
+  its totals. That it's the best for the present order is only tested.
 
 Hiding:
 - Of the files that a report would list, hiding leaves out just those that are under 1 MB and aren't
   marked as private. The rest keep their lines and order, and the number and size that are hidden are
-  those of the files left out.
-- Turning hiding on or off changes nothing else but the notice: not the plan, its totals, its flags,
-  whether it's saved, or what undo and redo go back to.
+  those of the files left out. That a report marks its private files is only tested.
+- Turning hiding on or off doesn't change the plan, its totals, its flags, whether it's saved, or what
+  undo and redo go back to.
 
-These hold of every call that returns. It isn't proved that the program never panics. That a move is
-made on a row of the outline, and that each update changes some step, are checked as it runs. So is
-every suggestion, however many steps it has: that the first step stays first, that tied steps keep
-their order, and that no private file lingers. Those checks are proved to miss nothing.
+Every suggestion is checked before it's shown: that the first step stays first, that tied steps keep
+their order, and that no private file lingers. Those checks are proved to miss nothing. The program
+also checks, as it runs, that a move is made on a row of the outline and that each update changes some
+step. A failed check would end it without saving, and it isn't proved that it never crashes.
 
 ## What's only tested
 - Reading the plan, which includes what each step adds and deletes, which files are private, and
