@@ -1,5 +1,73 @@
 # Reviews
 
+## 2027-01-09, at ba26ead
+Two bugs, one in pasting and one in speed. The bug and the questions of the review below still stand,
+since no code has changed.
+
+Tried, all through the built program on a terminal, where that review didn't look:
+- Pasting into the editor: one line, two, and 100,000 with tabs. A line of 100,000 paths.
+- About 1,400 random plans with comments in every position, odd indents, CRLF and names like keywords.
+  Each got 30 random actions in one burst, and was saved, reopened and saved again. No line was lost or
+  altered, and the second save changed nothing.
+- Scrolling a wrapped report to its Hidden line, then shrinking it by a merge. Resizing in a dialog.
+- Saving over a file with a hard link and its own permissions, and one replaced by a folder.
+- Speed with other shapes of plan: real packages' file lists, which name folders as well as files,
+  100,000 private files in one layer, and a history that names 100,000 different sources.
+
+Below, `;` stands for a line break.
+
+### Bug: pasting one whole line joins it to the next, which can hide a private file
+Open the example plan and press `e`. Put the cursor at the start of `private /root/.ssh`, and paste
+`# Keys must never ship` with its line break, as a whole line is copied. Press Ctrl-S, `3` and `s`.
+The terminal has to use bracketed paste, as most do.
+
+**Right:** the comment is a line of its own, and Private is still 1 file, as happens when two lines are
+pasted there. Rule 7 says that saving loses nothing that I wrote, and no document says that a pasted
+line break is dropped.
+
+**Seen:** the line becomes `# Keys must never shipprivate /root/.ssh`, and is applied and saved with no
+warning. Private is 0 files, and Leftovers says "No layer ships a private file.", though layer 3 still
+ships the deploy key. The joined line does show in the editor, if the user looks before Ctrl-S.
+
+Likewise, pasting the line `reads scripts/clean.sh` above `deletes /root/.ssh` is accepted. The step
+then reads that folder and no longer deletes it, so the key is in the final image.
+
+### Bug: a move takes two minutes when packages list their folders, and steps read around them
+This prints a plan of 500 steps and 99,500 `adds` lines. Open it, and press `j`, `j` and `m`.
+
+    import random
+    random.seed(1)
+    for step in range(500):
+        print(f"layer\nstep Package {step}\ntakes 1s" + "\nreads /usr" * (step > 0))
+        for folder in ["/usr", "/usr/share", "/usr/share/locale"]:
+            print(f"adds {folder} 4kB")
+        for n in random.sample(range(200), 98):
+            print(f"adds /usr/share/locale/{n} 4kB\nadds /usr/share/locale/{n}/{step}.mo 9kB")
+
+**Right:** about a second. README.md gives 0.2 s for a move at this size, and up to five times that if
+every step adds a folder around the files. It warns of hundreds of readers of one folder, but the cost
+that it gives is for their flags, and a merge changes no order and makes no flag.
+
+**Seen:** it opens in 0.3 s, and then the merge takes 117 s of processor time. Without the `reads`
+lines it takes 1 s, without the folders' lines 0.2 s, and with only the first 100 steps 1.3 s.
+
+That plan is a hard case, but real lists show it too. With 500 Debian packages as `dpkg -L` lists them
+(84,000 paths), each reading `/usr`, a merge takes 11 s, and so does undoing it.
+
+### For the owner to decide
+1. **A unit that's spelled out is taken for a version.** `adds /big 240 megabytes` is 240 B, at the
+   version "megabytes", though `240 MB` is refused. It can also cost a flag. Below, A passes B with
+   none, since both files have the version "bytes". Should such words be refused?
+
+       step A; takes 1s; adds /c 512 bytes; step B; takes 1s; adds /c 512 bytes
+
+2. **`q` doesn't notice that a saved order has since been overwritten.** Take a suggestion, save, copy
+   the old plan over the file, and press `q`. It ends without asking, and the order is gone. `s` at
+   that point does notice.
+3. **A detailed history is slow to open if hundreds of steps read the sources.** With 500 steps that
+   read `src`, and 5,000 patches that each change 20 different files in it, opening takes 8 s and
+   3.4 GB. With 20 steps it takes 0.3 s. README.md's limits don't give this case.
+
 ## 2027-01-09, at 7e3eb90
 One small bug, in reading paths. Nothing was found in moves, flags, suggestions, hiding or saving.
 
