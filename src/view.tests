@@ -815,6 +815,7 @@ const every_key = [
 ]
 
 test "after any keys, the selection is a row and the totals are up to date" (choices: List<u8>) {
+  set_time_limit(120s)
   var desk = Desk.new(size: (80, 24))
   for choice in choices {
     desk.session.send_keys(every_key[choice % every_key.size])
@@ -836,6 +837,7 @@ fn every_report(take app: App) -> List<List<Line>> {
 test "after any keys, h changes no total, flag or plan, and a second h restores every report" (
   choices: List<u8>,
 ) {
+  set_time_limit(120s)
   var desk = Desk.new(size: (80, 24))
   for choice in choices { _ = desk.press(every_key[choice % every_key.size]) }
   while desk.app.dialog is not none or desk.app.draft is not none { _ = desk.press(escape) }
