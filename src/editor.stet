@@ -39,7 +39,7 @@ fn Notice.line(self) -> Line {
 }
 
 // Text that's being edited, and isn't yet the plan's.
-pub type Draft { editor: Editor, notice: Notice = :blank }
+pub type Draft { pub readonly editor: Editor, notice: Notice = :blank }
 
 // The cursor starts at the end of the selected step, or of the whole text if the history is being
 // shown.

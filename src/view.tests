@@ -447,6 +447,57 @@ test "Ctrl-R in the editor doesn't hide the plan or swallow typing" {
   expect desk.app.plan.value.text().ends_with("# one two\n")
 }
 
+fn Desk.typed(self) -> Text { (@app.draft else panic("it isn't editing")).editor.text() }
+
+fn paste(text: Str) -> Text { "\x1b[200~{text}\x1b[201~" }
+
+// Opens the example in the editor, with the cursor at the start of the line that has this text.
+fn editing_line(text: Str) -> Desk {
+  var desk = Desk.new()
+  lines = example.lines()
+  at = lines.find_where(line => line.contains(text)) else panic("no line has {text}")
+
+  // With the history shown, the editor opens at the end of the text.
+  _ = desk.press("2e" + "\x1b[A".repeat(lines.size - at))
+  desk
+}
+
+test "a comment that's pasted above a private line hides no private file" {
+  (ending, kept) = each(("\n", "\n"), ("\r", "\n"), ("\r\n", "\n"), ("\r\r", "\n\n"))
+  var desk = editing_line("private /root/.ssh")
+  _ = desk.press(paste("# Keys must never ship{ending}"))
+  expect desk.typed().contains("\n# Keys must never ship{kept}private /root/.ssh\n")
+  expect desk.press("{apply}s").contains("This order 1h 44m 6.2 GB 669.0 MB 369.0 MB 1 file")
+  expect saved().contains("\n# Keys must never ship{kept}private /root/.ssh\n")
+}
+
+test "a paste with no line break joins the line, as typing does" {
+  var desk = editing_line("private /root/.ssh")
+  _ = desk.press("{paste("# Keys must never ship")}{apply}s")
+  expect saved().contains("\n# Keys must never shipprivate /root/.ssh\n")
+}
+
+test "a line that's pasted above a deletion leaves the deletion as it was" {
+  var desk = editing_line("deletes /root/.ssh")
+  screen = desk.press("{paste("reads scripts/clean.sh\n")}{apply}3")
+  expect screen.contains("deploy_key (3.0 kB) ships in layer 3, though deleted in layer 5")
+  desk.go_to("Remove the deploy key")
+  screen_of_step = desk.press("1")
+  expect screen_of_step.contains("reads scripts/clean.sh (a source)")
+  expect screen_of_step.contains("deletes /root/.ssh/deploy_key")
+}
+
+test "a line break that's pasted alone splits the line at the cursor" {
+  var desk = editing_line("private /root/.ssh")
+  _ = desk.press("\x1b[C".repeat(3) + paste(each("\n", "\r", "\r\n")))
+  expect desk.typed() == example.replace("private /root", "pri\nvate /root")
+}
+
+test "outside the editor, a paste does nothing" {
+  dialog = each("", "?", "b")
+  expect screen_after(dialog + paste("m1q\n"), "Layer 2") == screen_after(dialog, "Layer 2")
+}
+
 test "flags have to be accepted before an edit clears them, and undo brings them back" {
   var desk = Desk.new()
   desk.go_to("Harden nginx")
