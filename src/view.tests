@@ -493,6 +493,19 @@ test "a line break that's pasted alone splits the line at the cursor" {
   expect desk.typed() == example.replace("private /root", "pri\nvate /root")
 }
 
+test "any two pastes, anywhere, put in just their text, with one line for each break" {
+  text = "layer\n\nstep A\n  takes 1s\n"
+
+  // The start, a blank line, inside a word, the end of a line, inside an indent, and the end.
+  at = each(0, 6, 9, 13, 15, text.size)
+  pastes = List.filled_by(2, _ => List.filled_by(each(0..3), _ => each("x", "\r", "\n")).join(""))
+
+  var desk = Desk.new(text, size: (40, 12))
+  _ = desk.press("2e" + "\x1b[D".repeat(text.size - at) + pastes.map(each => paste(each)).join(""))
+  pasted = pastes.map(each => each.replace("\r\n", "\n").replace("\r", "\n")).join("")
+  expect desk.typed() == "{text[..at]}{pasted}{text[at..]}"
+}
+
 test "outside the editor, a paste does nothing" {
   dialog = each("", "?", "b")
   expect screen_after(dialog + paste("m1q\n"), "Layer 2") == screen_after(dialog, "Layer 2")
