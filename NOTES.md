@@ -23,6 +23,7 @@
 13. A suggestion's row shows the totals that I get by taking it.
 14. The Hidden line gives the number and total size of just the files that its report left out.
 15. `h` changes no total, flag or saved plan, and pressing it twice gives the reports that I had.
+16. A paste into the editor keeps every line break, and adds none.
 
 ## Other rules that a user would notice
 - Costs and flags are compared with the order "as listed": the file as opened, or the last edit of

@@ -49,6 +49,9 @@ so it's no longer shipped, and the history's downloads fall from 6.2 GB to 2.6 G
 | `e` | Edits the plan's text. Ctrl-S applies it |
 | `s`, `q`, `?` | Saves, quits, or explains the keys and columns |
 
+A paste into the editor keeps every line break, and LF, CR and CRLF each count as one. That needs a
+terminal with bracketed paste, as most have. In any other, a paste is taken for typing.
+
 ## Hiding small files
 After `h`, Leftovers and a layer's Details leave out the files that are under 1,000,000 bytes, and a
 report that has left any out ends with a line such as this:
@@ -223,7 +226,7 @@ step. A failed check would end it without saving, and it isn't proved that it ne
   above. Also which suggestion is marked as the present order, and the count of final private files.
 - That each report gives the hiding rule the right files, sizes and private marks, and puts its
   answer in the Hidden line. Also that hiding stays as it was set, and when a report scrolls to its top.
-- What each key does, where the selection goes, and which order undo and redo go back to.
+- What each key or paste does, where the selection goes, and which order undo and redo go back to.
 - The names in a refusal, the notice of what the last move changed, the `!` beside a step, the Runs
   column, and all the wording and drawing.
 

@@ -59,14 +59,15 @@ pub fn Draft.new(app: App) -> Draft {
 pub fn show(edit app: App, edit draft: Draft) -> Bool {
   var is_done = false
 
-  // The input would take some of these keys for itself.
+  // The input would take some of these events for itself.
   ui.intercept_keys(event => {
     match event {
       :key(:char('s'), :ctrl) => is_done = draft.apply(edit app)
       :key(:escape, _) | :key(:char('c'), :ctrl) => is_done = draft.discard(app)
       :key(:page_up, _) => draft.turn_page(false)
       :key(:page_down, _) => draft.turn_page(true)
-      :key(:char('r'), :ctrl) => {}  // It would hide the text, to search a history of commands.
+      :key(:char('r'), :ctrl) => {}      // It would hide the text, to search a history of commands.
+      :paste(text) => draft.paste(text)  // It would drop the line break that ends a single line.
       else => return false
     }
 
@@ -88,6 +89,12 @@ pub fn show(edit app: App, edit draft: Draft) -> Bool {
 fn new_line(before: Str, _after: Str) -> ui.Validation {
   line = before[(before.find_last('\n') else -1) + 1..]
   :incomplete(line[..line.size - line.trim_start().size])
+}
+
+fn Draft.paste(edit self, text: Str) {
+  // Pastes arrive whole, so this LF isn't the rest of a CRLF that the last one began.
+  if text.starts_with("\n") { @editor.end_undo_step() }
+  _ = @editor.handle_event(:paste(text))
 }
 
 fn Draft.turn_page(edit self, is_down: Bool) {

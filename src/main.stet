@@ -21,10 +21,13 @@ Options is cli.Cli { file as "PLAN" }
 // How long the program has to finish after a signal such as SIGTERM.
 const time_to_stop = 5s
 
+// A paste isn't cut into pieces, since a cut inside a CRLF would make two line breaks.
+const screen_options = ui.Options { max_paste_bytes: Size.largest() }
+
 // Takes over the terminal, runs the view until it ends, and then puts the terminal back.
 fn run_on_screen(edit app: App) -> ui.Ending {
   (ending, received) = terminal.full_screen(time_to_stop, screen => with ScreenIo = screen.io() {
-    ui.run(edit app, (edit draft, edit provider) => with ui.View = edit provider {
+    ui.run(edit app, screen_options, (edit draft, edit provider) => with ui.View = edit provider {
       view.show(edit draft)
     })
   })
