@@ -90,6 +90,32 @@ test "a step's files are read" {
   expect steps[1].needs == ["/my file"] and steps[1].sources == ["src"]
 }
 
+test "a backslash is ordinary, even in quotes" {
+  path = each(`/lib/a\x2db`, `"/lib/a\x2db"`, `'/lib/a\x2db'`)
+  expect steps_of("step A;takes 1s;adds {path} 1kB")[0].adds.keys() == [`/lib/a\x2db`]
+}
+
+test "quotes hold spaces, and the other kind of quote" {
+  step =
+    steps_of(`step A;takes 1s;adds '/my docs/a' 1kB '1.2 beta';reads "what's new.md" 'a "b".md'`)[0]
+  expect step.adds.get("/my docs/a") == image.Content { version: :labeled("1.2 beta"), bytes: 1000 }
+  expect step.sources == ["what's new.md", `a "b".md`]
+}
+
+const quote_it_all = "put quotes around the whole path"
+
+test "a word whose quotes could be misread is refused, with what to do" {
+  (words, problem) = each(
+    (`"my docs`, "a quote isn't closed"),
+    (`"my docs"/a`, "text follows a closing quote"),
+    (`'what's new.md'`, "text follows a closing quote"),
+    (`docs/"my notes"`, `a word has " in it`),
+    (`my\ docs`, "a word ends in a backslash"),
+  )
+
+  expect mistake("step A;takes 1s;reads {words}") == "3: {problem}, so {quote_it_all}"
+}
+
 test "a step adds and deletes in the order written, and deleting a folder deletes what's in it" {
   steps = steps_of(
     "step A;takes 1s;adds /a/old 1;adds /a/kept 1;adds /ab 1;"
@@ -110,7 +136,7 @@ test "a mistake about a file is reported with its line" {
   expect mistake("step A;adds a 1") == "2: a path in the image starts with /"
   expect mistake("step A;adds /a/../b 1") == "2: name a file or a folder, without `..`"
   expect mistake("step A;reads") == "2: expected a path"
-  expect mistake("step A;reads 'a") == "2: a quote isn't closed"
+  expect mistake("step A;reads 'a") == "2: a quote isn't closed, so {quote_it_all}"
   expect mistake("step A;{each("reads", "deletes")} /typo") == "2: no step adds /typo"
 }
 

@@ -124,6 +124,53 @@ test "the history is replayed after each move, and compared with the order that 
   expect screen.contains("As listed 1h 44m 6.2 GB") and screen.contains("This order 1h 43m 6.0 GB")
 }
 
+test "a change to a source with an apostrophe is charged to the step that reads it" {
+  (reads, sources) =
+    each(("docs/what's-new.md docs/who's-who.md", 2), (`docs/what's-new.md # the site's "news`, 1))
+
+  text = """
+    layer
+
+    step Base
+    takes 10s
+    adds /os 100MB
+
+    layer
+
+    step Notes
+    takes 60s
+    reads {reads}
+    adds /srv/notes 50MB
+
+    layer
+
+    step Index
+    takes 1s
+    reads docs
+    adds /srv/index 1MB
+
+    update News
+    changes "docs/what's-new.md"
+
+    """
+
+  var desk = Desk.new(text)
+  desk.go_to("Notes")
+  details = desk.press("1")
+  expect details.count("(a source)") == sources
+  expect details.contains("reads docs/what's-new.md (a source)")
+  expect details.contains("reads docs/who's-who.md (a source)") == (sources == 2)
+  expect desk.press("2").contains("1m 01s 51.0 MB 2 News")
+  expect desk.press("s").contains("Saved.") and saved() == text
+}
+
+test "a private file with an apostrophe in its path is exposed" {
+  var desk =
+    Desk.new("private /home/o'brien/.ssh\nstep Key\ntakes 1s\nadds /home/o'brien/.ssh/key 3kB")
+  screen = desk.press("3")
+  expect screen.contains("0 B 1 file 0") and screen.contains("Private: /home/o'brien/.ssh/key (")
+}
+
 test "a move that changes a file's version is flagged, until it's taken back" {
   var desk = Desk.new()
   desk.go_to("Harden nginx")
