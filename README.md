@@ -136,8 +136,15 @@ update Release 4.1
 
 - A path that starts with `/` is in the image. Any other is a source, such as your code. So
   `reads usr/bin/gcc` is a source, even if a step adds `/usr/bin/gcc`.
-- Put quotes around a path that has spaces. There are no patterns: a path with `*` is refused, even
-  in quotes, so list the files or name their folder. Other characters, such as `[`, are ordinary.
+- Put quotes around a path or a version that has spaces. A `'` or `"` is a quote only where it begins
+  a word. It runs to the next of its kind, which must end the word, and what's between is taken as
+  written. Any other apostrophe is ordinary, as in `docs/what's-new.md`, and so is a backslash, even
+  in quotes. Nothing is escaped, so **a path can't have both kinds of quote**.
+- A plan is refused for a quote that isn't closed, for text straight after a closing quote, and for an
+  unquoted word that has `"` in it or ends in a backslash. Put quotes around the whole path, as in
+  `"docs/my notes"`, `"what's new.md"` or `'a "b".md'`.
+- There are no patterns: a path with `*` is refused, even in quotes, so list the files or name their
+  folder. Other characters, such as `[`, are ordinary.
 - `adds` takes a path, a size and perhaps a version. A size with no unit is in bytes, but `12 240MB`
   is refused as the wrong way round. If you mean it, write `12B 240MB`.
 - One `adds` line may stand for a whole folder, but it counts as one file. It doesn't make, replace

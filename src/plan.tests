@@ -1,4 +1,3 @@
-import shlex
 import ./blocks { Mistake }
 import ./moves
 
@@ -93,6 +92,7 @@ test "a step's files are read" {
 test "a backslash is ordinary, even in quotes" {
   path = each(`/lib/a\x2db`, `"/lib/a\x2db"`, `'/lib/a\x2db'`)
   expect steps_of("step A;takes 1s;adds {path} 1kB")[0].adds.keys() == [`/lib/a\x2db`]
+  expect steps_of(`step A;takes 1s;reads $'\x2a'`)[0].sources == [`$'\x2a'`]
 }
 
 test "quotes hold spaces, and the other kind of quote" {
@@ -182,7 +182,8 @@ const no_patterns = "a path can't have `*` in it, so list the files or name thei
 test "on every line that names a path, * is refused and any other character is ordinary" {
   character = Char(u8(each(32..127)))
   name = each("a{character}", "a/{character}b/c")
-  (file, source) = (shlex.quote("/{name}"), shlex.quote(name))
+  quote = if character == '\'' { "\"" } else { "'" }
+  (file, source) = ("{quote}/{name}{quote}", "{quote}{name}{quote}")
   last_line = each(
     "reads src {source}",
     "reads /c {file}",
@@ -203,7 +204,7 @@ test "on every line that names a path, * is refused and any other character is o
 }
 
 test "* is refused however it's quoted, and only in a path" {
-  path = each("*", "\"*.c\"", `a\*`, `$'\x2a'`, "**/a")
+  path = each("*", "\"*.c\"", `a\*`, `$'*'`, "**/a")
   expect mistake("step A;takes 1s;reads {path}") == "3: {no_patterns}"
   expect mistake("step *;takes 1s;adds /a 1 1.* # *;patch *;reruns *") == "none"
 }

@@ -1,7 +1,6 @@
 // Reads the block of a plan that describes one step.
-import shlex
 import ./amounts
-import ./blocks { Block, Line }
+import ./blocks { Block, Line, Mistake }
 import ./image { Content, Step }
 import ./paths
 
@@ -101,8 +100,43 @@ fn without_comment(line: Line) -> Text {
   line.rest.words().list().split_where(word => word.starts_with("#"))[0].join(" ")
 }
 
-fn words_on(line: Line) -> List<Text> {
-  shlex.split(line.rest, skip_comments: true) else fail line.mistake("a quote isn't closed")
+const separators = ascii_set(" \t\r")
+
+// Returns the words before any comment. Each is a piece of the line, so it's just as it was
+// written.
+fn words_on(line: Line) -> List<Str> {
+  var words = List<Str>(), rest = line.rest[..]
+  while not rest.is_empty() and not rest.starts_with("#") {
+    (word, after) = first_word(line, rest)
+    words.push(word)
+    rest = after[after.skip(0, separators)..]
+  }
+
+  words
+}
+
+// Returns the word that begins this part of the line, without its quotes, and what follows it.
+fn first_word(line: Line, rest: Str) -> (Str, Str) {
+  from rest
+
+  if rest[0] is '\'' | '"' {
+    end = 1 + (rest[1..].find(rest[0]) else fail misquoted(line, "a quote isn't closed"))
+    if rest.get(end + 1) is some(next) and not separators.has(next) {
+      fail misquoted(line, "text follows a closing quote")
+    }
+
+    return (rest[1..end], rest[end + 1..])
+  }
+
+  // These are how a shell would put a space in a path, which here would make two paths of it.
+  word = rest[..rest.find_in(separators) else rest.size]
+  if word.has('"') { fail misquoted(line, "a word has \" in it") }
+  if word.ends_with("\\") { fail misquoted(line, "a word ends in a backslash") }
+  (word, rest[word.size..])
+}
+
+fn misquoted(line: Line, problem: Str) -> Mistake {
+  line.mistake("{problem}, so put quotes around the whole path")
 }
 
 fn parse_path(line: Line, word: Str) -> Text {
