@@ -177,6 +177,19 @@ test "a line is refused just when its version has a size's unit and its size has
     == if is_swapped { "3: {size_first}" } else { "none" }
 }
 
+const short_unit = "write the size as in 12MB, and don't spell out its unit"
+
+test "a unit that's spelled out isn't taken for a version" {
+  words = each("/big 240 megabytes", "/c 512 bytes", "/c 1 Byte", "/big 240 MBytes")
+  expect mistake("step A;takes 1s;adds {words}") == "3: {short_unit}"
+}
+
+test "any other word after a size is a version" {
+  (size, version, bytes) = each(("2048", "stock", 2048), ("12", "3", 12), ("12B", "bytes", 12))
+  expect steps_of("step A;takes 1s;adds /c {size} {version}")[0].adds.get("/c")
+    == image.Content { version: :labeled(version), bytes }
+}
+
 const no_patterns = "a path can't have `*` in it, so list the files or name their folder"
 
 test "on every line that names a path, * is refused and any other character is ordinary" {
