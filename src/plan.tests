@@ -190,6 +190,16 @@ test "any other word after a size is a version" {
     == image.Content { version: :labeled(version), bytes }
 }
 
+test "a version that ends in byte or bytes is refused just when the size has no unit" {
+  (size, has_unit) = each(("0", false), ("12.", false), ("1e3", false), ("1b", true), ("2Ki", true))
+  (ending, is_unit) = each(("byte", true), ("bytes", true), ("byt", false), ("bytes2", false))
+  var version = copy each("", "kilo", "M", "Gibi", "mega ", "é-")
+  for letter in ending.bytes { version.push(each(letter, letter.upper_ascii())) }
+
+  expect mistake("step A;takes 1s;adds /a {size} '{version}'")
+    == if is_unit and not has_unit { "3: {short_unit}" } else { "none" }
+}
+
 const no_patterns = "a path can't have `*` in it, so list the files or name their folder"
 
 test "on every line that names a path, * is refused and any other character is ordinary" {
