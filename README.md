@@ -147,6 +147,8 @@ update Release 4.1
   folder. Other characters, such as `[`, are ordinary.
 - `adds` takes a path, a size and perhaps a version. A size with no unit is in bytes, but `12 240MB`
   is refused as the wrong way round. If you mean it, write `12B 240MB`.
+- After a size with no unit, a version that ends in "byte" or "bytes" is refused, whatever its capitals,
+  so write `240MB` and not `240 megabytes`. Other words stay versions: `240 megs` is 240 B.
 - One `adds` line may stand for a whole folder, but it counts as one file. It doesn't make, replace
   or ship any file inside it, so **a private file has to be listed in every step that adds it**.
 - A later step that adds a folder around a file may overwrite it. So a move is flagged if it changes

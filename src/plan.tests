@@ -192,7 +192,8 @@ test "any other word after a size is a version" {
 
 test "a version that ends in byte or bytes is refused just when the size has no unit" {
   (size, has_unit) = each(("0", false), ("12.", false), ("1e3", false), ("1b", true), ("2Ki", true))
-  (ending, is_unit) = each(("byte", true), ("bytes", true), ("byt", false), ("bytes2", false))
+  (ending, is_unit) =
+    each(("byte", true), ("bytes", true), ("byt", false), ("bytes2", false), ("bytess", false))
   var version = copy each("", "kilo", "M", "Gibi", "mega ", "é-")
   for letter in ending.bytes { version.push(each(letter, letter.upper_ascii())) }
 

@@ -68,11 +68,16 @@ fn parse_addition(line: Line, step_name: Str) -> (Text, Content) {
     fail line.mistake("write the size without a space, as in 12MB")
   }
 
-  // Otherwise `12 240MB` would be twelve bytes, at the version 240MB.
-  if words.size == 3
-      and not amounts.is_size_with_unit(words[1])
-      and amounts.is_size_with_unit(words[2]) {
-    fail line.mistake("the size comes first and then the version, as in `adds /bin/sh 1MB 5.2`")
+  if words.size == 3 and not amounts.is_size_with_unit(words[1]) {
+    // Otherwise `12 240MB` would be twelve bytes, at the version 240MB.
+    if amounts.is_size_with_unit(words[2]) {
+      fail line.mistake("the size comes first and then the version, as in `adds /bin/sh 1MB 5.2`")
+    }
+
+    // Otherwise `240 megabytes` would be 240 bytes, at the version megabytes.
+    if words[2].lower_ascii().trim_suffix("s").ends_with("byte") {
+      fail line.mistake("write the size as in 12MB, and don't spell out its unit")
+    }
   }
 
   version: image.Version = if words.size == 3 { :labeled(words[2]) } else { :made_by(step_name) }
