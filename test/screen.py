@@ -2,6 +2,7 @@
 import fcntl
 import os
 import pty
+import re
 import select
 import struct
 import subprocess
@@ -28,6 +29,15 @@ class Screen:
         while expected not in output:
             assert select.select([self.keyboard], [], [], seconds)[0], f"it didn't show {expected}"
             output += os.read(self.keyboard, 65536)
+
+    def text_after(self, keys, seconds=60):
+        """Returns the words on the whole screen, which Ctrl-L draws again once the keys are done."""
+        os.write(self.keyboard, keys + b"\x0c")
+        output = b""
+        while not (frame := re.search(rb"\x1b\[H\x1b\[2J(.*)\x1b\[\?2026l", output, re.DOTALL)):
+            assert select.select([self.keyboard], [], [], seconds)[0], f"{keys} took too long"
+            output += os.read(self.keyboard, 65536)
+        return " ".join(re.sub(r"\x1b\[[\d;?]*[A-Za-z]", " ", frame[1].decode()).split())
 
     def cpu_seconds(self):
         """The processor time so far. Unlike the clock, it leaves out the scripts that run alongside."""
