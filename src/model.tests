@@ -546,6 +546,31 @@ test "every small plan with folders around one file agrees with the model" {
   expect_moves(plan_of(build([], sketches)), [(:up, u8(3 + second_layer_at))])
 }
 
+// Readers that have moved together are compared together, so these plans have many of them. No step
+// deletes /app/lib/one, so they can be built in any order.
+test "the flags between any two orders of many readers agree with the model" (seed: u32) {
+  var rng = random.new(seed)
+  files = [File.app, :two, :inner]
+  sketches = List.filled_by(9, _ => {
+    actions = List.filled_by(rng.between(1, 2), _ => match rng.below(8) {
+      0 | 1 | 2 => Action.reads(:lib)
+      3 => Action.reads(:file(:app))
+      4 => Action.deletes(:file(files[rng.between(1, 2)]))
+      else => Action.adds(files[rng.below(3)], Edition { bytes: u8(rng.below(4) / 3), label: :v1 })
+    })
+
+    Sketch { opens_layer: false, seconds: 1, actions }
+  })
+
+  steps = flat(build([], sketches))
+  var order = copy steps
+  for _ in 0..4 {
+    cuts = List.filled_by(3, _ => rng.between(1, order.size)).sorted()
+    order = order[..cuts[0]] + order[cuts[1]..cuts[2]] + order[cuts[0]..cuts[1]] + order[cuts[2]..]
+    expect_flags(plan.parse(plan_of([steps]).text()), plan.parse(plan_of([order]).text()), steps)
+  }
+}
+
 test "two steps that add one file, in every pair of editions, agree with the model" {
   adders = List.filled_by(2, _ => {
     label: Label? = each(none, some(Label.v1), some(Label.v2))
