@@ -25,6 +25,7 @@
 15. `h` changes no total, flag or saved plan, and pressing it twice gives the reports that I had.
 16. A paste into the editor keeps every line break, and adds none.
 17. A path is read just as I wrote it, or the plan is refused.
+18. A faster move gives the same totals, flags and refusals.
 
 ## Other rules that a user would notice
 - Costs and flags are compared with the order "as listed": the file as opened, or the last edit of

@@ -1,11 +1,12 @@
 // Finds how the result of one order differs from another's.
+import bitset { BitSet }
 import ./image {
   Content, Files, Step, Steps, content_after, content_read, have_own_names, looks_for,
   may_overwrite,
 }
 import ./paths { covers, is_inside }
 
-part overwrites, proofs/changes, proofs/overwrites
+part crossings, overwrites, proofs/changes, proofs/crossings, proofs/overwrites
 
 // A step that adds a folder over a file in just one of two orders, and whether that's the new one.
 pub data Overwrite { step: Text, is_new: Bool }
@@ -91,8 +92,9 @@ fn in_final_image(
   after: [Frozen<Step>],
   was_at: [Size],
   enclosed: Enclosed,
+  crossings: Crossings,
 ) -> List<Difference> {
-  proved require enclosed.is_of(after)
+  proved require enclosed.is_of(after) and crossings.are_of(before, after, was_at, enclosed.adders)
 
   claim if is_matching(was_at, before, after) { are_final_changes(result, before, after) }
 
@@ -105,7 +107,7 @@ fn in_final_image(
   })
 
   var overwritten = Map<Text, Difference>()
-  batches = enclosed.in_batches(enclosed.files.keys())
+  batches = enclosed.in_batches(enclosed.files.keys(), [after.size], crossings)
   enclosed.note_overwrites(
     edit overwritten,
     batches,
@@ -175,13 +177,15 @@ fn in_inputs(
   was_at: [Size],
   writers: Writers,
   enclosed: Enclosed,
+  crossings: Crossings,
 ) -> List<InputChange> {
   proved require lists_writers(writers, after) and enclosed.is_of(after)
+  proved require crossings.are_of(before, after, was_at, enclosed.adders)
 
   claim if is_matching(was_at, before, after) { are_input_changes(result, before, after) }
 
-  batches = batches_by_path(after, writers)
-  enclosed_batches = enclosed.batches_by_path(after)
+  batches = batches_by_path(writers, crossings)
+  enclosed_batches = enclosed.batches_by_path(crossings)
   var changed = List<InputChange>()
   for at, reader in after {
     invariant if is_matching(was_at, before, after) {
@@ -214,11 +218,6 @@ fn positions_before(before: [Frozen<Step>], after: [Frozen<Step>]) -> List<Size>
   after.map(step => position_before[step.name])
 }
 
-// Files, by the positions of the steps that add or delete them. Whichever of those runs last before
-// a reader decides what it finds in all of a batch, so a large folder is compared a batch at a
-// time.
-type Batches = Map<List<Size>, List<Text>>
-
 // For each file, the positions of the steps that add or delete it.
 type Writers = Map<Text, List<Size>>
 
@@ -250,34 +249,109 @@ fn writers_by_file(steps: [Frozen<Step>]) -> Writers {
   writers
 }
 
-fn paths_read(steps: [Frozen<Step>]) -> List<Text> {
-  Set.of(steps.flat_map(step => copy step.needs)).keys()
+// For each path that's read, the positions of the steps that read it.
+fn readers_by_path(steps: [Frozen<Step>]) -> Map<Text, List<Size>> {
+  claim lists_readers(result, steps)
+
+  var readers = Map<Text, List<Size>>()
+  for at, step in steps {
+    invariant lists_readers(readers, steps[..at])
+
+    for done, path in step.needs {
+      invariant lists_readers(readers, steps[..at])
+      invariant every each in step.needs[..done] {
+        readers.get(each) is some(found) and found.has(at)
+      }
+
+      readers.get_or_insert(path, []).push(at)
+    }
+  }
+
+  readers
 }
 
-// Returns the files that are covered by each path that a step reads.
-fn batches_by_path(steps: [Frozen<Step>], writers: Writers) -> Map<Text, Batches> {
-  proved require lists_writers(writers, steps)
+// For each path that a step reads, returns the files in it that any of its readers finds otherwise.
+fn batches_by_path(writers: Writers, crossings: Crossings) -> Map<Text, List<Batch>> {
+  spec before = crossings.before
+  spec after = crossings.after
+  spec was_at = crossings.was_at
+  proved require lists_writers(writers, after)
 
-  claim every path, batches in result { are_batches(batches, steps, path) }
+  claim every path, batches in result {
+    are_batches(batches, after, path)
+      and if crossings.are_right() { have_other_contents(batches, before, after, was_at, path) }
+  }
 
   written = paths.Index.new(writers.keys())
   prove every file: Text {
-    if any step in steps { step.writes(file) } { written.holds(file) }
+    if any step in after { step.writes(file) } { written.holds(file) }
   }
 
-  Map.of(paths_read(steps), path => (copy path, in_batches(written.within(path), writers)))
+  var by_path = Map<Text, List<Batch>>()
+  for path, readers in readers_by_path(crossings.after) {
+    invariant every each, batches in by_path {
+      are_batches(batches, after, each)
+        and if crossings.are_right() { have_other_contents(batches, before, after, was_at, each) }
+    }
+
+    batches = in_batches(written.within(path), writers, readers, crossings)
+    prove every at in 0..after.size {
+      every file: Text {
+        if crossings.are_right() and not written.holds(file) {
+          content_after(before[..was_at[at]], file) == content_after(after[..at], file)
+        }
+      }
+    } by {
+      last_writers_decide(Runs { before, after, was_at, was: was_at[at], at }, [], none, none)
+    }
+
+    by_path[path] = batches
+  }
+
+  by_path
 }
 
-fn in_batches(files: [Text], writers: Writers) -> Batches {
-  claim every key, batch in result {
-    every file in batch { files.has(file) and writers.get(file) == key }
+// Of the steps that add or delete a file, whichever runs last before a reader decides what it
+// finds. So the files that have the same writers are compared a batch at a time.
+fn in_batches(
+  files: [Text],
+  writers: Writers,
+  readers: [Size],
+  crossings: Crossings,
+) -> List<Batch> {
+  spec before = crossings.before
+  spec after = crossings.after
+  spec was_at = crossings.was_at
+  proved require lists_writers(writers, after)
+
+  claim every batch in result {
+    every file in batch.files {
+      files.has(file) and are_writers(batch.surroundings.writers, after, after.size, file)
+    }
   }
 
-  claim every file in files {
-    any _, batch in result { batch.has(file) }
+  claim every at in readers {
+    every file in files {
+      if crossings.are_right()
+          and at < after.size
+          and content_after(before[..was_at[at]], file) != content_after(after[..at], file) {
+        is_batched(result, at, file)
+      }
+    }
   }
 
-  files.group_by(file => copy writers[file])
+  grouped = files.group_by(file => Surroundings { writers: writers[file], groups: [] })
+  prove every surroundings, group in grouped {
+    every file in group {
+      files.has(file) and are_writers(surroundings.writers, after, after.size, file)
+    }
+  }
+
+  prove every file in files {
+    any _, group in grouped { group.has(file) }
+  }
+
+  crossings.narrow(grouped, readers)
 }
 
 // Compares what the step at this position of `after` reads with what it read before.
@@ -285,11 +359,16 @@ fn read_differently(
   before: [Frozen<Step>],
   after: [Frozen<Step>],
   was_at: [Size],
-  batches: Map<Text, Batches>,
+  batches: Map<Text, List<Batch>>,
   at: Size,
 ) -> List<Difference> {
   proved require at < after.size
-  proved require every path, batched in batches { are_batches(batched, after, path) }
+  proved require every path, batched in batches {
+    are_batches(batched, after, path)
+      and if is_matching(was_at, before, after) {
+        have_other_contents(batched, before, after, was_at, path)
+      }
+  }
 
   claim if is_matching(was_at, before, after) {
     are_other_contents(result, before, was_at[at], after, at)
@@ -301,21 +380,22 @@ fn read_differently(
     invariant reader.has_compared(had, has, after[at].needs[..done])
 
     batched = batches[path]
-    for writers, files in batched {
+    for count, batch in batched {
       invariant reader.has_compared(had, has, after[at].needs[..done])
-      invariant every key, batch in batched {
-        _rest.has(key) or every file in batch { reader.is_settled(had, has, file) }
+      invariant every each in batched[..count] {
+        every file in each.files {
+          not each.readers.has(at) or reader.is_settled(had, has, file)
+        }
       }
 
+      if not batch.readers.has(at) { continue }
+
+      (writers, files) = (batch.surroundings.writers, batch.files)
       (last_before, last_after) = last_writers(writers, was_at, was_at[at], at)
       proof last_writers_decide(reader.runs(), writers, last_before, last_after)
-      if last_before == last_after { continue }
       if last_before is some(writer) { note_additions(edit had, after[writer].value, files) }
       if last_after is some(writer) { note_additions(edit has, after[writer].value, files) }
     }
-
-    // A file that no step writes is in no batch, and is never read.
-    proof last_writers_decide(reader.runs(), [], none, none)
   }
 
   differences(had, has)
@@ -376,9 +456,10 @@ pub fn between(before: [Frozen<Step>], after: [Frozen<Step>]) -> Changes {
   was_at = positions_before(before, after)
   writers = writers_by_file(after)
   enclosed = Enclosed.new(after, writers)
+  crossings = Crossings.new(before, after, was_at, enclosed.adders)
   Changes {
-    files: in_final_image(before, after, was_at, enclosed),
-    inputs: in_inputs(before, after, was_at, writers, enclosed),
+    files: in_final_image(before, after, was_at, enclosed, crossings),
+    inputs: in_inputs(before, after, was_at, writers, enclosed, crossings),
   }
 }
 

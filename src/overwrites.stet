@@ -80,24 +80,82 @@ fn adders_of(folder: Text, steps: [Frozen<Step>], writers: Writers) -> List<Size
 }
 
 // Files with the same surroundings are overwritten alike, so they're compared a batch at a time.
-type EnclosedBatches = Map<Surroundings, List<Text>>
+fn Enclosed.in_batches(self, files: [Text], readers: [Size], crossings: Crossings) -> List<Batch> {
+  spec before = crossings.before
+  spec after = crossings.after
+  spec places = crossings.places
+  proved require @is_of(after) and identical(crossings.adders, @adders)
 
-fn Enclosed.in_batches(self, files: [Text]) -> EnclosedBatches {
-  claim every surroundings, batch in result {
-    every file in batch { files.has(file) and @files.get(file) == surroundings }
+  claim every batch in result {
+    every file in batch.files { files.has(file) and @files.get(file) == batch.surroundings }
   }
 
-  claim every file in files { is_batched(result, file) }
+  claim every at in readers {
+    every file in files {
+      if crossings.are_right()
+          and at <= after.size
+          and not leave_alike(before[..places[at]], after[..at], file) {
+        is_batched(result, at, file)
+      }
+    }
+  }
 
-  files.group_by(file => copy @files[file])
+  grouped = files.group_by(file => copy @files[file])
+  prove every surroundings, group in grouped {
+    every file in group { files.has(file) and @files.get(file) == surroundings }
+  }
+
+  prove every file in files {
+    any _, group in grouped { group.has(file) }
+  }
+
+  crossings.narrow(grouped, readers)
 }
 
-// Returns the batches that are covered by each path that a step reads.
-fn Enclosed.batches_by_path(self, steps: [Frozen<Step>]) -> Map<Text, EnclosedBatches> {
-  claim every path, batches in result { @are_batches(batches, path) }
+// For each path that a step reads, returns the enclosed files in it that differ for any of its
+// readers.
+fn Enclosed.batches_by_path(self, crossings: Crossings) -> Map<Text, List<Batch>> {
+  spec before = crossings.before
+  spec after = crossings.after
+  spec was_at = crossings.was_at
+  proved require @is_of(after) and identical(crossings.adders, @adders)
+
+  claim every path, batches in result {
+    @are_batches(batches, path)
+      and if crossings.are_right() { have_overwritten(batches, before, after, was_at, path) }
+  }
+
+  prove every at in 0..after.size {
+    every file: Text {
+      if crossings.are_right() and is_overwritten(before[..was_at[at]], after[..at], file) {
+        @files.has(file)
+      }
+    }
+  } by {
+    only_enclosed_are_overwritten(self, Runs { before, after, was_at, was: was_at[at], at })
+  }
 
   index = paths.Index.new(@files.keys())
-  Map.of(paths_read(steps), path => (copy path, @in_batches(index.within(path))))
+  var by_path = Map<Text, List<Batch>>()
+  for path, readers in readers_by_path(crossings.after) {
+    invariant every each, batches in by_path {
+      @are_batches(batches, each)
+        and if crossings.are_right() { have_overwritten(batches, before, after, was_at, each) }
+    }
+
+    files = index.within(path)
+    prove every file: Text { files.has(file) == (@files.has(file) and covers(path, file)) }
+    prove every at in 0..after.size {
+      if after[at].needs.has(path) { readers.has(at) }
+    }
+
+    batches = @in_batches(files, readers, crossings)
+    prove @are_batches(batches, path)
+    prove if crossings.are_right() { have_overwritten(batches, before, after, was_at, path) }
+    by_path[path] = batches
+  }
+
+  by_path
 }
 
 // Compares the folders over the files that the step at this position of `after` reads.
@@ -106,11 +164,16 @@ fn Enclosed.read_overwritten(
   before: [Frozen<Step>],
   after: [Frozen<Step>],
   was_at: [Size],
-  batches: Map<Text, EnclosedBatches>,
+  batches: Map<Text, List<Batch>>,
   at: Size,
 ) -> List<Difference> {
   proved require at < after.size and @is_of(after)
-  proved require every path, batched in batches { @are_batches(batched, path) }
+  proved require every path, batched in batches {
+    @are_batches(batched, path)
+      and if is_matching(was_at, before, after) {
+        have_overwritten(batched, before, after, was_at, path)
+      }
+  }
 
   claim if is_matching(was_at, before, after) {
     (every found in result {
@@ -137,7 +200,6 @@ fn Enclosed.read_overwritten(
       }
     }
 
-    proof only_enclosed_are_overwritten(self, runs)
     @note_overwrites(edit found, batches[path], before, after, was_at, was, at)
   }
 
@@ -149,7 +211,7 @@ fn Enclosed.read_overwritten(
 fn Enclosed.note_overwrites(
   self,
   edit found: Map<Text, Difference>,
-  batches: EnclosedBatches,
+  batches: [Batch],
   before: [Frozen<Step>],
   after: [Frozen<Step>],
   was_at: [Size],
@@ -158,28 +220,31 @@ fn Enclosed.note_overwrites(
 ) {
   spec runs = Runs { before, after, was_at, was, at }
   proved require @is_of(after) and runs.are_overwrites(found)
-  proved require every surroundings, files in batches {
-    every file in files { @files.get(file) == surroundings }
+  proved require every batch in batches {
+    every file in batch.files { @files.get(file) == batch.surroundings }
   }
 
   claim runs.are_overwrites(found)
   claim every file: Text {
     if runs.are_matched() {
       found.has(file)
-        == ((old found).has(file) or (is_batched(batches, file) and runs.is_overwritten(file)))
+        == ((old found).has(file) or (is_batched(batches, at, file) and runs.is_overwritten(file)))
     }
   }
 
-  for surroundings, files in batches {
+  for done, batch in batches {
     invariant runs.are_overwrites(found)
-    invariant every file, _ in found { (old found).has(file) or is_batched(batches, file) }
+    invariant every file, _ in found { (old found).has(file) or is_batched(batches, at, file) }
     invariant every file, _ in old found { found.has(file) }
-    invariant every key, batch in batches {
-      _rest.has(key) or every file in batch {
-        if runs.are_matched() and runs.is_overwritten(file) { found.has(file) }
+    invariant every each in batches[..done] {
+      every file in each.files {
+        if each.readers.has(at) and runs.is_overwritten(file) { found.has(file) }
       }
     }
 
+    if not batch.readers.has(at) { continue }
+
+    (surroundings, files) = (batch.surroundings, batch.files)
     (last_before, last_after) = last_writers(surroundings.writers, was_at, was, at)
     proof last_writers_decide(runs, surroundings.writers, last_before, last_after)
     (some(had_from), some(has_from)) = (last_before, last_after) else continue

@@ -41,18 +41,39 @@ proof fn one_more_writer(writers: [Size], steps: [Frozen<Step>], at: Size, file:
   claim are_writers(writers + [at], steps, at + 1, file)
 }
 
-// Between them, these have just the files that the path covers, of those that any step writes.
-spec fn are_batches(batches: Batches, steps: [Frozen<Step>], path: Text) -> Bool {
-  (every writers, files in batches {
-    every file in files {
-      covers(path, file) and are_writers(writers, steps, steps.size, file)
+spec fn lists_readers(readers: Map<Text, List<Size>>, steps: [Frozen<Step>]) -> Bool {
+  every at in 0..steps.size {
+    every path in steps[at].needs { readers.get(path) is some(found) and found.has(at) }
+  }
+}
+
+// These have only files that the path covers, each with its writers.
+spec fn are_batches(batches: [Batch], steps: [Frozen<Step>], path: Text) -> Bool {
+  every batch in batches {
+    every file in batch.files {
+      covers(path, file) and are_writers(batch.surroundings.writers, steps, steps.size, file)
     }
-  })
-    and every file: Text {
-      if covers(path, file) and any step in steps { step.writes(file) } {
-        any _, files in batches { files.has(file) }
+  }
+}
+
+// For each reader of the path, these have every file that it finds in just one order, or at another
+// version.
+spec fn have_other_contents(
+  batches: [Batch],
+  before: [Frozen<Step>],
+  after: [Frozen<Step>],
+  was_at: [Size],
+  path: Text,
+) -> Bool {
+  is_matching(was_at, before, after) and every at in 0..after.size {
+    every file: Text {
+      if after[at].needs.has(path)
+          and covers(path, file)
+          and content_after(before[..was_at[at]], file) != content_after(after[..at], file) {
+        is_batched(batches, at, file)
       }
     }
+  }
 }
 
 spec fn are_last(

@@ -60,18 +60,32 @@ spec fn Enclosed.is_of(self, steps: [Frozen<Step>]) -> Bool {
     }
 }
 
-spec fn is_batched(batches: EnclosedBatches, file: Text) -> Bool {
-  any _, files in batches { files.has(file) }
+// These have only files that the path covers, each with its surroundings.
+spec fn Enclosed.are_batches(self, batches: [Batch], path: Text) -> Bool {
+  every batch in batches {
+    every file in batch.files {
+      covers(path, file) and @files.get(file) == batch.surroundings
+    }
+  }
 }
 
-// Between them, these have just the enclosed files that the path covers.
-spec fn Enclosed.are_batches(self, batches: EnclosedBatches, path: Text) -> Bool {
-  (every surroundings, files in batches {
-    every file in files { covers(path, file) and @files.get(file) == surroundings }
-  })
-    and every file, _ in @files {
-      if covers(path, file) { is_batched(batches, file) }
+// For each reader of the path, these have every file that differs just in the folders over it.
+spec fn have_overwritten(
+  batches: [Batch],
+  before: [Frozen<Step>],
+  after: [Frozen<Step>],
+  was_at: [Size],
+  path: Text,
+) -> Bool {
+  is_matching(was_at, before, after) and every at in 0..after.size {
+    every file: Text {
+      if after[at].needs.has(path)
+          and covers(path, file)
+          and is_overwritten(before[..was_at[at]], after[..at], file) {
+        is_batched(batches, at, file)
+      }
     }
+  }
 }
 
 // The folders over this file are all that differs.
