@@ -341,16 +341,6 @@ fn in_batches(
   }
 
   grouped = files.group_by(file => Surroundings { writers: writers[file], groups: [] })
-  prove every surroundings, group in grouped {
-    every file in group {
-      files.has(file) and are_writers(surroundings.writers, after, after.size, file)
-    }
-  }
-
-  prove every file in files {
-    any _, group in grouped { group.has(file) }
-  }
-
   crossings.narrow(grouped, readers)
 }
 

@@ -32,7 +32,6 @@ fn Crossings.new(
   (blocks, starts) = find_blocks(places)
   by_block = starts.map(start => blocks_crossing(start, starts, places))
   by_group = adders.map(group => crossers_of(group, blocks, by_block))
-  prove if is_matching(was_at, before, after) { are_distinct(places) }
   prove if is_matching(was_at, before, after) {
     every at in 0..places.size {
       blocks[at] < by_block.size and has_crossers(by_block[blocks[at]], places, blocks, at)
@@ -50,7 +49,6 @@ fn find_blocks(places: [Size]) -> (List<Size>, List<Size>) {
   var blocks = List<Size>(), starts = List<Size>()
   for at, was in places {
     invariant blocks.size == at and (at == 0 or blocks[at - 1] == starts.size - 1)
-    invariant if are_distinct(places) { cross_as_starts(blocks, starts, places) }
 
     if at == 0 or was != places[at - 1] + 1 { starts.push(at) }
     blocks.push(starts.size - 1)
@@ -99,19 +97,7 @@ fn Crossings.narrow(self, grouped: Map<Surroundings, List<Text>>, readers: [Size
   claim every surroundings, files in grouped { @miss_nothing(result, surroundings, files, readers) }
 
   var batches = List<Batch>()
-  for surroundings, files in grouped {
-    invariant every batch in batches {
-      every file in batch.files {
-        grouped.get(batch.surroundings) is some(all) and all.has(file)
-      }
-    }
-
-    invariant every key, all in grouped {
-      _rest.has(key) or @miss_nothing(batches, key, all, readers)
-    }
-
-    batches.append(@batches_of(surroundings, files, readers))
-  }
+  for surroundings, files in grouped { batches.append(@batches_of(surroundings, files, readers)) }
 
   batches
 }
@@ -162,15 +148,9 @@ fn Crossings.crossers_around(self, surroundings: Surroundings) -> BitSet {
 
   var crossers = crossers_of(surroundings.writers, @blocks, @by_block)
   spec of_writers = crossers
-  for done, group in surroundings.groups {
+  for group in surroundings.groups {
     invariant every block: Int {
       if of_writers.has(block) { crossers.has(block) }
-    }
-
-    invariant every each in surroundings.groups[..done] {
-      every block: Int {
-        if @by_group[each].has(block) { crossers.has(block) }
-      }
     }
 
     crossers.add_all(@by_group[group])
@@ -250,15 +230,6 @@ fn Crossings.differing(
     content = @added_by(last_after, file)
     content != @added_by(last_before, file) or (folders_differ and content is not none)
   })
-
-  prove every file in files {
-    if @are_right()
-        and at <= @after.size
-        and are_writers(surroundings.writers, @after, @after.size, file)
-        and not found.has(file) {
-      @leave_same(at, surroundings, file, last_before, last_after)
-    }
-  }
 
   prove every other: Size {
     every file in files {

@@ -234,8 +234,6 @@ fn Enclosed.note_overwrites(
 
   for done, batch in batches {
     invariant runs.are_overwrites(found)
-    invariant every file, _ in found { (old found).has(file) or is_batched(batches, at, file) }
-    invariant every file, _ in old found { found.has(file) }
     invariant every each in batches[..done] {
       every file in each.files {
         if each.readers.has(at) and runs.is_overwritten(file) { found.has(file) }

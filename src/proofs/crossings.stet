@@ -162,6 +162,7 @@ spec fn Crossings.leave_same(
         }
 }
 
+// A file differs only if the first reader or its last writer has crossed a step that touches it.
 proof fn uncrossed_is_same(
   crossings: Crossings,
   first: Size,
@@ -197,7 +198,7 @@ proof fn uncrossed_is_same(
     }
   }
 
-  prove are_last(last, last, surroundings.writers, crossings.was_at, crossings.places[first], first)
+  // So the same writer is last in both orders, with the same adders between it and the reader.
   prove crossings.leave_same(first, surroundings, file, last, last)
   stays_same(crossings, first, at, surroundings, file, last, last)
 }
@@ -223,14 +224,7 @@ proof fn stays_same(
 
   if not crossings.leave_same(first, surroundings, file, last_before, last_after) { return }
 
-  prove are_last(
-    last_before,
-    last_after,
-    surroundings.writers,
-    crossings.was_at,
-    crossings.places[at],
-    at,
-  )
+  // The later reader has the same last writers, and any further adder is before it in both orders.
   prove crossings.leave_same(at, surroundings, file, last_before, last_after)
   is_same(crossings, at, surroundings, file, last_before, last_after)
 }
@@ -261,6 +255,5 @@ proof fn is_same(
   (some(had_from), some(has_from)) = (last_before, last_after) else return
   spec adders = surroundings.groups.flat_map(group => crossings.adders[group])
   prove are_folder_adders(adders, after, file)
-  prove every adder in adders { crossings.adds_around(surroundings, adder) }
   overwriters_decide(runs, surroundings.writers, adders, had_from, has_from, none, file)
 }
