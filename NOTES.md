@@ -1,9 +1,7 @@
 # Notes
 
 ## Open questions
-- Should `h` hide a private file that's under 1 MB? Its ticket makes no exception, but keys are
-  tiny, and rule 4 says that every one is exposed. So a private file stays in Leftovers and in its
-  layer's Details, and the Hidden line doesn't count it.
+None.
 
 ## Rules that must always hold
 1. No step is moved above one that makes a file it reads, by name or through a folder, even if an
@@ -35,6 +33,7 @@
 - Escape or Ctrl-C in the editor discards typing only while the warning about that is on the screen.
 - Saving an order that has flags asks first. So does overwriting a file that something else changed.
 - Once a save has failed or found the file changed, every order counts as unsaved until one succeeds.
+- Once a save has succeeded, `q` doesn't look at the file again.
 - Quitting with unsaved work asks first, even by Ctrl-C in another dialog. Ctrl-C at that question, or
   a signal, ends the program without saving.
 - A move is refused if a file that any step now finds would be deleted before that step reads it.

@@ -58,8 +58,9 @@ report that has left any out ends with a line such as this:
 
     Hidden: 4 files under 1 MB, 1.3 MB in all.
 
-**A private file is never hidden,** however small it is. A file that's left out for two layers counts
-twice. A layer's heading, the totals, the outline and the other reports still count every file.
+**A private file is never hidden,** however small it is, and that line doesn't count it. A file that's
+left out for two layers counts twice. A layer's heading, the totals, the outline and the other reports
+still count every file.
 
 Hiding is off at the start, and stays as you set it until you quit. It isn't a move, so `u` doesn't
 take it back, and it isn't saved.
@@ -149,8 +150,9 @@ update Release 4.1
   is refused as the wrong way round. If you mean it, write `12B 240MB`.
 - After a size with no unit, a version that ends in "byte" or "bytes" is refused, whatever its capitals,
   so write `240MB` and not `240 megabytes`. Other words stay versions: `240 megs` is 240 B.
-- One `adds` line may stand for a whole folder, but it counts as one file. It doesn't make, replace
-  or ship any file inside it, so **a private file has to be listed in every step that adds it**.
+- One `adds` line may stand for a whole folder, but it counts as one file. It doesn't make, replace,
+  bring back or ship any file inside it, so **a private file has to be listed in every step that adds
+  it**.
 - A later step that adds a folder around a file may overwrite it. So a move is flagged if it changes
   which steps have done that since the file was last added, in the final image or when a step reads
   it. That's for flags alone, and has no bearing on refusals, costs, leftovers or private files.
@@ -225,11 +227,11 @@ Hiding:
 Every suggestion is checked before it's shown: that the first step stays first, that tied steps keep
 their order, and that no private file lingers. Those checks are proved to miss nothing. The program
 also checks, as it runs, that a move is made on a row of the outline and that each update changes some
-step. A failed check would end it without saving, and it isn't proved that it never crashes.
+step. A failed check would cancel that key and say so, and it isn't proved that it never crashes.
 
 ## What's only tested
-- Reading the plan, which includes what each step adds and deletes, which files are private, and
-  which steps an update changes, apart from that one rule about looking up a source.
+- Reading the plan, which includes its quotes and sizes, what each step adds and deletes, which files
+  are private, and which steps an update changes, apart from that one rule about looking up a source.
 - Writing it back and saving it, so that it opens as the same order with all its comments.
 - That the search always passes those checks, ties no steps needlessly, and ranks as well as is said
   above. Also which suggestion is marked as the present order, and the count of final private files.
@@ -247,8 +249,12 @@ disk and two copies at once.
 
 ## Limits
 A plan of 500 steps, 100,000 files and 5,000 patches opens in about 0.4 s, and a move takes about
-0.2 s. If every step also adds a folder around all of those files, a move takes up to five times as
-long.
+0.2 s. If those patches change 100,000 different sources that every step reads, it opens as quickly,
+in about 200 MB.
+
+At that size, a move that makes few flags or none may take three seconds, and so may undo and redo.
+If the steps list their folders as well as their files, as a package manager does, and all read around
+them, a move takes about half a second, and one that passes hundreds of steps about a second.
 
 Suggestions may take two seconds for up to 40 steps, and ten for a plan of that size. Both take
 about a second or less. The search stops after a fixed amount of work, so with hundreds of steps it
@@ -257,6 +263,7 @@ tries few orders besides the handful that it builds first. With 3,000 steps it t
 Hundreds of steps that read or delete one huge folder cost far more:
 - One flag is kept for each step and file. A move that puts 100,000 further files before 500 readers
   takes half a minute and 17 GB. One that adds a folder over those files has as many flags. Such a
-  move could run out of memory and lose unsaved work.
+  move could run out of memory and lose unsaved work. While those flags stand, each further move works
+  them out again.
 - Deleting a folder costs time for every file that's listed in it. If all 500 steps delete a folder
   of 100,000 files, opening, `b` and each move take about 10 s, and 3.6 GB.

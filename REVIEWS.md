@@ -1,5 +1,9 @@
 # Reviews
 
+Nothing below is still open. The three bugs are fixed, a unit that's spelled out is refused, and a
+detailed history opens quickly. The owner has settled the other questions as the program stands, and
+README.md and NOTES.md give those rules.
+
 ## 2027-01-09, at ba26ead
 Two bugs, one in pasting and one in speed. The bug and the questions of the review below still stand,
 since no code has changed.
