@@ -52,6 +52,26 @@ test "a mistake in the plan is reported with its line" {
   expect Log.lines == ["layers: line 2: expected a duration, such as 40s or 2m30s"]
 }
 
+test "a file that isn't UTF-8 doesn't open" {
+  run_as_written()
+  Env.arguments = ["bad.plan"]
+  Fs.files["bad.plan"] = [0xFF]
+  expect main() == 1 and Log.lines == [`layers: "bad.plan": it isn't UTF-8 text`]
+}
+
+test "a folder doesn't open" {
+  run_as_written()
+  Env.arguments = ["folder"]
+  io.make_folders("folder")
+  expect main() == 1 and Log.lines == [`layers: "folder": it's a folder`]
+}
+
+test "the plan has to be named" {
+  run_as_written()
+  Env.arguments = []
+  expect main() == 2
+}
+
 test "a plan that doesn't exist is made only if it's saved" {
   run_as_written()
   Fs.files.clear()

@@ -56,6 +56,14 @@ test "the details are those of the selected layer or step" {
   expect screen_after("\x1b[B").contains("adds /usr/lib/libssl.so (3.0.11, 5.0 MB)")
 }
 
+test "the report is below the outline, and from 130 columns it's beside it" {
+  columns = each(129, 130)
+  lines = Desk.new(size: (columns, 24)).press("").lines().map(line => copy line)
+  outline = lines.find_where(line => line.contains("╭ web.plan")) else panic("it has no outline")
+  report = lines.find_where(line => line.contains("[1 Details]")) else panic("it has no report")
+  expect if columns == 130 { report == outline } else { report > outline }
+}
+
 test "the selection follows a step as it moves, by either pair of keys" {
   (up, down) = each(("K", "J"), ("\x1b[1;2A", "\x1b[1;2B"))
   var desk = Desk.new()
@@ -77,6 +85,23 @@ test "a refused move says why, and isn't there to undo" {
   )
 
   expect screen_after("Ku", "Compile the server").contains("There's nothing to undo.")
+}
+
+const two_steps = "step A\ntakes 1s\nstep B\ntakes 2s"
+
+test "a move that has nowhere to go says so, and is neither unsaved work nor there to undo" {
+  var desk = Desk.new(two_steps)
+  for (key, notice) in [
+    ("K", "It's already at the top."),
+    ("J", "It's already at the bottom."),
+    ("n", "A layer already starts here."),
+    ("m", "There's no layer above to merge with."),
+  ][..] {
+    screen = desk.press(key)
+    expect screen.contains(notice) and not screen.contains("unsaved")
+  }
+
+  expect desk.press("u").contains("There's nothing to undo.")
 }
 
 test "moves are undone and redone, until a new move is made" {
@@ -107,6 +132,21 @@ test "a private file that nothing deletes is exposed too" {
   expect desk.press("3").contains("Private: /key (1 B) ships in layer 1, and is in the final image")
 }
 
+test "a private file that a later layer replaces is exposed in both, and counts once" {
+  var desk = Desk.new(
+    "private /key\nstep A\ntakes 1s\nadds /key 3kB\nlayer\nstep B\ntakes 1s\nadds /key 1kB"
+  )
+
+  screen = desk.press("")
+  expect screen.contains("1 file 0\n") and screen.contains("! A") and screen.contains("! B")
+  expect screen.contains("/key (3.0 kB), though replaced in layer 2 by “B”")
+  _ = desk.press("3")
+  expect desk.app.report().map(line => copy line.text) == [
+    "Private: /key (3.0 kB) ships in layer 1, though replaced in layer 2 by “B”",
+    "Private: /key (1.0 kB) ships in layer 2, and is in the final image",
+  ]
+}
+
 // By hand: of the 12 updates, one rebuilds from layer 1 (634 s, 669 MB), eight from layer 2 (609 s,
 // 577 MB), one from layer 3 (556 s, 567 MB) and two from layer 6 (117 s, 169 MB).
 test "the history's cost is totaled, and shown for each update and each layer" {
@@ -122,6 +162,21 @@ test "the history is replayed after each move, and compared with the order that 
   screen = screen_after("2n", "Harden nginx")
   expect screen.contains("2s 3.0 kB 7 Sep 02 disable weak ciphers (was 1m 57s, 169.0 MB)")
   expect screen.contains("As listed 1h 44m 6.2 GB") and screen.contains("This order 1h 43m 6.0 GB")
+}
+
+test "with no updates, the history says so and has no column headings" {
+  screen = Desk.new(two_steps).press("2")
+  expect screen.contains("The plan lists no updates.") and not screen.contains("From layer")
+}
+
+test "what an update used to cost is given, unless rounding hides the difference" {
+  (size, was) = each(("1MB", " (was 5s, 101.0 MB)"), ("1kB", ""))
+  var desk =
+    Desk.new("step A\ntakes 0s\nadds /a {size}\nstep B\ntakes 5s\nadds /b 100MB\npatch P\nreruns B")
+
+  screen = desk.press("2jjn")
+  expect screen.contains("│ 5s 100.0 MB 2 P{was} │")
+  expect screen.contains("│ 5s 100.0 MB 1 security patch{was} │")
 }
 
 test "a change to a source with an apostrophe is charged to the step that reads it" {
@@ -197,6 +252,13 @@ test "files with no versions differ by their step, and equal versions don't diff
   unlabeled = "step A\ntakes 1s\nadds /f 1\nstep B\ntakes 1s\nadds /f 1\n"
   expect Desk.new(unlabeled).press("jJ").contains("as the one from “A” instead of the one from “B”")
   expect not Desk.new(unlabeled.replace("/f 1", "/f 1 v1")).press("jJ").contains("Flagged")
+}
+
+test "files of one version differ by their size" {
+  var desk = Desk.new("step A\ntakes 1s\nadds /c 1kB v1\nstep B\ntakes 1s\nadds /c 2kB v1")
+  screen = desk.press("jJ")
+  expect screen.contains("Flagged: /c ends up as v1 (1.0 kB) instead of v1 (2.0 kB).")
+  expect screen.contains("0 files 1\n")
 }
 
 test "a move that changes what a step reads is flagged, though the final labels are the same" {
@@ -492,6 +554,15 @@ test "Ctrl-R in the editor doesn't hide the plan or swallow typing" {
   expect desk.press("e\r# one\x12 two").contains("step A")
   _ = desk.press(apply)
   expect desk.app.plan.value.text().ends_with("# one two\n")
+}
+
+const page_up = "\x1b[5~"
+
+test "Page Up and Page Down move the cursor by fifteen lines" {
+  comments = List.filled_by(40, i => "# {i + 1}\n").join("")
+  var desk = Desk.new("layer\n\nstep A\ntakes 1s\n\n{comments}")
+  _ = desk.press("2e{page_up}{page_up}{page_down}# here\r{apply}s")
+  expect saved().contains("\n# 25\n# here\n# 26\n")
 }
 
 fn Desk.typed(self) -> Text { (@app.draft else panic("it isn't editing")).editor.text() }
