@@ -6,7 +6,8 @@ import ./image {
 }
 import ./paths { covers, is_inside }
 
-part crossings, overwrites, proofs/changes, proofs/crossings, proofs/overwrites
+part orders, crossings, overwrites
+part proofs/changes, proofs/orders, proofs/crossings, proofs/overwrites
 
 // A step that adds a folder over a file in just one of two orders, and whether that's the new one.
 pub data Overwrite { step: Text, is_new: Bool }
@@ -86,38 +87,31 @@ spec fn are_final_changes(
     and changed.all_distinct(found => found.path)
 }
 
+// Two orders, with all that's worked out once about them.
+type Comparison { orders: Orders, writers: Writers, enclosed: Enclosed, crossings: Crossings }
+  claim lists_writers(@writers, @orders.after) and @enclosed.is_of(@orders.after)
+  claim if @orders.are_matched() { @crossings.are_of(@orders.was_at, @enclosed.adders) }
+
+fn Comparison.new(take orders: Orders) -> Comparison {
+  claim identical(result.orders, old orders)
+
+  writers = writers_by_file(orders.after)
+  enclosed = Enclosed.new(orders.after, writers)
+  crossings = Crossings.new(orders.was_at, enclosed.adders)
+  Comparison { orders, writers, enclosed, crossings }
+}
+
 // Returns each file of the final image that's new, gone, at another version or under other folders.
-fn in_final_image(
-  before: [Frozen<Step>],
-  after: [Frozen<Step>],
-  was_at: [Size],
-  enclosed: Enclosed,
-  crossings: Crossings,
-) -> List<Difference> {
-  proved require enclosed.is_of(after) and crossings.are_of(before, after, was_at, enclosed.adders)
+fn Comparison.in_final_image(self) -> List<Difference> {
+  claim if @orders.are_matched() { are_final_changes(result, @orders.before, @orders.after) }
 
-  claim if is_matching(was_at, before, after) { are_final_changes(result, before, after) }
-
-  proof only_enclosed_are_overwritten(enclosed, Runs {
-    before,
-    after,
-    was_at,
-    was: before.size,
-    at: after.size,
-  })
+  end = @orders.after.size
+  proof only_enclosed_are_overwritten(self, end)
 
   var overwritten = Map<Text, Difference>()
-  batches = enclosed.in_batches(enclosed.files.keys(), [after.size], crossings)
-  enclosed.note_overwrites(
-    edit overwritten,
-    batches,
-    before,
-    after,
-    was_at,
-    before.size,
-    after.size,
-  )
-  differences(image.files_after(before), image.files_after(after)) + overwritten.values()
+  @note_overwrites(edit overwritten, @enclosed_in_batches(@enclosed.files.keys(), [end]), end)
+  differences(image.files_after(@orders.before), image.files_after(@orders.after))
+    + overwritten.values()
 }
 
 // A step doesn't read the same as it did at this path, so what it makes may differ too.
@@ -170,52 +164,23 @@ spec fn are_input_changes(
     and changed.all_distinct(change => (change.reader, change.difference.path))
 }
 
-// Returns one change for each step and file. Both orders are of the same steps.
-fn in_inputs(
-  before: [Frozen<Step>],
-  after: [Frozen<Step>],
-  was_at: [Size],
-  writers: Writers,
-  enclosed: Enclosed,
-  crossings: Crossings,
-) -> List<InputChange> {
-  proved require lists_writers(writers, after) and enclosed.is_of(after)
-  proved require crossings.are_of(before, after, was_at, enclosed.adders)
+// Returns one change for each step and file.
+fn Comparison.in_inputs(self) -> List<InputChange> {
+  claim if @orders.are_matched() { are_input_changes(result, @orders.before, @orders.after) }
 
-  claim if is_matching(was_at, before, after) { are_input_changes(result, before, after) }
-
-  batches = batches_by_path(writers, crossings)
-  enclosed_batches = enclosed.batches_by_path(crossings)
+  batches = @batches_by_path()
+  enclosed_batches = @enclosed_batches_by_path()
   var changed = List<InputChange>()
-  for at, reader in after {
-    invariant if is_matching(was_at, before, after) {
-      are_changes_up_to(changed, before, after, was_at, at)
-    }
+  for at, reader in @orders.after {
+    invariant if @orders.are_matched() { @orders.are_changes_up_to(changed, at) }
 
-    found = read_differently(before, after, was_at, batches, at)
-      + enclosed.read_overwritten(before, after, was_at, enclosed_batches, at)
-    prove if is_matching(was_at, before, after) {
-      are_read_differently(found, before, was_at[at], after, at)
-    }
+    found = @read_differently(batches, at) + @read_overwritten(enclosed_batches, at)
+    prove if @orders.are_matched() { @orders.are_read_differently(found, at) }
 
     changed.append(found.map(difference => InputChange { reader: reader.name, difference }))
   }
 
   changed
-}
-
-// Returns where each step of `after` was.
-fn positions_before(before: [Frozen<Step>], after: [Frozen<Step>]) -> List<Size> {
-  claim if is_reordering(before, after) { is_matching(result, before, after) }
-
-  var position_before = Map<Text, Size>()
-  for at, step in before {
-    invariant every name, was in position_before { was < at and before[was].name == name }
-
-    position_before[step.name] = at
-  }
-
-  after.map(step => position_before[step.name])
 }
 
 // For each file, the positions of the steps that add or delete it.
@@ -271,38 +236,29 @@ fn readers_by_path(steps: [Frozen<Step>]) -> Map<Text, List<Size>> {
 }
 
 // For each path that a step reads, returns the files in it that any of its readers finds otherwise.
-fn batches_by_path(writers: Writers, crossings: Crossings) -> Map<Text, List<Batch>> {
-  spec before = crossings.before
-  spec after = crossings.after
-  spec was_at = crossings.was_at
-  proved require lists_writers(writers, after)
-
+fn Comparison.batches_by_path(self) -> Map<Text, List<Batch>> {
   claim every path, batches in result {
-    are_batches(batches, after, path)
-      and if crossings.are_right() { have_other_contents(batches, before, after, was_at, path) }
+    are_batches(batches, @orders.after, path) and @orders.have_other_contents(batches, path)
   }
 
-  written = paths.Index.new(writers.keys())
+  written = paths.Index.new(@writers.keys())
   prove every file: Text {
-    if any step in after { step.writes(file) } { written.holds(file) }
+    if any step in @orders.after { step.writes(file) } { written.holds(file) }
   }
 
   var by_path = Map<Text, List<Batch>>()
-  for path, readers in readers_by_path(crossings.after) {
+  for path, readers in readers_by_path(@orders.after) {
     invariant every each, batches in by_path {
-      are_batches(batches, after, each)
-        and if crossings.are_right() { have_other_contents(batches, before, after, was_at, each) }
+      are_batches(batches, @orders.after, each) and @orders.have_other_contents(batches, each)
     }
 
-    batches = in_batches(written.within(path), writers, readers, crossings)
-    prove every at in 0..after.size {
+    batches = @in_batches(written.within(path), readers)
+    prove every at in 0..@orders.after.size {
       every file: Text {
-        if crossings.are_right() and not written.holds(file) {
-          content_after(before[..was_at[at]], file) == content_after(after[..at], file)
-        }
+        if not written.holds(file) { not @orders.has_other_content(at, file) }
       }
     } by {
-      last_writers_decide(Runs { before, after, was_at, was: was_at[at], at }, [], none, none)
+      last_writers_decide(@orders, at, [], none, none)
     }
 
     by_path[path] = batches
@@ -313,94 +269,62 @@ fn batches_by_path(writers: Writers, crossings: Crossings) -> Map<Text, List<Bat
 
 // Of the steps that add or delete a file, whichever runs last before a reader decides what it
 // finds. So the files that have the same writers are compared a batch at a time.
-fn in_batches(
-  files: [Text],
-  writers: Writers,
-  readers: [Size],
-  crossings: Crossings,
-) -> List<Batch> {
-  spec before = crossings.before
-  spec after = crossings.after
-  spec was_at = crossings.was_at
-  proved require lists_writers(writers, after)
-
+fn Comparison.in_batches(self, files: [Text], readers: [Size]) -> List<Batch> {
   claim every batch in result {
     every file in batch.files {
-      files.has(file) and are_writers(batch.surroundings.writers, after, after.size, file)
+      files.has(file)
+        and are_writers(batch.surroundings.writers, @orders.after, @orders.after.size, file)
     }
   }
 
   claim every at in readers {
     every file in files {
-      if crossings.are_right()
-          and at < after.size
-          and content_after(before[..was_at[at]], file) != content_after(after[..at], file) {
-        is_batched(result, at, file)
-      }
+      if @orders.has_other_content(at, file) { is_batched(result, at, file) }
     }
   }
 
-  grouped = files.group_by(file => Surroundings { writers: writers[file], groups: [] })
-  crossings.narrow(grouped, readers)
+  grouped = files.group_by(file => Surroundings { writers: @writers[file], groups: [] })
+  @narrow(grouped, readers)
 }
 
-// Compares what the step at this position of `after` reads with what it read before.
-fn read_differently(
-  before: [Frozen<Step>],
-  after: [Frozen<Step>],
-  was_at: [Size],
+// Compares what the step at this position reads with what it read before.
+fn Comparison.read_differently(
+  self,
   batches: Map<Text, List<Batch>>,
   at: Size,
 ) -> List<Difference> {
-  proved require at < after.size
+  proved require at < @orders.after.size
   proved require every path, batched in batches {
-    are_batches(batched, after, path)
-      and if is_matching(was_at, before, after) {
-        have_other_contents(batched, before, after, was_at, path)
-      }
+    are_batches(batched, @orders.after, path) and @orders.have_other_contents(batched, path)
   }
 
-  claim if is_matching(was_at, before, after) {
-    are_other_contents(result, before, was_at[at], after, at)
-  }
+  claim if @orders.are_matched() { @orders.are_other_contents(result, at) }
 
-  spec reader = Reader { before, after, was_at, at }
+  steps = @orders.after
   var had: Files = Map(), has: Files = Map()
-  for done, path in after[at].needs {
-    invariant reader.has_compared(had, has, after[at].needs[..done])
+  for done, path in steps[at].needs {
+    invariant @orders.has_compared(at, had, has, steps[at].needs[..done])
 
     batched = batches[path]
     for count, batch in batched {
-      invariant reader.has_compared(had, has, after[at].needs[..done])
+      invariant @orders.has_compared(at, had, has, steps[at].needs[..done])
       invariant every each in batched[..count] {
         every file in each.files {
-          not each.readers.has(at) or reader.is_settled(had, has, file)
+          not each.readers.has(at) or @orders.is_settled(at, had, has, file)
         }
       }
 
       if not batch.readers.has(at) { continue }
 
       (writers, files) = (batch.surroundings.writers, batch.files)
-      (last_before, last_after) = last_writers(writers, was_at, was_at[at], at)
-      proof last_writers_decide(reader.runs(), writers, last_before, last_after)
-      if last_before is some(writer) { note_additions(edit had, after[writer].value, files) }
-      if last_after is some(writer) { note_additions(edit has, after[writer].value, files) }
+      (last_before, last_after) = @orders.last_writers(writers, at)
+      proof last_writers_decide(@orders, at, writers, last_before, last_after)
+      if last_before is some(writer) { note_additions(edit had, steps[writer].value, files) }
+      if last_after is some(writer) { note_additions(edit has, steps[writer].value, files) }
     }
   }
 
   differences(had, has)
-}
-
-// Returns which of these writers ran last before position `was`, and which now does before `at`.
-fn last_writers(writers: [Size], was_at: [Size], was: Size, at: Size) -> (Size?, Size?) {
-  claim if writers.is_sorted() and every each in writers { each < was_at.size } {
-    are_last(result.0, result.1, writers, was_at, was, at)
-  }
-
-  (
-    writers.filter(each => was_at[each] < was).max_by(each => was_at[each]),
-    writers.last_where(each => each < at),
-  )
 }
 
 fn note_additions(edit found: Files, writer: Step, files: [Text]) {
@@ -443,14 +367,8 @@ pub fn between(before: [Frozen<Step>], after: [Frozen<Step>]) -> Changes {
   // The harm: an order that builds something else never passes as having no flags.
   claim if is_reordering(before, after) { (result.count() == 0) == build_alike(before, after) }
 
-  was_at = positions_before(before, after)
-  writers = writers_by_file(after)
-  enclosed = Enclosed.new(after, writers)
-  crossings = Crossings.new(before, after, was_at, enclosed.adders)
-  Changes {
-    files: in_final_image(before, after, was_at, enclosed, crossings),
-    inputs: in_inputs(before, after, was_at, writers, enclosed, crossings),
-  }
+  comparison = Comparison.new(Orders.new(before, after))
+  Changes { files: comparison.in_final_image(), inputs: comparison.in_inputs() }
 }
 
 pub fn Changes.count(self) -> Int { @files.size + @inputs.size }

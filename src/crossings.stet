@@ -2,69 +2,58 @@
 // not for every reader of every file.
 //
 // Two steps have *crossed* if they've changed places. A step *touches* a file if it adds or deletes
-// it, or adds a folder around it. The final image counts as a reader, just after the last step.
+// it, or adds a folder around it.
 part of changes
 
 // Steps that are neighbors in both orders, the same way round, have crossed the same others. So
 // they're taken together as a *block*, and a move makes only a few of those.
 type Crossings {
-  before: Steps,
-  after: Steps,
-  was_at: List<Size>,
-  adders: List<List<Size>>,
-  // For each position, including the final image's, where it was and which block it's in.
-  places: List<Size>,
+  // The block at each position.
   blocks: List<Size>,
   // The blocks that have crossed each block, and those that have crossed each group of `adders`.
   by_block: List<BitSet>,
   by_group: List<BitSet>,
 }
 
-fn Crossings.new(
-  before: [Frozen<Step>],
-  after: [Frozen<Step>],
-  was_at: [Size],
-  adders: [List<Size>],
-) -> Crossings {
-  claim result.are_of(before, after, was_at, adders)
+fn Crossings.new(was_at: [Size], adders: [List<Size>]) -> Crossings {
+  claim if are_distinct(was_at) { result.are_of(was_at, adders) }
 
-  places: List<Size> = was_at + [before.size]
-  (blocks, starts) = find_blocks(places)
-  by_block = starts.map(start => blocks_crossing(start, starts, places))
+  (blocks, starts) = find_blocks(was_at)
+  by_block = starts.map(start => blocks_crossing(start, starts, was_at))
   by_group = adders.map(group => crossers_of(group, blocks, by_block))
-  prove if is_matching(was_at, before, after) {
-    every at in 0..places.size {
-      blocks[at] < by_block.size and has_crossers(by_block[blocks[at]], places, blocks, at)
+  prove if are_distinct(was_at) {
+    every at in 0..was_at.size {
+      blocks[at] < by_block.size and has_crossers(by_block[blocks[at]], was_at, blocks, at)
     }
   }
 
-  Crossings { before, after, was_at, adders, places, blocks, by_block, by_group }
+  Crossings { blocks, by_block, by_group }
 }
 
 // Returns the block at each position, and the position at which each block starts.
-fn find_blocks(places: [Size]) -> (List<Size>, List<Size>) {
-  claim result.0.size == places.size
-  claim if are_distinct(places) { cross_as_starts(result.0, result.1, places) }
+fn find_blocks(was_at: [Size]) -> (List<Size>, List<Size>) {
+  claim result.0.size == was_at.size
+  claim if are_distinct(was_at) { cross_as_starts(result.0, result.1, was_at) }
 
   var blocks = List<Size>(), starts = List<Size>()
-  for at, was in places {
+  for at, was in was_at {
     invariant blocks.size == at and (at == 0 or blocks[at - 1] == starts.size - 1)
 
-    if at == 0 or was != places[at - 1] + 1 { starts.push(at) }
+    if at == 0 or was != was_at[at - 1] + 1 { starts.push(at) }
     blocks.push(starts.size - 1)
   }
 
   (blocks, starts)
 }
 
-fn blocks_crossing(at: Size, starts: [Size], places: [Size]) -> BitSet {
+fn blocks_crossing(at: Size, starts: [Size], was_at: [Size]) -> BitSet {
   claim every block in 0..starts.size {
-    if have_crossed(places, at, starts[block]) { result.has(block) }
+    if have_crossed(was_at, at, starts[block]) { result.has(block) }
   }
 
   var crossers = BitSet.new()
   for block, start in starts {
-    if (at < start) != (places[at] < places[start]) { crossers.add(block) }
+    if (at < start) != (was_at[at] < was_at[start]) { crossers.add(block) }
   }
 
   crossers
@@ -87,7 +76,7 @@ fn crossers_of(positions: [Size], blocks: [Size], by_block: [BitSet]) -> BitSet 
 data Batch { surroundings: Surroundings, files: List<Text>, readers: BitSet }
 
 // Returns batches of just those files that differ for any of these readers.
-fn Crossings.narrow(self, grouped: Map<Surroundings, List<Text>>, readers: [Size]) -> List<Batch> {
+fn Comparison.narrow(self, grouped: Map<Surroundings, List<Text>>, readers: [Size]) -> List<Batch> {
   claim every batch in result {
     every file in batch.files {
       grouped.get(batch.surroundings) is some(files) and files.has(file)
@@ -102,7 +91,7 @@ fn Crossings.narrow(self, grouped: Map<Surroundings, List<Text>>, readers: [Size
   batches
 }
 
-fn Crossings.batches_of(
+fn Comparison.batches_of(
   self,
   surroundings: Surroundings,
   files: [Text],
@@ -143,17 +132,17 @@ fn Crossings.batches_of(
 }
 
 // Returns the blocks that have crossed a step that touches these files.
-fn Crossings.crossers_around(self, surroundings: Surroundings) -> BitSet {
-  claim if @are_right() { @are_crossers(result, surroundings) }
+fn Comparison.crossers_around(self, surroundings: Surroundings) -> BitSet {
+  claim if @orders.are_matched() { @are_crossers(result, surroundings) }
 
-  var crossers = crossers_of(surroundings.writers, @blocks, @by_block)
+  var crossers = crossers_of(surroundings.writers, @crossings.blocks, @crossings.by_block)
   spec of_writers = crossers
   for group in surroundings.groups {
     invariant every block: Int {
       if of_writers.has(block) { crossers.has(block) }
     }
 
-    crossers.add_all(@by_group[group])
+    crossers.add_all(@crossings.by_group[group])
   }
 
   crossers
@@ -161,7 +150,7 @@ fn Crossings.crossers_around(self, surroundings: Surroundings) -> BitSet {
 
 // Returns the first reader, and those right after it that see the same differences. No writer comes
 // between them, and they're in one block, or else none has crossed a step that touches the files.
-fn Crossings.first_alike(
+fn Comparison.first_alike(
   self,
   readers: [Size],
   surroundings: Surroundings,
@@ -170,25 +159,26 @@ fn Crossings.first_alike(
   from readers
 
   claim result.size <= readers.size and result == readers[..result.size]
-  claim if @are_right()
+  claim if @orders.are_matched()
       and @are_crossers(crossers, surroundings)
       and surroundings.writers.is_sorted() {
     every at in result { @see_alike(readers[0], at, surroundings) }
   }
 
   first = readers[0]
-  next_writer = surroundings.writers.first_where(at => at >= first) else @after.size
-  block = @blocks[first]
+  next_writer = surroundings.writers.first_where(at => at >= first) else @orders.after.size
+  block = @crossings.blocks[first]
   count = readers.find_where(at => {
     not first <= at <= next_writer
-      or (@blocks[at] != block and (crossers.has(block) or crossers.has(@blocks[at])))
+      or (@crossings.blocks[at] != block
+        and (crossers.has(block) or crossers.has(@crossings.blocks[at])))
   })
 
   readers[..count else readers.size]
 }
 
 // Returns the files that differ for the reader at this position.
-fn Crossings.differing(
+fn Comparison.differing(
   self,
   at: Size,
   surroundings: Surroundings,
@@ -220,7 +210,7 @@ fn Crossings.differing(
     return []
   }
 
-  (last_before, last_after) = last_writers(surroundings.writers, @was_at, @places[at], at)
+  (last_before, last_after) = @orders.last_writers(surroundings.writers, at)
   folders_differ = files.any(file => @added_by(last_after, file) is not none)
     and last_before is some(had_from)
     and last_after is some(has_from)
@@ -246,33 +236,41 @@ fn Crossings.differing(
 
 // Returns whether a reader or its last writer is among the crossers. If not, the steps that those
 // have crossed make no difference to what it reads.
-fn Crossings.is_crossed(self, at: Size, last_writer: Size?, crossers: BitSet) -> Bool {
-  crossers.has(@blocks[at]) or (last_writer is some(writer) and crossers.has(@blocks[writer]))
+fn Comparison.is_crossed(self, at: Size, last_writer: Size?, crossers: BitSet) -> Bool {
+  crossers.has(@crossings.blocks[at])
+    or (last_writer is some(writer) and crossers.has(@crossings.blocks[writer]))
 }
 
 // Returns whether any of this group's adders is between the last writer and the reader in just one
 // order.
-fn Crossings.overwrites_differ(
+fn Comparison.overwrites_differ(
   self,
   group: Size,
   had_from: Size,
   has_from: Size,
   at: Size,
 ) -> Bool {
-  claim if @are_right()
+  claim if @orders.are_matched()
       and not result
-      and group < @adders.size
-      and max(max(had_from, has_from), at) <= @after.size {
-    every adder in 0..@after.size {
-      if @adders[group].has(adder) { is_between_alike(@places, adder, had_from, has_from, at) }
+      and group < @enclosed.adders.size
+      and max(max(had_from, has_from), at) <= @orders.after.size {
+    every adder in 0..@orders.after.size {
+      if @enclosed.adders[group].has(adder) {
+        is_between_alike(@orders.was_at, adder, had_from, has_from, at)
+      }
     }
   }
 
-  if had_from == has_from and not @is_crossed(at, has_from, @by_group[group]) { return false }
-  then = (@places[had_from], @places[at])
-  @adders[group].any(adder => is_in(then, @places[adder]) != is_in((has_from, at), adder))
+  if had_from == has_from and not @is_crossed(at, has_from, @crossings.by_group[group]) {
+    return false
+  }
+
+  then = (@orders.was_at[had_from], @orders.was_at[at])
+  @enclosed.adders[group].any(
+    adder => is_in(then, @orders.was_at[adder]) != is_in((has_from, at), adder)
+  )
 }
 
-fn Crossings.added_by(self, writer: Size?, file: Text) -> read Content? {
-  @after[try writer].adds.get(file)
+fn Comparison.added_by(self, writer: Size?, file: Text) -> read Content? {
+  @orders.after[try writer].adds.get(file)
 }

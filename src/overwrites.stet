@@ -80,193 +80,161 @@ fn adders_of(folder: Text, steps: [Frozen<Step>], writers: Writers) -> List<Size
 }
 
 // Files with the same surroundings are overwritten alike, so they're compared a batch at a time.
-fn Enclosed.in_batches(self, files: [Text], readers: [Size], crossings: Crossings) -> List<Batch> {
-  spec before = crossings.before
-  spec after = crossings.after
-  spec places = crossings.places
-  proved require @is_of(after) and identical(crossings.adders, @adders)
-
+fn Comparison.enclosed_in_batches(self, files: [Text], readers: [Size]) -> List<Batch> {
   claim every batch in result {
-    every file in batch.files { files.has(file) and @files.get(file) == batch.surroundings }
+    every file in batch.files {
+      files.has(file) and @enclosed.files.get(file) == batch.surroundings
+    }
   }
 
   claim every at in readers {
     every file in files {
-      if crossings.are_right()
-          and at <= after.size
-          and not leave_alike(before[..places[at]], after[..at], file) {
-        is_batched(result, at, file)
-      }
+      if @orders.is_overwritten(at, file) { is_batched(result, at, file) }
     }
   }
 
-  grouped = files.group_by(file => copy @files[file])
+  grouped = files.group_by(file => copy @enclosed.files[file])
   prove every surroundings, group in grouped {
-    every file in group { files.has(file) and @files.get(file) == surroundings }
+    every file in group {
+      files.has(file) and @enclosed.files.get(file) == surroundings
+    }
   }
 
   prove every file in files {
     any _, group in grouped { group.has(file) }
   }
 
-  crossings.narrow(grouped, readers)
+  @narrow(grouped, readers)
 }
 
 // For each path that a step reads, returns the enclosed files in it that differ for any of its
 // readers.
-fn Enclosed.batches_by_path(self, crossings: Crossings) -> Map<Text, List<Batch>> {
-  spec before = crossings.before
-  spec after = crossings.after
-  spec was_at = crossings.was_at
-  proved require @is_of(after) and identical(crossings.adders, @adders)
-
+fn Comparison.enclosed_batches_by_path(self) -> Map<Text, List<Batch>> {
   claim every path, batches in result {
-    @are_batches(batches, path)
-      and if crossings.are_right() { have_overwritten(batches, before, after, was_at, path) }
+    @enclosed.are_batches(batches, path) and @orders.have_overwritten(batches, path)
   }
 
-  prove every at in 0..after.size {
+  prove every at in 0..@orders.after.size {
     every file: Text {
-      if crossings.are_right() and is_overwritten(before[..was_at[at]], after[..at], file) {
-        @files.has(file)
-      }
+      if @orders.is_overwritten(at, file) { @enclosed.files.has(file) }
     }
   } by {
-    only_enclosed_are_overwritten(self, Runs { before, after, was_at, was: was_at[at], at })
+    only_enclosed_are_overwritten(self, at)
   }
 
-  index = paths.Index.new(@files.keys())
+  index = paths.Index.new(@enclosed.files.keys())
   var by_path = Map<Text, List<Batch>>()
-  for path, readers in readers_by_path(crossings.after) {
+  for path, readers in readers_by_path(@orders.after) {
     invariant every each, batches in by_path {
-      @are_batches(batches, each)
-        and if crossings.are_right() { have_overwritten(batches, before, after, was_at, each) }
+      @enclosed.are_batches(batches, each) and @orders.have_overwritten(batches, each)
     }
 
     files = index.within(path)
-    prove every file: Text { files.has(file) == (@files.has(file) and covers(path, file)) }
-    prove every at in 0..after.size {
-      if after[at].needs.has(path) { readers.has(at) }
+    prove every file: Text {
+      files.has(file) == (@enclosed.files.has(file) and covers(path, file))
     }
 
-    batches = @in_batches(files, readers, crossings)
-    prove @are_batches(batches, path)
-    prove if crossings.are_right() { have_overwritten(batches, before, after, was_at, path) }
+    prove every at in 0..@orders.after.size {
+      if @orders.after[at].needs.has(path) { readers.has(at) }
+    }
+
+    batches = @enclosed_in_batches(files, readers)
+    prove @enclosed.are_batches(batches, path)
+    prove @orders.have_overwritten(batches, path)
     by_path[path] = batches
   }
 
   by_path
 }
 
-// Compares the folders over the files that the step at this position of `after` reads.
-fn Enclosed.read_overwritten(
+// Compares the folders over the files that the step at this position reads.
+fn Comparison.read_overwritten(
   self,
-  before: [Frozen<Step>],
-  after: [Frozen<Step>],
-  was_at: [Size],
   batches: Map<Text, List<Batch>>,
   at: Size,
 ) -> List<Difference> {
-  proved require at < after.size and @is_of(after)
+  spec reader = @orders.after[at].value
+  proved require at < @orders.after.size
   proved require every path, batched in batches {
-    @are_batches(batched, path)
-      and if is_matching(was_at, before, after) {
-        have_overwritten(batched, before, after, was_at, path)
-      }
+    @enclosed.are_batches(batched, path) and @orders.have_overwritten(batched, path)
   }
 
-  claim if is_matching(was_at, before, after) {
+  claim if @orders.are_matched() {
     (every found in result {
-      is_read_differently(found, before, was_at[at], after, at) and found.overwrite is not none
+      @orders.is_read_differently(found, at) and found.overwrite is not none
     })
       and (every file: Text {
-        if looks_for(after[at].value, file)
-            and is_overwritten(before[..was_at[at]], after[..at], file) {
+        if looks_for(reader, file) and @orders.is_overwritten(at, file) {
           any found in result { found.path == file }
         }
       })
       and result.all_distinct(found => found.path)
   }
 
-  was = was_at[at]
-  spec runs = Runs { before, after, was_at, was, at }
   var found = Map<Text, Difference>()
-  for done, path in after[at].needs {
+  for done, path in @orders.after[at].needs {
     invariant every file: Text {
-      if runs.are_matched() {
+      if @orders.are_matched() {
         found.has(file)
-          == (runs.is_overwritten(file)
-            and any each in after[at].needs[..done] { covers(each, file) })
+          == (@orders.is_overwritten(at, file)
+            and any each in reader.needs[..done] { covers(each, file) })
       }
     }
 
-    @note_overwrites(edit found, batches[path], before, after, was_at, was, at)
+    @note_overwrites(edit found, batches[path], at)
   }
 
   found.values()
 }
 
-// Compares these files as the first `was` steps of `before` leave them, and as the first `at` of
-// `after` do.
-fn Enclosed.note_overwrites(
-  self,
-  edit found: Map<Text, Difference>,
-  batches: [Batch],
-  before: [Frozen<Step>],
-  after: [Frozen<Step>],
-  was_at: [Size],
-  was: Size,
-  at: Size,
-) {
-  spec runs = Runs { before, after, was_at, was, at }
-  proved require @is_of(after) and runs.are_overwrites(found)
+// Compares the folders over these files, for the reader at this position.
+fn Comparison.note_overwrites(self, edit found: Map<Text, Difference>, batches: [Batch], at: Size) {
+  proved require at <= @orders.after.size and @orders.are_overwrites(found, at)
   proved require every batch in batches {
-    every file in batch.files { @files.get(file) == batch.surroundings }
+    every file in batch.files { @enclosed.files.get(file) == batch.surroundings }
   }
 
-  claim runs.are_overwrites(found)
+  claim @orders.are_overwrites(found, at)
   claim every file: Text {
-    if runs.are_matched() {
+    if @orders.are_matched() {
       found.has(file)
-        == ((old found).has(file) or (is_batched(batches, at, file) and runs.is_overwritten(file)))
+        == ((old found).has(file)
+          or (is_batched(batches, at, file) and @orders.is_overwritten(at, file)))
     }
   }
 
+  (steps, was_at) = (@orders.after, @orders.was_at)
   for done, batch in batches {
-    invariant runs.are_overwrites(found)
+    invariant @orders.are_overwrites(found, at)
     invariant every each in batches[..done] {
       every file in each.files {
-        if each.readers.has(at) and runs.is_overwritten(file) { found.has(file) }
+        if each.readers.has(at) and @orders.is_overwritten(at, file) { found.has(file) }
       }
     }
 
     if not batch.readers.has(at) { continue }
 
     (surroundings, files) = (batch.surroundings, batch.files)
-    (last_before, last_after) = last_writers(surroundings.writers, was_at, was, at)
-    proof last_writers_decide(runs, surroundings.writers, last_before, last_after)
+    (last_before, last_after) = @orders.last_writers(surroundings.writers, at)
+    proof last_writers_decide(@orders, at, surroundings.writers, last_before, last_after)
     (some(had_from), some(has_from)) = (last_before, last_after) else continue
-    adders = surroundings.groups.flat_map(group => copy @adders[group])
-    prove every file in files { are_folder_adders(adders, after, file) } by {
-      prove surroundings.are_of(file, after, @adders)
+    adders = surroundings.groups.flat_map(group => copy @enclosed.adders[group])
+    prove every file in files { are_folder_adders(adders, steps, file) } by {
+      prove surroundings.are_of(file, steps, @enclosed.adders)
     }
 
-    changed = changed_overwriter(adders, was_at, (was_at[had_from], was), (has_from, at))
+    changed = changed_overwriter(adders, was_at, (was_at[had_from], was_at[at]), (has_from, at))
     prove every file in files {
-      if runs.are_matched() { runs.is_decided(file, changed) }
+      if @orders.are_matched() { @orders.is_decided(at, file, changed) }
     } by {
-      overwriters_decide(runs, surroundings.writers, adders, had_from, has_from, changed, file)
+      overwriters_decide(
+        @orders, at, surroundings.writers, adders, had_from, has_from, changed, file,
+      )
     }
 
     (adder, is_new) = changed else continue
-    overwrite = Overwrite { step: after[adder].name, is_new }
-    note_overwrite(
-      edit found,
-      overwrite,
-      before[was_at[had_from]].value,
-      after[has_from].value,
-      files,
-    )
+    overwrite = Overwrite { step: steps[adder].name, is_new }
+    note_overwrite(edit found, overwrite, steps[had_from].value, steps[has_from].value, files)
   }
 }
 

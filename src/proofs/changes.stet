@@ -1,19 +1,6 @@
 // Why comparing files a batch at a time finds just those that a step reads differently.
 part of changes
 
-// `was_at` takes each step of `after` to the same step of `before`, and leaves none of those out.
-spec fn is_matching(was_at: [Size], before: [Frozen<Step>], after: [Frozen<Step>]) -> Bool {
-  was_at.size == after.size
-    and have_own_names(before)
-    and have_own_names(after)
-    and (every at in 0..after.size {
-      was_at[at] < before.size and identical(before[was_at[at]], after[at])
-    })
-    and (every was in 0..before.size {
-      any at in 0..after.size { was_at[at] == was }
-    })
-}
-
 // These are the positions before `end` of the steps that write this file, in order.
 spec fn are_writers(writers: [Size], steps: [Frozen<Step>], end: Int, file: Text) -> Bool {
   end <= steps.size
@@ -56,164 +43,79 @@ spec fn are_batches(batches: [Batch], steps: [Frozen<Step>], path: Text) -> Bool
   }
 }
 
+// The reader at this position finds the file in just one order, or at another version.
+spec fn Orders.has_other_content(self, at: Int, file: Text) -> Bool {
+  @have_reader(at) and content_after(@had_run(at), file) != content_after(@has_run(at), file)
+}
+
 // For each reader of the path, these have every file that it finds in just one order, or at another
 // version.
-spec fn have_other_contents(
-  batches: [Batch],
-  before: [Frozen<Step>],
-  after: [Frozen<Step>],
-  was_at: [Size],
-  path: Text,
-) -> Bool {
-  is_matching(was_at, before, after) and every at in 0..after.size {
+spec fn Orders.have_other_contents(self, batches: [Batch], path: Text) -> Bool {
+  every at in 0..@after.size {
     every file: Text {
-      if after[at].needs.has(path)
-          and covers(path, file)
-          and content_after(before[..was_at[at]], file) != content_after(after[..at], file) {
+      if @after[at].needs.has(path) and covers(path, file) and @has_other_content(at, file) {
         is_batched(batches, at, file)
       }
     }
   }
 }
 
-spec fn are_last(
-  last_before: Size?,
-  last_after: Size?,
-  writers: [Size],
-  was_at: [Size],
-  was: Size,
-  at: Size,
-) -> Bool {
-  (if last_before is some(last) { writers.has(last) and was_at[last] < was } else { true })
-    and (if last_after is some(last) { writers.has(last) and last < at } else { true })
-    and every each in writers {
-      (was_at[each] >= was or last_before is some(last) and was_at[each] <= was_at[last])
-        and (each >= at or last_after is some(latest) and each <= latest)
-    }
-}
-
-spec fn left_by(steps: [Frozen<Step>], writer: Size?, file: Text) -> Content? {
-  if writer is some(at) and at < steps.size { steps[at].adds.get(file) } else { none }
-}
-
-// No step from `start` to `end` writes the file, so it stays as it was.
-proof fn is_left_alone(steps: [Frozen<Step>], start: Int, end: Int, file: Text) {
-  require 0 <= start <= end <= steps.size
-  require every at in start..end { not steps[at].writes(file) }
-
-  claim content_after(steps[..end], file) == content_after(steps[..start], file)
-
-  if start < end { is_left_alone(steps, start, end - 1, file) }
-}
-
-// The first `was` steps of `before`, and the first `at` of `after`. What follows says nothing of
-// orders that don't match.
-spec data Runs { before: Steps, after: Steps, was_at: List<Size>, was: Size, at: Size }
-
-spec fn Runs.are_matched(self) -> Bool {
-  @was <= @before.size and @at <= @after.size and is_matching(@was_at, @before, @after)
-}
-
-proof fn last_writers_decide(runs: Runs, writers: [Size], last_before: Size?, last_after: Size?) {
-  spec (before, after, was_at, was, at) = (runs.before, runs.after, runs.was_at, runs.was, runs.at)
-
-  claim every file: Text {
-    if runs.are_matched()
-        and are_writers(writers, after, after.size, file)
-        and are_last(last_before, last_after, writers, was_at, was, at) {
-      content_after(before[..was], file) == left_by(after, last_before, file)
-        and content_after(after[..at], file) == left_by(after, last_after, file)
-    }
-  } by {
-    is_left_alone(before, if last_before is some(last) { was_at[last] + 1 } else { 0 }, was, file)
-    is_left_alone(after, if last_after is some(last) { last + 1 } else { 0 }, at, file)
-  }
-}
-
-// The step at position `at` of `after`.
-spec data Reader { before: Steps, after: Steps, was_at: List<Size>, at: Size }
-
-spec fn Reader.is_in_both(self) -> Bool {
-  @at < @after.size and is_matching(@was_at, @before, @after)
-}
-
-// The steps that run before it.
-spec fn Reader.runs(self) -> Runs {
-  Runs { before: @before, after: @after, was_at: @was_at, was: @was_at.get(@at) else 0, at: @at }
-}
-
 // `had` and `has` say what's read of this file, or else leave it out because it's read the same.
-spec fn Reader.is_settled(self, had: Files, has: Files, file: Text) -> Bool {
-  if not @is_in_both() { return true }
-  (then, now) = (content_read(@before, @was_at[@at], file), content_read(@after, @at, file))
+spec fn Orders.is_settled(self, at: Size, had: Files, has: Files, file: Text) -> Bool {
+  if at >= @after.size or not @are_matched() { return true }
+  (then, now) = (content_read(@before, @was_at[at], file), content_read(@after, at, file))
   (had.get(file) == then and has.get(file) == now)
     or (then == now and not had.has(file) and not has.has(file))
 }
 
 // Every file that these paths cover is settled, and so is any other that has been noted.
-spec fn Reader.has_compared(self, had: Files, has: Files, compared: [Text]) -> Bool {
+spec fn Orders.has_compared(self, at: Size, had: Files, has: Files, compared: [Text]) -> Bool {
   every file: Text {
     if had.has(file) or has.has(file) or any path in compared { covers(path, file) } {
-      @is_settled(had, has, file)
+      @is_settled(at, had, has, file)
     }
   }
 }
 
+spec fn Orders.is_read_differently(self, difference: Difference, at: Int) -> Bool {
+  is_read_differently(difference, @before, @was_at[at], @after, at)
+}
+
 // These are the files that the step finds in just one order, or at another version.
-spec fn are_other_contents(
-  found: [Difference],
-  before: [Frozen<Step>],
-  was: Int,
-  after: [Frozen<Step>],
-  at: Int,
-) -> Bool {
+spec fn Orders.are_other_contents(self, found: [Difference], at: Int) -> Bool {
   (every difference in found {
-    is_read_differently(difference, before, was, after, at) and difference.overwrite is none
+    @is_read_differently(difference, at) and difference.overwrite is none
   })
     and (every file: Text {
-      if content_read(before, was, file) != content_read(after, at, file) {
+      if content_read(@before, @was_at[at], file) != content_read(@after, at, file) {
         any difference in found { difference.path == file }
       }
     })
     and found.all_distinct(difference => difference.path)
 }
 
-spec fn are_read_differently(
-  found: [Difference],
-  before: [Frozen<Step>],
-  was: Int,
-  after: [Frozen<Step>],
-  at: Int,
-) -> Bool {
-  (every difference in found { is_read_differently(difference, before, was, after, at) })
+spec fn Orders.are_read_differently(self, found: [Difference], at: Int) -> Bool {
+  (every difference in found { @is_read_differently(difference, at) })
     and (every file: Text {
-      if looks_for(after[at].value, file) and not leave_alike(before[..was], after[..at], file) {
+      if looks_for(@after[at].value, file) and not leave_alike(@had_run(at), @has_run(at), file) {
         any difference in found { difference.path == file }
       }
     })
     and found.all_distinct(difference => difference.path)
 }
 
-// These are the changes for the steps of `after` that are above `end`.
-spec fn are_changes_up_to(
-  changed: [InputChange],
-  before: [Frozen<Step>],
-  after: [Frozen<Step>],
-  was_at: [Size],
-  end: Int,
-) -> Bool {
+// These are the changes for the steps that are above `end`.
+spec fn Orders.are_changes_up_to(self, changed: [InputChange], end: Int) -> Bool {
   (every change in changed {
     any at in 0..end {
-      after[at].name == change.reader
-        and is_read_differently(change.difference, before, was_at[at], after, at)
+      @after[at].name == change.reader and @is_read_differently(change.difference, at)
     }
   })
     and (every at in 0..end {
       every file: Text {
-        if looks_for(after[at].value, file)
-            and not leave_alike(before[..was_at[at]], after[..at], file) {
+        if looks_for(@after[at].value, file) and not leave_alike(@had_run(at), @has_run(at), file) {
           any change in changed {
-            change.reader == after[at].name and change.difference.path == file
+            change.reader == @after[at].name and change.difference.path == file
           }
         }
       }

@@ -1,117 +1,104 @@
 // Why narrowing leaves out only the files that a reader sees the same in both orders.
 part of changes
 
-spec fn have_crossed(places: [Size], one: Int, other: Int) -> Bool {
-  0 <= one < places.size
-    and 0 <= other < places.size
-    and (one < other) != (places[one] < places[other])
+spec fn have_crossed(was_at: [Size], one: Int, other: Int) -> Bool {
+  0 <= one < was_at.size
+    and 0 <= other < was_at.size
+    and (one < other) != (was_at[one] < was_at[other])
 }
 
-spec fn are_distinct(places: [Size]) -> Bool {
-  every one in 0..places.size {
-    every other in 0..places.size { one == other or places[one] != places[other] }
+spec fn are_distinct(was_at: [Size]) -> Bool {
+  every one in 0..was_at.size {
+    every other in 0..was_at.size { one == other or was_at[one] != was_at[other] }
   }
 }
 
-spec fn cross_alike(places: [Size], one: Int, other: Int) -> Bool {
-  every third in 0..places.size {
-    have_crossed(places, third, one) == have_crossed(places, third, other)
+spec fn cross_alike(was_at: [Size], one: Int, other: Int) -> Bool {
+  every third in 0..was_at.size {
+    have_crossed(was_at, third, one) == have_crossed(was_at, third, other)
   }
 }
 
 // Each position has crossed the same others as the start of its block has.
-spec fn cross_as_starts(blocks: [Size], starts: [Size], places: [Size]) -> Bool {
+spec fn cross_as_starts(blocks: [Size], starts: [Size], was_at: [Size]) -> Bool {
   every at in 0..blocks.size {
     blocks[at] < starts.size
-      and starts[blocks[at]] < places.size
-      and cross_alike(places, at, starts[blocks[at]])
+      and starts[blocks[at]] < was_at.size
+      and cross_alike(was_at, at, starts[blocks[at]])
   }
 }
 
 // These include the block of each position that has crossed this one.
-spec fn has_crossers(crossers: BitSet, places: [Size], blocks: [Size], at: Int) -> Bool {
+spec fn has_crossers(crossers: BitSet, was_at: [Size], blocks: [Size], at: Int) -> Bool {
   every other in 0..blocks.size {
-    if have_crossed(places, at, other) { crossers.has(blocks[other]) }
+    if have_crossed(was_at, at, other) { crossers.has(blocks[other]) }
   }
 }
 
-spec fn Crossings.are_right(self) -> Bool {
-  is_matching(@was_at, @before, @after)
-    and @places.size == @after.size + 1
-    and (every at in 0..@after.size { @places[at] == @was_at[at] })
-    and @places[@after.size] == @before.size
-    and are_distinct(@places)
-    and @blocks.size == @places.size
+spec fn Crossings.are_of(self, was_at: [Size], adders: [List<Size>]) -> Bool {
+  are_distinct(was_at)
+    and @blocks.size == was_at.size
     and (every one in 0..@blocks.size {
       every other in 0..@blocks.size {
-        if @blocks[one] == @blocks[other] { cross_alike(@places, one, other) }
+        if @blocks[one] == @blocks[other] { cross_alike(was_at, one, other) }
       }
     })
     and (every at in 0..@blocks.size {
-      @blocks[at] < @by_block.size and has_crossers(@by_block[@blocks[at]], @places, @blocks, at)
+      @blocks[at] < @by_block.size and has_crossers(@by_block[@blocks[at]], was_at, @blocks, at)
     })
-    and @by_group.size == @adders.size
-    and every group in 0..@adders.size {
-      every at in @adders[group] { has_crossers(@by_group[group], @places, @blocks, at) }
+    and @by_group.size == adders.size
+    and every group in 0..adders.size {
+      every at in adders[group] { has_crossers(@by_group[group], was_at, @blocks, at) }
     }
 }
 
-spec fn Crossings.are_of(
-  self,
-  before: [Frozen<Step>],
-  after: [Frozen<Step>],
-  was_at: [Size],
-  adders: [List<Size>],
-) -> Bool {
-  identical(@before, before)
-    and identical(@after, after)
-    and identical(@was_at, was_at)
-    and identical(@adders, adders)
-    and if is_matching(was_at, before, after) { @are_right() }
+spec fn Comparison.adds_around(self, surroundings: Surroundings, at: Int) -> Bool {
+  any group in surroundings.groups {
+    group < @enclosed.adders.size and @enclosed.adders[group].has(at)
+  }
 }
 
-spec fn Crossings.adds_around(self, surroundings: Surroundings, at: Int) -> Bool {
-  any group in surroundings.groups { group < @adders.size and @adders[group].has(at) }
-}
-
-spec fn Crossings.touches(self, surroundings: Surroundings, at: Int) -> Bool {
+spec fn Comparison.touches(self, surroundings: Surroundings, at: Int) -> Bool {
   surroundings.writers.has(at) or @adds_around(surroundings, at)
 }
 
-spec fn Crossings.are_crossers(self, crossers: BitSet, surroundings: Surroundings) -> Bool {
-  every at in 0..@after.size {
-    if @touches(surroundings, at) { has_crossers(crossers, @places, @blocks, at) }
+spec fn Comparison.are_crossers(self, crossers: BitSet, surroundings: Surroundings) -> Bool {
+  every at in 0..@orders.after.size {
+    if @touches(surroundings, at) {
+      has_crossers(crossers, @orders.was_at, @crossings.blocks, at)
+    }
   }
 }
 
 // No writer is between these two readers, and they've crossed the same steps that touch the files,
 // which aren't any of those between them.
-spec fn Crossings.see_alike(self, first: Int, later: Int, surroundings: Surroundings) -> Bool {
+spec fn Comparison.see_alike(self, first: Int, later: Int, surroundings: Surroundings) -> Bool {
   first <= later
     and (every writer in surroundings.writers { not first <= writer < later })
-    and every at in 0..@after.size {
+    and every at in 0..@orders.after.size {
       if @touches(surroundings, at) {
-        have_crossed(@places, at, first) == have_crossed(@places, at, later)
-          and not (first <= at < later and have_crossed(@places, at, later))
+        have_crossed(@orders.was_at, at, first) == have_crossed(@orders.was_at, at, later)
+          and not (first <= at < later and have_crossed(@orders.was_at, at, later))
       }
     }
 }
 
 // The reader at this position sees the file differently. Folders count only if the surroundings
 // have them.
-spec fn Crossings.differs(self, at: Size, surroundings: Surroundings, file: Text) -> Bool {
-  if not @are_right() or at > @after.size { return false }
-  (before, after) = (@before[..@places[at]], @after[..at])
-  are_writers(surroundings.writers, @after, @after.size, file)
+spec fn Comparison.differs(self, at: Size, surroundings: Surroundings, file: Text) -> Bool {
+  if not @orders.have_reader(at) { return false }
+  (before, after) = (@orders.had_run(at), @orders.has_run(at))
+  are_writers(surroundings.writers, @orders.after, @orders.after.size, file)
     and (content_after(before, file) != content_after(after, file)
-      or (surroundings.are_of(file, @after, @adders) and not leave_alike(before, after, file)))
+      or (surroundings.are_of(file, @orders.after, @enclosed.adders)
+        and not leave_alike(before, after, file)))
 }
 
 spec fn is_batched(batches: [Batch], at: Int, file: Text) -> Bool {
   any batch in batches { batch.readers.has(at) and batch.files.has(file) }
 }
 
-spec fn Crossings.miss_nothing(
+spec fn Comparison.miss_nothing(
   self,
   batches: [Batch],
   surroundings: Surroundings,
@@ -127,20 +114,20 @@ spec fn Crossings.miss_nothing(
 
 // The adder is between the last writer and the reader in both orders, or in neither.
 spec fn is_between_alike(
-  places: [Size],
+  was_at: [Size],
   adder: Int,
   had_from: Int,
   has_from: Int,
   at: Int,
 ) -> Bool {
-  0 <= adder < places.size
-    and 0 <= had_from < places.size
-    and 0 <= at < places.size
-    and (places[had_from] < places[adder] < places[at]) == (has_from < adder < at)
+  0 <= adder < was_at.size
+    and 0 <= had_from < was_at.size
+    and 0 <= at < was_at.size
+    and (was_at[had_from] < was_at[adder] < was_at[at]) == (has_from < adder < at)
 }
 
 // These are the reader's last writers, and they leave the same file, under the same folders.
-spec fn Crossings.leave_same(
+spec fn Comparison.leave_same(
   self,
   at: Size,
   surroundings: Surroundings,
@@ -148,15 +135,14 @@ spec fn Crossings.leave_same(
   last_before: Size?,
   last_after: Size?,
 ) -> Bool {
-  at < @places.size
-    and are_last(last_before, last_after, surroundings.writers, @was_at, @places[at], at)
-    and left_by(@after, last_before, file) == left_by(@after, last_after, file)
-    and if left_by(@after, last_after, file) is not none
+  @orders.are_last(last_before, last_after, surroundings.writers, at)
+    and left_by(@orders.after, last_before, file) == left_by(@orders.after, last_after, file)
+    and if left_by(@orders.after, last_after, file) is not none
         and last_before is some(had_from)
         and last_after is some(has_from) {
-          every adder in 0..@after.size {
+          every adder in 0..@orders.after.size {
             if @adds_around(surroundings, adder) {
-              is_between_alike(@places, adder, had_from, has_from, at)
+              is_between_alike(@orders.was_at, adder, had_from, has_from, at)
             }
           }
         }
@@ -164,7 +150,7 @@ spec fn Crossings.leave_same(
 
 // A file differs only if the first reader or its last writer has crossed a step that touches it.
 proof fn uncrossed_is_same(
-  crossings: Crossings,
+  comparison: Comparison,
   first: Size,
   at: Size,
   surroundings: Surroundings,
@@ -173,39 +159,39 @@ proof fn uncrossed_is_same(
 ) {
   spec last = surroundings.writers.last_where(each => each < first)
 
-  claim if crossings.differs(at, surroundings, file)
-      and crossings.are_crossers(crossers, surroundings)
-      and (first == at or crossings.see_alike(first, at, surroundings)) {
-    crossers.has(crossings.blocks[first])
-      or (last is some(writer) and crossers.has(crossings.blocks[writer]))
+  claim if comparison.differs(at, surroundings, file)
+      and comparison.are_crossers(crossers, surroundings)
+      and (first == at or comparison.see_alike(first, at, surroundings)) {
+    crossers.has(comparison.crossings.blocks[first])
+      or (last is some(writer) and crossers.has(comparison.crossings.blocks[writer]))
   }
 
-  if not crossings.differs(at, surroundings, file)
-      or not crossings.are_crossers(crossers, surroundings) {
+  if not comparison.differs(at, surroundings, file)
+      or not comparison.are_crossers(crossers, surroundings) {
     return
   }
 
-  if first != at and not crossings.see_alike(first, at, surroundings) { return }
-  if crossers.has(crossings.blocks[first])
-      or (last is some(writer) and crossers.has(crossings.blocks[writer])) {
+  if first != at and not comparison.see_alike(first, at, surroundings) { return }
+  if crossers.has(comparison.crossings.blocks[first])
+      or (last is some(writer) and crossers.has(comparison.crossings.blocks[writer])) {
     return
   }
 
-  prove every each in 0..crossings.after.size {
-    if crossings.touches(surroundings, each) {
-      not have_crossed(crossings.places, each, first)
-        and not (last is some(writer) and have_crossed(crossings.places, each, writer))
+  prove every each in 0..comparison.orders.after.size {
+    if comparison.touches(surroundings, each) {
+      not have_crossed(comparison.orders.was_at, each, first)
+        and not (last is some(writer) and have_crossed(comparison.orders.was_at, each, writer))
     }
   }
 
   // So the same writer is last in both orders, with the same adders between it and the reader.
-  prove crossings.leave_same(first, surroundings, file, last, last)
-  stays_same(crossings, first, at, surroundings, file, last, last)
+  prove comparison.leave_same(first, surroundings, file, last, last)
+  stays_same(comparison, first, at, surroundings, file, last, last)
 }
 
 // What's the same for one reader is the same for a later one that sees alike.
 proof fn stays_same(
-  crossings: Crossings,
+  comparison: Comparison,
   first: Size,
   at: Size,
   surroundings: Surroundings,
@@ -213,47 +199,47 @@ proof fn stays_same(
   last_before: Size?,
   last_after: Size?,
 ) {
-  claim not (crossings.differs(at, surroundings, file)
-    and crossings.see_alike(first, at, surroundings)
-    and crossings.leave_same(first, surroundings, file, last_before, last_after))
+  claim not (comparison.differs(at, surroundings, file)
+    and comparison.see_alike(first, at, surroundings)
+    and comparison.leave_same(first, surroundings, file, last_before, last_after))
 
-  if not crossings.differs(at, surroundings, file)
-      or not crossings.see_alike(first, at, surroundings) {
+  if not comparison.differs(at, surroundings, file)
+      or not comparison.see_alike(first, at, surroundings) {
     return
   }
 
-  if not crossings.leave_same(first, surroundings, file, last_before, last_after) { return }
+  if not comparison.leave_same(first, surroundings, file, last_before, last_after) { return }
 
   // The later reader has the same last writers, and any further adder is before it in both orders.
-  prove crossings.leave_same(at, surroundings, file, last_before, last_after)
-  is_same(crossings, at, surroundings, file, last_before, last_after)
+  prove comparison.leave_same(at, surroundings, file, last_before, last_after)
+  is_same(comparison, at, surroundings, file, last_before, last_after)
 }
 
 proof fn is_same(
-  crossings: Crossings,
+  comparison: Comparison,
   at: Size,
   surroundings: Surroundings,
   file: Text,
   last_before: Size?,
   last_after: Size?,
 ) {
-  require crossings.are_right()
-    and are_writers(surroundings.writers, crossings.after, crossings.after.size, file)
-  require crossings.leave_same(at, surroundings, file, last_before, last_after)
+  require comparison.orders.are_matched()
+    and are_writers(
+      surroundings.writers, comparison.orders.after, comparison.orders.after.size, file,
+    )
+  require comparison.leave_same(at, surroundings, file, last_before, last_after)
 
-  claim not crossings.differs(at, surroundings, file)
+  claim not comparison.differs(at, surroundings, file)
 
-  Crossings { before, after, was_at, places, .. } = crossings
-  spec runs = Runs { before, after, was_at, was: places[at], at }
-  prove runs.are_matched()
-  last_writers_decide(runs, surroundings.writers, last_before, last_after)
+  spec (orders, after) = (comparison.orders, comparison.orders.after)
+  last_writers_decide(orders, at, surroundings.writers, last_before, last_after)
   if left_by(after, last_after, file) is none
-      or not surroundings.are_of(file, after, crossings.adders) {
+      or not surroundings.are_of(file, after, comparison.enclosed.adders) {
     return
   }
 
   (some(had_from), some(has_from)) = (last_before, last_after) else return
-  spec adders = surroundings.groups.flat_map(group => crossings.adders[group])
+  spec adders = surroundings.groups.flat_map(group => comparison.enclosed.adders[group])
   prove are_folder_adders(adders, after, file)
-  overwriters_decide(runs, surroundings.writers, adders, had_from, has_from, none, file)
+  overwriters_decide(orders, at, surroundings.writers, adders, had_from, has_from, none, file)
 }

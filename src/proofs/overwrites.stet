@@ -70,48 +70,36 @@ spec fn Enclosed.are_batches(self, batches: [Batch], path: Text) -> Bool {
 }
 
 // For each reader of the path, these have every file that differs just in the folders over it.
-spec fn have_overwritten(
-  batches: [Batch],
-  before: [Frozen<Step>],
-  after: [Frozen<Step>],
-  was_at: [Size],
-  path: Text,
-) -> Bool {
-  is_matching(was_at, before, after) and every at in 0..after.size {
+spec fn Orders.have_overwritten(self, batches: [Batch], path: Text) -> Bool {
+  every at in 0..@after.size {
     every file: Text {
-      if after[at].needs.has(path)
-          and covers(path, file)
-          and is_overwritten(before[..was_at[at]], after[..at], file) {
+      if @after[at].needs.has(path) and covers(path, file) and @is_overwritten(at, file) {
         is_batched(batches, at, file)
       }
     }
   }
 }
 
-// The folders over this file are all that differs.
-spec fn is_overwritten(before: [Frozen<Step>], after: [Frozen<Step>], file: Text) -> Bool {
-  content_after(before, file) == content_after(after, file) and not leave_alike(before, after, file)
+// The folders over this file are all that differs for the reader at this position.
+spec fn Orders.is_overwritten(self, at: Int, file: Text) -> Bool {
+  @have_reader(at)
+    and content_after(@had_run(at), file) == content_after(@has_run(at), file)
+    and not leave_alike(@had_run(at), @has_run(at), file)
 }
 
-spec fn Runs.is_overwritten(self, file: Text) -> Bool {
-  @are_matched() and is_overwritten(@before[..@was], @after[..@at], file)
-}
-
-spec fn Runs.are_overwrites(self, found: Map<Text, Difference>) -> Bool {
+spec fn Orders.are_overwrites(self, found: Map<Text, Difference>, at: Int) -> Bool {
   every file, difference in found {
     difference.path == file
       and difference.overwrite is not none
-      and if @are_matched() { difference.is_between(@before[..@was], @after[..@at]) }
+      and if @have_reader(at) { difference.is_between(@had_run(at), @has_run(at)) }
   }
 }
 
-proof fn only_enclosed_are_overwritten(enclosed: Enclosed, runs: Runs) {
-  require enclosed.is_of(runs.after)
-
+proof fn only_enclosed_are_overwritten(comparison: Comparison, at: Size) {
   claim every file: Text {
-    if runs.is_overwritten(file) { enclosed.files.has(file) }
+    if comparison.orders.is_overwritten(at, file) { comparison.enclosed.files.has(file) }
   } by {
-    last_writers_decide(runs, [], none, none)
+    last_writers_decide(comparison.orders, at, [], none, none)
   }
 }
 
@@ -146,17 +134,21 @@ proof fn overwriters_follow(steps: [Frozen<Step>], last: Int, end: Int, file: Te
 }
 
 // If both writers add the file alike, `changed` says how else it differs.
-spec fn Runs.is_decided(self, file: Text, changed: (Size, Bool)?) -> Bool {
-  (before, after) = (@before[..@was], @after[..@at])
+spec fn Orders.is_decided(self, at: Size, file: Text, changed: (Size, Bool)?) -> Bool {
+  (before, after) = (@had_run(at), @has_run(at))
   content = content_after(after, file)
-  if content is none or content_after(before, file) != content { return not @is_overwritten(file) }
+  if content is none or content_after(before, file) != content {
+    return not @is_overwritten(at, file)
+  }
+
   (adder, is_new) = changed else return leave_alike(before, after, file)
   adder < @after.size
     and Overwrite { step: @after[adder].name, is_new }.is_between(before, after, file)
 }
 
 proof fn overwriters_decide(
-  runs: Runs,
+  orders: Orders,
+  at: Size,
   writers: [Size],
   adders: [Size],
   had_from: Size,
@@ -164,16 +156,23 @@ proof fn overwriters_decide(
   changed: (Size, Bool)?,
   file: Text,
 ) {
-  spec (before, after, was_at, was, at) = (runs.before, runs.after, runs.was_at, runs.was, runs.at)
+  spec (before, after, was_at) = (orders.before, orders.after, orders.was_at)
 
-  require runs.are_matched() and are_writers(writers, after, after.size, file)
-  require are_last(had_from, has_from, writers, was_at, was, at)
+  require orders.have_reader(at) and are_writers(writers, after, after.size, file)
+  require orders.are_last(had_from, has_from, writers, at)
   require are_folder_adders(adders, after, file)
-  require is_changed_overwriter(changed, adders, was_at, (was_at[had_from], was), (has_from, at))
+  require is_changed_overwriter(
+    changed,
+    adders,
+    was_at,
+    (was_at[had_from], was_at[at]),
+    (has_from, at),
+  )
 
-  claim runs.is_decided(file, changed)
+  claim orders.is_decided(at, file, changed)
 
-  last_writers_decide(runs, writers, had_from, has_from)
+  spec was = was_at[at]
+  last_writers_decide(orders, at, writers, had_from, has_from)
   if not after[had_from].adds.has(file) or not after[has_from].adds.has(file) { return }
 
   overwriters_follow(before, was_at[had_from], was, file)
