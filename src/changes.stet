@@ -106,12 +106,9 @@ fn Comparison.in_final_image(self) -> List<Difference> {
   claim if @orders.are_matched() { are_final_changes(result, @orders.before, @orders.after) }
 
   end = @orders.after.size
-  proof only_enclosed_are_overwritten(self, end)
-
-  var overwritten = Map<Text, Difference>()
-  @note_overwrites(edit overwritten, @enclosed_in_batches(@enclosed.files.keys(), [end]), end)
+  batches = @in_batches(@candidates(:folders), :folders, [end])
   differences(image.files_after(@orders.before), image.files_after(@orders.after))
-    + overwritten.values()
+    + @overwrites(batches, end)
 }
 
 // A step doesn't read the same as it did at this path, so what it makes may differ too.
@@ -168,13 +165,15 @@ spec fn are_input_changes(
 fn Comparison.in_inputs(self) -> List<InputChange> {
   claim if @orders.are_matched() { are_input_changes(result, @orders.before, @orders.after) }
 
-  batches = @batches_by_path()
-  enclosed_batches = @enclosed_batches_by_path()
+  readers = readers_by_path(@orders.after)
+  by_content = @batches_by_path(readers, :content)
+  by_folders = @batches_by_path(readers, :folders)
   var changed = List<InputChange>()
   for at, reader in @orders.after {
     invariant if @orders.are_matched() { @orders.are_changes_up_to(changed, at) }
 
-    found = @read_differently(batches, at) + @read_overwritten(enclosed_batches, at)
+    found = @other_contents(@batches_read(by_content, at), at)
+      + @overwrites(@batches_read(by_folders, at), at)
     prove if @orders.are_matched() { @orders.are_read_differently(found, at) }
 
     changed.append(found.map(difference => InputChange { reader: reader.name, difference }))
@@ -215,7 +214,9 @@ fn writers_by_file(steps: [Frozen<Step>]) -> Writers {
 }
 
 // For each path that's read, the positions of the steps that read it.
-fn readers_by_path(steps: [Frozen<Step>]) -> Map<Text, List<Size>> {
+type Readers = Map<Text, List<Size>>
+
+fn readers_by_path(steps: [Frozen<Step>]) -> Readers {
   claim lists_readers(result, steps)
 
   var readers = Map<Text, List<Size>>()
@@ -235,93 +236,133 @@ fn readers_by_path(steps: [Frozen<Step>]) -> Map<Text, List<Size>> {
   readers
 }
 
-// For each path that a step reads, returns the files in it that any of its readers finds otherwise.
-fn Comparison.batches_by_path(self) -> Map<Text, List<Batch>> {
-  claim every path, batches in result {
-    are_batches(batches, @orders.after, path) and @orders.have_other_contents(batches, path)
-  }
+// The two ways in which a file can differ for a reader: in what it is, or only in the folders that
+// are added over it.
+type Aspect = content | folders
 
-  written = paths.Index.new(@writers.keys())
-  prove every file: Text {
-    if any step in @orders.after { step.writes(file) } { written.holds(file) }
-  }
-
-  var by_path = Map<Text, List<Batch>>()
-  for path, readers in readers_by_path(@orders.after) {
-    invariant every each, batches in by_path {
-      are_batches(batches, @orders.after, each) and @orders.have_other_contents(batches, each)
+// Returns every file that can differ in this way.
+fn Comparison.candidates(self, aspect: Aspect) -> List<Text> {
+  claim every at in 0..@orders.after.size + 1 {
+    every file: Text {
+      if @orders.differ(at, file, aspect) { result.has(file) }
     }
+  } by {
+    last_writers_decide(@orders, at, [], none, none)
+  }
 
-    batches = @in_batches(written.within(path), readers)
+  match aspect {
+    :content => @writers.keys()
+    :folders => @enclosed.files.keys()
+  }
+}
+
+// Returns what decides this aspect of a file.
+fn Comparison.surroundings_of(self, file: Text, aspect: Aspect) -> Surroundings {
+  claim @decides(result, file, aspect)
+
+  match aspect {
+    // No folder changes a file's content. With the folders left out, files in different ones share
+    // a batch, and a step that has crossed only a folder's adder has nothing to compare.
+    :content => Surroundings { writers: @writers[file], groups: [] }
+    :folders => copy @enclosed.files[file]
+  }
+}
+
+// Files with the same surroundings differ alike, so they're compared a batch at a time.
+fn Comparison.in_batches(self, files: [Text], aspect: Aspect, readers: [Size]) -> Batches {
+  claim @are_batches(result, aspect)
+  claim every batch in result {
+    every file in batch.files { files.has(file) }
+  }
+
+  claim every at in readers {
+    every file in files {
+      if @orders.differ(at, file, aspect) { is_batched(result, at, file) }
+    }
+  }
+
+  grouped = files.group_by(file => @surroundings_of(file, aspect))
+  prove every surroundings, group in grouped {
+    every file in group { files.has(file) and @decides(surroundings, file, aspect) }
+  }
+
+  prove every file in files {
+    any _, group in grouped { group.has(file) }
+  }
+
+  @narrow(grouped, readers)
+}
+
+// For each path that a step reads, returns the files in it that differ for any of its readers.
+fn Comparison.batches_by_path(self, readers: Readers, aspect: Aspect) -> Map<Text, Batches> {
+  proved require lists_readers(readers, @orders.after)
+
+  claim every path, batches in result { @are_batches_of(path, batches, aspect) }
+
+  index = paths.Index.new(@candidates(aspect))
+  var by_path = Map<Text, Batches>()
+  for path, positions in readers {
+    invariant every each, batches in by_path { @are_batches_of(each, batches, aspect) }
+
+    files = index.within(path)
     prove every at in 0..@orders.after.size {
-      every file: Text {
-        if not written.holds(file) { not @orders.has_other_content(at, file) }
-      }
-    } by {
-      last_writers_decide(@orders, at, [], none, none)
+      if @orders.after[at].needs.has(path) { positions.has(at) }
     }
 
+    batches = @in_batches(files, aspect, positions)
+    prove @are_batches_of(path, batches, aspect)
     by_path[path] = batches
   }
 
   by_path
 }
 
-// Of the steps that add or delete a file, whichever runs last before a reader decides what it
-// finds. So the files that have the same writers are compared a batch at a time.
-fn Comparison.in_batches(self, files: [Text], readers: [Size]) -> List<Batch> {
-  claim every batch in result {
-    every file in batch.files {
-      files.has(file)
-        and are_writers(batch.surroundings.writers, @orders.after, @orders.after.size, file)
+// Returns the batches that the step at this position has to compare.
+fn Comparison.batches_read(self, by_path: Map<Text, Batches>, at: Size) -> Batches {
+  proved require at < @orders.after.size
+
+  claim every aspect: Aspect {
+    if every path, batches in by_path { @are_batches_of(path, batches, aspect) } {
+      @are_batches_for(at, result, aspect)
     }
   }
 
-  claim every at in readers {
-    every file in files {
-      if @orders.has_other_content(at, file) { is_batched(result, at, file) }
+  needs = @orders.after[at].needs
+  found = needs.flat_map(path => by_path[path].filter(batch => batch.readers.has(at)))
+  prove every batch in found {
+    any path in needs { by_path[path].has(batch) }
+  }
+
+  prove every path in needs { by_path.has(path) }
+  prove every path in needs {
+    every file: Text {
+      if is_batched(by_path[path], at, file) { have_file(found, file) }
     }
   }
 
-  grouped = files.group_by(file => Surroundings { writers: @writers[file], groups: [] })
-  @narrow(grouped, readers)
+  found
 }
 
-// Compares what the step at this position reads with what it read before.
-fn Comparison.read_differently(
-  self,
-  batches: Map<Text, List<Batch>>,
-  at: Size,
-) -> List<Difference> {
-  proved require at < @orders.after.size
-  proved require every path, batched in batches {
-    are_batches(batched, @orders.after, path) and @orders.have_other_contents(batched, path)
-  }
+// Returns the files of these batches that the reader finds in just one order, or at another
+// version. Of the steps that add or delete a file, whichever runs last decides.
+fn Comparison.other_contents(self, batches: [Frozen<Batch>], at: Size) -> List<Difference> {
+  proved require at <= @orders.after.size and @are_batches(batches, :content)
 
-  claim if @orders.are_matched() { @orders.are_other_contents(result, at) }
+  claim if @orders.are_matched() { @orders.are_differences(result, batches, at, :content) }
 
   steps = @orders.after
   var had: Files = Map(), has: Files = Map()
-  for done, path in steps[at].needs {
-    invariant @orders.has_compared(at, had, has, steps[at].needs[..done])
-
-    batched = batches[path]
-    for count, batch in batched {
-      invariant @orders.has_compared(at, had, has, steps[at].needs[..done])
-      invariant every each in batched[..count] {
-        every file in each.files {
-          not each.readers.has(at) or @orders.is_settled(at, had, has, file)
-        }
-      }
-
-      if not batch.readers.has(at) { continue }
-
-      (writers, files) = (batch.surroundings.writers, batch.files)
-      (last_before, last_after) = @orders.last_writers(writers, at)
-      proof last_writers_decide(@orders, at, writers, last_before, last_after)
-      if last_before is some(writer) { note_additions(edit had, steps[writer].value, files) }
-      if last_after is some(writer) { note_additions(edit has, steps[writer].value, files) }
+  for done, batch in batches {
+    invariant if @orders.are_matched() {
+      are_left(had, batches[..done], @orders.had_run(at))
+        and are_left(has, batches[..done], @orders.has_run(at))
     }
+
+    (writers, files) = (batch.surroundings.writers, batch.files)
+    (last_before, last_after) = @orders.last_writers(writers, at)
+    proof last_writers_decide(@orders, at, writers, last_before, last_after)
+    if last_before is some(writer) { note_additions(edit had, steps[writer].value, files) }
+    if last_after is some(writer) { note_additions(edit has, steps[writer].value, files) }
   }
 
   differences(had, has)

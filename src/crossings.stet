@@ -75,8 +75,11 @@ fn crossers_of(positions: [Size], blocks: [Size], by_block: [BitSet]) -> BitSet 
 // Files with the same surroundings, which differ for the readers at these positions.
 data Batch { surroundings: Surroundings, files: List<Text>, readers: BitSet }
 
+// Many readers may share one batch.
+type Batches = List<Frozen<Batch>>
+
 // Returns batches of just those files that differ for any of these readers.
-fn Comparison.narrow(self, grouped: Map<Surroundings, List<Text>>, readers: [Size]) -> List<Batch> {
+fn Comparison.narrow(self, grouped: Map<Surroundings, List<Text>>, readers: [Size]) -> Batches {
   claim every batch in result {
     every file in batch.files {
       grouped.get(batch.surroundings) is some(files) and files.has(file)
@@ -85,7 +88,7 @@ fn Comparison.narrow(self, grouped: Map<Surroundings, List<Text>>, readers: [Siz
 
   claim every surroundings, files in grouped { @miss_nothing(result, surroundings, files, readers) }
 
-  var batches = List<Batch>()
+  var batches: Batches = []
   for surroundings, files in grouped { batches.append(@batches_of(surroundings, files, readers)) }
 
   batches
@@ -96,7 +99,7 @@ fn Comparison.batches_of(
   surroundings: Surroundings,
   files: [Text],
   readers: [Size],
-) -> List<Batch> {
+) -> Batches {
   claim every batch in result {
     batch.surroundings == surroundings and every file in batch.files { files.has(file) }
   }
@@ -114,7 +117,7 @@ fn Comparison.batches_of(
     return []
   }
 
-  var batches = List<Batch>(), start: Size = 0
+  var batches: Batches = [], start: Size = 0
   while start < readers.size {
     invariant start <= readers.size
       and @miss_nothing(batches, surroundings, files, readers[..start])
@@ -122,7 +125,7 @@ fn Comparison.batches_of(
     alike = @first_alike(readers[start..], surroundings, crossers)
     differing = @differing(alike[0], surroundings, crossers, files)
     if not differing.is_empty() {
-      batches.push(Batch { surroundings, files: differing, readers: BitSet.of(alike) })
+      batches.push(Frozen.of(Batch { surroundings, files: differing, readers: BitSet.of(alike) }))
     }
 
     start += alike.size

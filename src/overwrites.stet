@@ -79,163 +79,57 @@ fn adders_of(folder: Text, steps: [Frozen<Step>], writers: Writers) -> List<Size
   writers[folder].filter(at => steps[at].adds.has(folder))
 }
 
-// Files with the same surroundings are overwritten alike, so they're compared a batch at a time.
-fn Comparison.enclosed_in_batches(self, files: [Text], readers: [Size]) -> List<Batch> {
-  claim every batch in result {
-    every file in batch.files {
-      files.has(file) and @enclosed.files.get(file) == batch.surroundings
-    }
-  }
+// Returns the files of these batches that differ for the reader only in the folders over them.
+fn Comparison.overwrites(self, batches: [Frozen<Batch>], at: Size) -> List<Difference> {
+  proved require at <= @orders.after.size and @are_batches(batches, :folders)
 
-  claim every at in readers {
-    every file in files {
-      if @orders.is_overwritten(at, file) { is_batched(result, at, file) }
-    }
-  }
-
-  grouped = files.group_by(file => copy @enclosed.files[file])
-  prove every surroundings, group in grouped {
-    every file in group {
-      files.has(file) and @enclosed.files.get(file) == surroundings
-    }
-  }
-
-  prove every file in files {
-    any _, group in grouped { group.has(file) }
-  }
-
-  @narrow(grouped, readers)
-}
-
-// For each path that a step reads, returns the enclosed files in it that differ for any of its
-// readers.
-fn Comparison.enclosed_batches_by_path(self) -> Map<Text, List<Batch>> {
-  claim every path, batches in result {
-    @enclosed.are_batches(batches, path) and @orders.have_overwritten(batches, path)
-  }
-
-  prove every at in 0..@orders.after.size {
-    every file: Text {
-      if @orders.is_overwritten(at, file) { @enclosed.files.has(file) }
-    }
-  } by {
-    only_enclosed_are_overwritten(self, at)
-  }
-
-  index = paths.Index.new(@enclosed.files.keys())
-  var by_path = Map<Text, List<Batch>>()
-  for path, readers in readers_by_path(@orders.after) {
-    invariant every each, batches in by_path {
-      @enclosed.are_batches(batches, each) and @orders.have_overwritten(batches, each)
-    }
-
-    files = index.within(path)
-    prove every file: Text {
-      files.has(file) == (@enclosed.files.has(file) and covers(path, file))
-    }
-
-    prove every at in 0..@orders.after.size {
-      if @orders.after[at].needs.has(path) { readers.has(at) }
-    }
-
-    batches = @enclosed_in_batches(files, readers)
-    prove @enclosed.are_batches(batches, path)
-    prove @orders.have_overwritten(batches, path)
-    by_path[path] = batches
-  }
-
-  by_path
-}
-
-// Compares the folders over the files that the step at this position reads.
-fn Comparison.read_overwritten(
-  self,
-  batches: Map<Text, List<Batch>>,
-  at: Size,
-) -> List<Difference> {
-  spec reader = @orders.after[at].value
-  proved require at < @orders.after.size
-  proved require every path, batched in batches {
-    @enclosed.are_batches(batched, path) and @orders.have_overwritten(batched, path)
-  }
-
-  claim if @orders.are_matched() {
-    (every found in result {
-      @orders.is_read_differently(found, at) and found.overwrite is not none
-    })
-      and (every file: Text {
-        if looks_for(reader, file) and @orders.is_overwritten(at, file) {
-          any found in result { found.path == file }
-        }
-      })
-      and result.all_distinct(found => found.path)
-  }
+  claim if @orders.are_matched() { @orders.are_differences(result, batches, at, :folders) }
 
   var found = Map<Text, Difference>()
-  for done, path in @orders.after[at].needs {
-    invariant every file: Text {
-      if @orders.are_matched() {
-        found.has(file)
-          == (@orders.is_overwritten(at, file)
-            and any each in reader.needs[..done] { covers(each, file) })
+  for done, batch in batches {
+    invariant if @orders.are_matched() {
+      @orders.are_overwrites(found, at) and every file: Text {
+        found.has(file) == (have_file(batches[..done], file) and @orders.differ(at, file, :folders))
       }
     }
 
-    @note_overwrites(edit found, batches[path], at)
+    @note_overwrites(edit found, batch.value, at)
   }
 
   found.values()
 }
 
-// Compares the folders over these files, for the reader at this position.
-fn Comparison.note_overwrites(self, edit found: Map<Text, Difference>, batches: [Batch], at: Size) {
-  proved require at <= @orders.after.size and @orders.are_overwrites(found, at)
-  proved require every batch in batches {
-    every file in batch.files { @enclosed.files.get(file) == batch.surroundings }
-  }
+fn Comparison.note_overwrites(self, edit found: Map<Text, Difference>, batch: Batch, at: Size) {
+  proved require at <= @orders.after.size
+  proved require every file in batch.files { @decides(batch.surroundings, file, :folders) }
 
-  claim @orders.are_overwrites(found, at)
-  claim every file: Text {
-    if @orders.are_matched() {
+  claim if @orders.are_matched() and @orders.are_overwrites(old found, at) {
+    @orders.are_overwrites(found, at) and every file: Text {
       found.has(file)
-        == ((old found).has(file)
-          or (is_batched(batches, at, file) and @orders.is_overwritten(at, file)))
+        == ((old found).has(file) or (batch.files.has(file) and @orders.differ(at, file, :folders)))
     }
   }
 
+  Batch { surroundings, files, .. } = batch
   (steps, was_at) = (@orders.after, @orders.was_at)
-  for done, batch in batches {
-    invariant @orders.are_overwrites(found, at)
-    invariant every each in batches[..done] {
-      every file in each.files {
-        if each.readers.has(at) and @orders.is_overwritten(at, file) { found.has(file) }
-      }
-    }
-
-    if not batch.readers.has(at) { continue }
-
-    (surroundings, files) = (batch.surroundings, batch.files)
-    (last_before, last_after) = @orders.last_writers(surroundings.writers, at)
-    proof last_writers_decide(@orders, at, surroundings.writers, last_before, last_after)
-    (some(had_from), some(has_from)) = (last_before, last_after) else continue
-    adders = surroundings.groups.flat_map(group => copy @enclosed.adders[group])
-    prove every file in files { are_folder_adders(adders, steps, file) } by {
-      prove surroundings.are_of(file, steps, @enclosed.adders)
-    }
-
-    changed = changed_overwriter(adders, was_at, (was_at[had_from], was_at[at]), (has_from, at))
-    prove every file in files {
-      if @orders.are_matched() { @orders.is_decided(at, file, changed) }
-    } by {
-      overwriters_decide(
-        @orders, at, surroundings.writers, adders, had_from, has_from, changed, file,
-      )
-    }
-
-    (adder, is_new) = changed else continue
-    overwrite = Overwrite { step: steps[adder].name, is_new }
-    note_overwrite(edit found, overwrite, steps[had_from].value, steps[has_from].value, files)
+  (last_before, last_after) = @orders.last_writers(surroundings.writers, at)
+  proof last_writers_decide(@orders, at, surroundings.writers, last_before, last_after)
+  (some(had_from), some(has_from)) = (last_before, last_after) else return
+  adders = surroundings.groups.flat_map(group => copy @enclosed.adders[group])
+  prove every file in files { are_folder_adders(adders, steps, file) } by {
+    prove surroundings.are_of(file, steps, @enclosed.adders)
   }
+
+  changed = changed_overwriter(adders, was_at, (was_at[had_from], was_at[at]), (has_from, at))
+  prove every file in files {
+    if @orders.are_matched() { @orders.is_decided(at, file, changed) }
+  } by {
+    overwriters_decide(@orders, at, surroundings.writers, adders, had_from, has_from, changed, file)
+  }
+
+  (adder, is_new) = changed else return
+  overwrite = Overwrite { step: steps[adder].name, is_new }
+  note_overwrite(edit found, overwrite, steps[had_from].value, steps[has_from].value, files)
 }
 
 // Notes those of the files that both steps add alike. Any other is missing, or differs anyway.

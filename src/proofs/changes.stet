@@ -28,70 +28,109 @@ proof fn one_more_writer(writers: [Size], steps: [Frozen<Step>], at: Size, file:
   claim are_writers(writers + [at], steps, at + 1, file)
 }
 
-spec fn lists_readers(readers: Map<Text, List<Size>>, steps: [Frozen<Step>]) -> Bool {
+spec fn lists_readers(readers: Readers, steps: [Frozen<Step>]) -> Bool {
   every at in 0..steps.size {
     every path in steps[at].needs { readers.get(path) is some(found) and found.has(at) }
   }
 }
 
-// These have only files that the path covers, each with its writers.
-spec fn are_batches(batches: [Batch], steps: [Frozen<Step>], path: Text) -> Bool {
-  every batch in batches {
-    every file in batch.files {
-      covers(path, file) and are_writers(batch.surroundings.writers, steps, steps.size, file)
-    }
+// The file differs in this way for the reader at this position.
+spec fn Orders.differ(self, at: Int, file: Text, aspect: Aspect) -> Bool {
+  if not @have_reader(at) { return false }
+  is_same = content_after(@had_run(at), file) == content_after(@has_run(at), file)
+  match aspect {
+    :content => not is_same
+    :folders => is_same and not leave_alike(@had_run(at), @has_run(at), file)
   }
 }
 
-// The reader at this position finds the file in just one order, or at another version.
-spec fn Orders.has_other_content(self, at: Int, file: Text) -> Bool {
-  @have_reader(at) and content_after(@had_run(at), file) != content_after(@has_run(at), file)
+// These surroundings have all the steps that bear on this aspect of the file.
+spec fn Comparison.decides(self, surroundings: Surroundings, file: Text, aspect: Aspect) -> Bool {
+  match aspect {
+    :content => are_writers(surroundings.writers, @orders.after, @orders.after.size, file)
+    :folders => surroundings.are_of(file, @orders.after, @enclosed.adders)
+  }
 }
 
-// For each reader of the path, these have every file that it finds in just one order, or at another
-// version.
-spec fn Orders.have_other_contents(self, batches: [Batch], path: Text) -> Bool {
-  every at in 0..@after.size {
-    every file: Text {
-      if @after[at].needs.has(path) and covers(path, file) and @has_other_content(at, file) {
-        is_batched(batches, at, file)
+spec fn Comparison.are_batches(self, batches: [Frozen<Batch>], aspect: Aspect) -> Bool {
+  every batch in batches {
+    every file in batch.files { @decides(batch.surroundings, file, aspect) }
+  }
+}
+
+spec fn have_file(batches: [Frozen<Batch>], file: Text) -> Bool {
+  any batch in batches { batch.files.has(file) }
+}
+
+// These have only files that the path covers, and for each of its readers all of those that differ.
+spec fn Comparison.are_batches_of(
+  self,
+  path: Text,
+  batches: [Frozen<Batch>],
+  aspect: Aspect,
+) -> Bool {
+  @are_batches(batches, aspect)
+    and (every batch in batches {
+      every file in batch.files { covers(path, file) }
+    })
+    and every at in 0..@orders.after.size {
+      every file: Text {
+        if @orders.after[at].needs.has(path)
+            and covers(path, file)
+            and @orders.differ(at, file, aspect) {
+          is_batched(batches, at, file)
+        }
       }
     }
-  }
 }
 
-// `had` and `has` say what's read of this file, or else leave it out because it's read the same.
-spec fn Orders.is_settled(self, at: Size, had: Files, has: Files, file: Text) -> Bool {
-  if at >= @after.size or not @are_matched() { return true }
-  (then, now) = (content_read(@before, @was_at[at], file), content_read(@after, at, file))
-  (had.get(file) == then and has.get(file) == now)
-    or (then == now and not had.has(file) and not has.has(file))
-}
-
-// Every file that these paths cover is settled, and so is any other that has been noted.
-spec fn Orders.has_compared(self, at: Size, had: Files, has: Files, compared: [Text]) -> Bool {
-  every file: Text {
-    if had.has(file) or has.has(file) or any path in compared { covers(path, file) } {
-      @is_settled(at, had, has, file)
+// These have only files that the step at this position looks for, and all of those that differ.
+spec fn Comparison.are_batches_for(
+  self,
+  at: Int,
+  batches: [Frozen<Batch>],
+  aspect: Aspect,
+) -> Bool {
+  reader = @orders.after[at].value
+  @are_batches(batches, aspect) and every file: Text {
+    if have_file(batches, file) {
+      looks_for(reader, file)
+    } else {
+      not (looks_for(reader, file) and @orders.differ(at, file, aspect))
     }
   }
 }
 
-spec fn Orders.is_read_differently(self, difference: Difference, at: Int) -> Bool {
-  is_read_differently(difference, @before, @was_at[at], @after, at)
+// `files` has what these steps leave of the files in the batches, and nothing else.
+spec fn are_left(files: Files, batches: [Frozen<Batch>], steps: [Frozen<Step>]) -> Bool {
+  every file: Text {
+    files.get(file) == if have_file(batches, file) { content_after(steps, file) } else { none }
+  }
 }
 
-// These are the files that the step finds in just one order, or at another version.
-spec fn Orders.are_other_contents(self, found: [Difference], at: Int) -> Bool {
+// There's one for each file of the batches that differs in this way, and there are no others.
+spec fn Orders.are_differences(
+  self,
+  found: [Difference],
+  batches: [Frozen<Batch>],
+  at: Int,
+  aspect: Aspect,
+) -> Bool {
   (every difference in found {
-    @is_read_differently(difference, at) and difference.overwrite is none
+    have_file(batches, difference.path)
+      and difference.is_between(@had_run(at), @has_run(at))
+      and (difference.overwrite is none) == (aspect is :content)
   })
     and (every file: Text {
-      if content_read(@before, @was_at[at], file) != content_read(@after, at, file) {
+      if have_file(batches, file) and @differ(at, file, aspect) {
         any difference in found { difference.path == file }
       }
     })
     and found.all_distinct(difference => difference.path)
+}
+
+spec fn Orders.is_read_differently(self, difference: Difference, at: Int) -> Bool {
+  is_read_differently(difference, @before, @was_at[at], @after, at)
 }
 
 spec fn Orders.are_read_differently(self, found: [Difference], at: Int) -> Bool {

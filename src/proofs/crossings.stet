@@ -94,13 +94,13 @@ spec fn Comparison.differs(self, at: Size, surroundings: Surroundings, file: Tex
         and not leave_alike(before, after, file)))
 }
 
-spec fn is_batched(batches: [Batch], at: Int, file: Text) -> Bool {
+spec fn is_batched(batches: [Frozen<Batch>], at: Int, file: Text) -> Bool {
   any batch in batches { batch.readers.has(at) and batch.files.has(file) }
 }
 
 spec fn Comparison.miss_nothing(
   self,
-  batches: [Batch],
+  batches: [Frozen<Batch>],
   surroundings: Surroundings,
   files: [Text],
   readers: [Size],

@@ -60,46 +60,11 @@ spec fn Enclosed.is_of(self, steps: [Frozen<Step>]) -> Bool {
     }
 }
 
-// These have only files that the path covers, each with its surroundings.
-spec fn Enclosed.are_batches(self, batches: [Batch], path: Text) -> Bool {
-  every batch in batches {
-    every file in batch.files {
-      covers(path, file) and @files.get(file) == batch.surroundings
-    }
-  }
-}
-
-// For each reader of the path, these have every file that differs just in the folders over it.
-spec fn Orders.have_overwritten(self, batches: [Batch], path: Text) -> Bool {
-  every at in 0..@after.size {
-    every file: Text {
-      if @after[at].needs.has(path) and covers(path, file) and @is_overwritten(at, file) {
-        is_batched(batches, at, file)
-      }
-    }
-  }
-}
-
-// The folders over this file are all that differs for the reader at this position.
-spec fn Orders.is_overwritten(self, at: Int, file: Text) -> Bool {
-  @have_reader(at)
-    and content_after(@had_run(at), file) == content_after(@has_run(at), file)
-    and not leave_alike(@had_run(at), @has_run(at), file)
-}
-
 spec fn Orders.are_overwrites(self, found: Map<Text, Difference>, at: Int) -> Bool {
   every file, difference in found {
     difference.path == file
       and difference.overwrite is not none
-      and if @have_reader(at) { difference.is_between(@had_run(at), @has_run(at)) }
-  }
-}
-
-proof fn only_enclosed_are_overwritten(comparison: Comparison, at: Size) {
-  claim every file: Text {
-    if comparison.orders.is_overwritten(at, file) { comparison.enclosed.files.has(file) }
-  } by {
-    last_writers_decide(comparison.orders, at, [], none, none)
+      and difference.is_between(@had_run(at), @has_run(at))
   }
 }
 
@@ -138,7 +103,7 @@ spec fn Orders.is_decided(self, at: Size, file: Text, changed: (Size, Bool)?) ->
   (before, after) = (@had_run(at), @has_run(at))
   content = content_after(after, file)
   if content is none or content_after(before, file) != content {
-    return not @is_overwritten(at, file)
+    return not @differ(at, file, :folders)
   }
 
   (adder, is_new) = changed else return leave_alike(before, after, file)
