@@ -268,10 +268,8 @@ fn Comparison.overwrites_differ(
     return false
   }
 
-  then = (@orders.was_at[had_from], @orders.was_at[at])
-  @enclosed.adders[group].any(
-    adder => is_in(then, @orders.was_at[adder]) != is_in((has_from, at), adder)
-  )
+  gap = @orders.gap(had_from, has_from, at)
+  @enclosed.adders[group].any(adder => @orders.enters_or_leaves(gap, adder))
 }
 
 fn Comparison.added_by(self, writer: Size?, file: Text) -> read Content? {

@@ -111,7 +111,7 @@ fn Comparison.note_overwrites(self, edit found: Map<Text, Difference>, batch: Ba
   }
 
   Batch { surroundings, files, .. } = batch
-  (steps, was_at) = (@orders.after, @orders.was_at)
+  steps = @orders.after
   (last_before, last_after) = @orders.last_writers(surroundings.writers, at)
   proof last_writers_decide(@orders, at, surroundings.writers, last_before, last_after)
   (some(had_from), some(has_from)) = (last_before, last_after) else return
@@ -120,7 +120,7 @@ fn Comparison.note_overwrites(self, edit found: Map<Text, Difference>, batch: Ba
     prove surroundings.are_of(file, steps, @enclosed.adders)
   }
 
-  changed = changed_overwriter(adders, was_at, (was_at[had_from], was_at[at]), (has_from, at))
+  changed = @orders.changed_overwriter(adders, @orders.gap(had_from, has_from, at))
   prove every file in files {
     if @orders.are_matched() { @orders.is_decided(at, file, changed) }
   } by {
@@ -158,23 +158,31 @@ fn note_overwrite(
   }
 }
 
-// Returns one of the adders that's between the two positions of just one order, and whether that's
-// the new order. A new danger comes before one that has gone.
-fn changed_overwriter(
-  adders: [Size],
-  was_at: [Size],
-  then: (Size, Size),
-  now: (Size, Size),
-) -> (Size, Bool)? {
-  claim if every each in adders { each < was_at.size } {
-    is_changed_overwriter(result, adders, was_at, then, now)
+// What lies between a file's last writer and its reader, in `before` and in `after`. A step there
+// that adds a folder around the file may overwrite it.
+data Gap { then: (Size, Size), now: (Size, Size) }
+
+fn Orders.gap(self, had_from: Size, has_from: Size, at: Size) -> Gap {
+  Gap { then: (@was_at[had_from], @was_at[at]), now: (has_from, at) }
+}
+
+fn is_in(ends: (Size, Size), at: Size) -> Bool { ends.0 < at < ends.1 }
+
+// Returns whether the step at this position is in the gap in just one of the orders.
+fn Orders.enters_or_leaves(self, gap: Gap, at: Size) -> Bool {
+  is_in(gap.then, @was_at[at]) != is_in(gap.now, at)
+}
+
+// Returns one of the adders that enters or leaves the gap, and whether it enters. A new danger
+// comes before one that has gone.
+fn Orders.changed_overwriter(self, adders: [Size], gap: Gap) -> (Size, Bool)? {
+  claim if every each in adders { each < @after.size } {
+    is_changed_overwriter(result, adders, @was_at, gap.then, gap.now)
   }
 
-  if adders.last_where(at => is_in(now, at) and not is_in(then, was_at[at])) is some(adder) {
+  if adders.last_where(at => is_in(gap.now, at) and @enters_or_leaves(gap, at)) is some(adder) {
     return (adder, true)
   }
 
-  (try adders.last_where(at => is_in(then, was_at[at]) and not is_in(now, at)), false)
+  (try adders.last_where(at => @enters_or_leaves(gap, at)), false)
 }
-
-fn is_in(gap: (Size, Size), at: Size) -> Bool { gap.0 < at < gap.1 }
