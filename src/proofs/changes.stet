@@ -1,105 +1,6 @@
-// Why comparing files a batch at a time finds just those that a step reads differently.
+// How the differences in each batch add up to the flags, and why orders that build alike have the
+// same flags.
 part of changes
-
-// These are the positions before `end` of the steps that write this file, in order.
-spec fn are_writers(writers: [Size], steps: [Frozen<Step>], end: Int, file: Text) -> Bool {
-  end <= steps.size
-    and (every j in 0..writers.size {
-      every i in 0..j { writers[i] <= writers[j] }
-    })
-    and (every at in writers { at < end and steps[at].writes(file) })
-    and every at in 0..end {
-      if steps[at].writes(file) {
-        any each in writers { each == at }
-      }
-    }
-}
-
-spec fn lists_writers(writers: Writers, steps: [Frozen<Step>]) -> Bool {
-  every file: Text {
-    are_writers(writers.get(file) else [], steps, steps.size, file)
-  }
-}
-
-proof fn one_more_writer(writers: [Size], steps: [Frozen<Step>], at: Size, file: Text) {
-  require at < steps.size and steps[at].writes(file)
-  require are_writers(writers, steps, at, file) or are_writers(writers, steps, at + 1, file)
-
-  claim are_writers(writers + [at], steps, at + 1, file)
-}
-
-spec fn lists_readers(readers: Readers, steps: [Frozen<Step>]) -> Bool {
-  every at in 0..steps.size {
-    every path in steps[at].needs { readers.get(path) is some(found) and found.has(at) }
-  }
-}
-
-// The file differs in this way for the reader at this position.
-spec fn Orders.differ(self, at: Int, file: Text, aspect: Aspect) -> Bool {
-  if not @have_reader(at) { return false }
-  is_same = content_after(@had_run(at), file) == content_after(@has_run(at), file)
-  match aspect {
-    :content => not is_same
-    :folders => is_same and not leave_alike(@had_run(at), @has_run(at), file)
-  }
-}
-
-// These surroundings have all the steps that bear on this aspect of the file.
-spec fn Comparison.decides(self, surroundings: Surroundings, file: Text, aspect: Aspect) -> Bool {
-  match aspect {
-    :content => are_writers(surroundings.writers, @orders.after, @orders.after.size, file)
-    :folders => surroundings.are_of(file, @orders.after, @enclosed.adders)
-  }
-}
-
-spec fn Comparison.are_batches(self, batches: [Frozen<Batch>], aspect: Aspect) -> Bool {
-  every batch in batches {
-    every file in batch.files { @decides(batch.surroundings, file, aspect) }
-  }
-}
-
-spec fn have_file(batches: [Frozen<Batch>], file: Text) -> Bool {
-  any batch in batches { batch.files.has(file) }
-}
-
-// These have only files that the path covers, and for each of its readers all of those that differ.
-spec fn Comparison.are_batches_of(
-  self,
-  path: Text,
-  batches: [Frozen<Batch>],
-  aspect: Aspect,
-) -> Bool {
-  @are_batches(batches, aspect)
-    and (every batch in batches {
-      every file in batch.files { covers(path, file) }
-    })
-    and every at in 0..@orders.after.size {
-      every file: Text {
-        if @orders.after[at].needs.has(path)
-            and covers(path, file)
-            and @orders.differ(at, file, aspect) {
-          is_batched(batches, at, file)
-        }
-      }
-    }
-}
-
-// These have only files that the step at this position looks for, and all of those that differ.
-spec fn Comparison.are_batches_for(
-  self,
-  at: Int,
-  batches: [Frozen<Batch>],
-  aspect: Aspect,
-) -> Bool {
-  reader = @orders.after[at].value
-  @are_batches(batches, aspect) and every file: Text {
-    if have_file(batches, file) {
-      looks_for(reader, file)
-    } else {
-      not (looks_for(reader, file) and @orders.differ(at, file, aspect))
-    }
-  }
-}
 
 // `files` has what these steps leave of the files in the batches, and nothing else.
 spec fn are_left(files: Files, batches: [Frozen<Batch>], steps: [Frozen<Step>]) -> Bool {

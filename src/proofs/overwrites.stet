@@ -2,64 +2,6 @@
 // it.
 part of changes
 
-spec fn are_adders(adders: [Size], steps: [Frozen<Step>], folder: Text) -> Bool {
-  every at: Size {
-    adders.has(at) == (at < steps.size and steps[at].adds.has(folder))
-  }
-}
-
-spec fn are_folder_adders(adders: [Size], steps: [Frozen<Step>], file: Text) -> Bool {
-  (every at in adders { at < steps.size and steps[at].adds_around(file) })
-    and every at in 0..steps.size {
-      if steps[at].adds_around(file) {
-        any each in adders { each == at }
-      }
-    }
-}
-
-spec fn are_around(folders: [Text], file: Text, writers: Writers) -> Bool {
-  every folder: Text {
-    folders.has(folder) == (writers.has(folder) and is_inside(file, folder))
-  }
-}
-
-spec fn Surroundings.are_of(self, file: Text, steps: [Frozen<Step>], adders: [List<Size>]) -> Bool {
-  are_writers(@writers, steps, steps.size, file)
-    and (every group in @groups { group < adders.size })
-    and every at: Size {
-      (any group in @groups { adders[group].has(at) })
-        == (at < steps.size and steps[at].adds_around(file))
-    }
-}
-
-proof fn groups_hold_adders(
-  file: Text,
-  folders: [Text],
-  groups: List<Size>,
-  adders: [List<Size>],
-  steps: [Frozen<Step>],
-  writers: Writers,
-) {
-  require lists_writers(writers, steps) and writers.has(file) and are_around(folders, file, writers)
-  require groups.size == folders.size
-  require every i in 0..groups.size {
-    groups[i] < adders.size and are_adders(adders[groups[i]], steps, folders[i])
-  }
-
-  claim Surroundings { writers: writers[file], groups }.are_of(file, steps, adders)
-}
-
-// A file is left out only if no step writes it, or none adds a folder around it.
-spec fn Enclosed.is_of(self, steps: [Frozen<Step>]) -> Bool {
-  (every file, surroundings in @files { surroundings.are_of(file, steps, @adders) })
-    and every file: Text {
-      if (any step in steps { step.writes(file) })
-          and any step in steps { step.adds_around(file) } {
-        @files.has(file)
-      }
-    }
-}
-
 spec fn Orders.are_overwrites(self, found: Map<Text, Difference>, at: Int) -> Bool {
   every file, difference in found {
     difference.path == file

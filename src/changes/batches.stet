@@ -1,82 +1,121 @@
 // Narrows down which files each reader has to compare, so that a move takes time for its flags, and
 // not for every reader of every file.
 //
-// Two steps have *crossed* if they've changed places. A step *touches* a file if it adds or deletes
-// it, or adds a folder around it.
+// A step *touches* a file if it adds or deletes it, or adds a folder around it.
 part of changes
-
-// Steps that are neighbors in both orders, the same way round, have crossed the same others. So
-// they're taken together as a *block*, and a move makes only a few of those.
-type Crossings {
-  // The block at each position.
-  blocks: List<Size>,
-  // The blocks that have crossed each block, and those that have crossed each group of `adders`.
-  by_block: List<BitSet>,
-  by_group: List<BitSet>,
-}
-
-fn Crossings.new(was_at: [Size], adders: [List<Size>]) -> Crossings {
-  claim if are_distinct(was_at) { result.are_of(was_at, adders) }
-
-  (blocks, starts) = find_blocks(was_at)
-  by_block = starts.map(start => blocks_crossing(start, starts, was_at))
-  by_group = adders.map(group => crossers_of(group, blocks, by_block))
-  prove if are_distinct(was_at) {
-    every at in 0..was_at.size {
-      blocks[at] < by_block.size and has_crossers(by_block[blocks[at]], was_at, blocks, at)
-    }
-  }
-
-  Crossings { blocks, by_block, by_group }
-}
-
-// Returns the block at each position, and the position at which each block starts.
-fn find_blocks(was_at: [Size]) -> (List<Size>, List<Size>) {
-  claim result.0.size == was_at.size
-  claim if are_distinct(was_at) { cross_as_starts(result.0, result.1, was_at) }
-
-  var blocks = List<Size>(), starts = List<Size>()
-  for at, was in was_at {
-    invariant blocks.size == at and (at == 0 or blocks[at - 1] == starts.size - 1)
-
-    if at == 0 or was != was_at[at - 1] + 1 { starts.push(at) }
-    blocks.push(starts.size - 1)
-  }
-
-  (blocks, starts)
-}
-
-fn blocks_crossing(at: Size, starts: [Size], was_at: [Size]) -> BitSet {
-  claim every block in 0..starts.size {
-    if have_crossed(was_at, at, starts[block]) { result.has(block) }
-  }
-
-  var crossers = BitSet.new()
-  for block, start in starts {
-    if (at < start) != (was_at[at] < was_at[start]) { crossers.add(block) }
-  }
-
-  crossers
-}
-
-// Returns the blocks that have crossed a step at any of these positions.
-fn crossers_of(positions: [Size], blocks: [Size], by_block: [BitSet]) -> BitSet {
-  claim every at in positions {
-    every block: Int {
-      if by_block[blocks[at]].has(block) { result.has(block) }
-    }
-  }
-
-  var crossers = BitSet.new()
-  for at in positions { crossers.add_all(by_block[blocks[at]]) }
-  crossers
-}
 
 // Files with the same surroundings, which differ for the readers at these positions.
 data Batch { surroundings: Surroundings, files: List<Text>, readers: BitSet }
 
 // Many readers may share one batch.
 type Batches = List<Frozen<Batch>>
+
+// The two ways in which a file can differ for a reader: in what it is, or only in the folders that
+// are added over it. Each has batches of its own, and the flags are listed in the batches' order.
+type Aspect = content | folders
+
+// Returns every file that can differ in this way.
+fn Comparison.candidates(self, aspect: Aspect) -> List<Text> {
+  claim every at in 0..@orders.after.size + 1 {
+    every file: Text {
+      if @orders.differ(at, file, aspect) { result.has(file) }
+    }
+  } by {
+    last_writers_decide(@orders, at, [], none, none)
+  }
+
+  match aspect {
+    :content => @writers.keys()
+    :folders => @enclosed.files.keys()
+  }
+}
+
+// Returns what decides this aspect of a file.
+fn Comparison.surroundings_of(self, file: Text, aspect: Aspect) -> Surroundings {
+  claim @decides(result, file, aspect)
+
+  match aspect {
+    // No folder changes a file's content. With the folders left out, files in different ones share
+    // a batch, and a step that has crossed only a folder's adder has nothing to compare.
+    :content => Surroundings { writers: @writers[file], groups: [] }
+    :folders => copy @enclosed.files[file]
+  }
+}
+
+// Files with the same surroundings differ alike, so they're compared a batch at a time.
+fn Comparison.in_batches(self, files: [Text], aspect: Aspect, readers: [Size]) -> Batches {
+  claim @are_batches(result, aspect)
+  claim every batch in result {
+    every file in batch.files { files.has(file) }
+  }
+
+  claim every at in readers {
+    every file in files {
+      if @orders.differ(at, file, aspect) { is_batched(result, at, file) }
+    }
+  }
+
+  grouped = files.group_by(file => @surroundings_of(file, aspect))
+  prove every surroundings, group in grouped {
+    every file in group { files.has(file) and @decides(surroundings, file, aspect) }
+  }
+
+  prove every file in files {
+    any _, group in grouped { group.has(file) }
+  }
+
+  @narrow(grouped, readers)
+}
+
+// For each path that a step reads, returns the files in it that differ for any of its readers.
+fn Comparison.batches_by_path(self, readers: Readers, aspect: Aspect) -> Map<Text, Batches> {
+  proved require lists_readers(readers, @orders.after)
+
+  claim every path, batches in result { @are_batches_of(path, batches, aspect) }
+
+  index = paths.Index.new(@candidates(aspect))
+  var by_path = Map<Text, Batches>()
+  for path, positions in readers {
+    invariant every each, batches in by_path { @are_batches_of(each, batches, aspect) }
+
+    files = index.within(path)
+    prove every at in 0..@orders.after.size {
+      if @orders.after[at].needs.has(path) { positions.has(at) }
+    }
+
+    batches = @in_batches(files, aspect, positions)
+    prove @are_batches_of(path, batches, aspect)
+    by_path[path] = batches
+  }
+
+  by_path
+}
+
+// Returns the batches that the step at this position has to compare.
+fn Comparison.batches_read(self, by_path: Map<Text, Batches>, at: Size) -> Batches {
+  proved require at < @orders.after.size
+
+  claim every aspect: Aspect {
+    if every path, batches in by_path { @are_batches_of(path, batches, aspect) } {
+      @are_batches_for(at, result, aspect)
+    }
+  }
+
+  needs = @orders.after[at].needs
+  found = needs.flat_map(path => by_path[path].filter(batch => batch.readers.has(at)))
+  prove every batch in found {
+    any path in needs { by_path[path].has(batch) }
+  }
+
+  prove every path in needs { by_path.has(path) }
+  prove every path in needs {
+    every file: Text {
+      if is_batched(by_path[path], at, file) { have_file(found, file) }
+    }
+  }
+
+  found
+}
 
 // Returns batches of just those files that differ for any of these readers.
 fn Comparison.narrow(self, grouped: Map<Surroundings, List<Text>>, readers: [Size]) -> Batches {
