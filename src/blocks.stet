@@ -5,15 +5,15 @@
 pub data Mistake { line: Size, message: Text }
 
 // A line's first word, and what follows it.
-pub data Line { number: Size, keyword: Text, rest: Text }
+pub data PlanLine { number: Size, keyword: Text, rest: Text }
 
-pub fn Line.mistake(self, message: Str) -> Mistake { Mistake { line: @number, message } }
+pub fn PlanLine.mistake(self, message: Str) -> Mistake { Mistake { line: @number, message } }
 
 pub type Kind = layer | step | private | patch | update
 
 // `written` includes the comments above the heading. A layer has none, since layers come and go,
 // and the comments above one belong to the next block.
-pub data Block { kind: Kind, heading: Line, details: List<Line> = [], written: Text = "" }
+pub data Block { kind: Kind, heading: PlanLine, details: List<PlanLine> = [], written: Text = "" }
 
 // `opening` and `closing` are the comments at either end that belong to no block.
 pub data Document { opening: Text = "", blocks: List<Block> = [], closing: Text = "" }
@@ -59,11 +59,11 @@ pub fn split(text: Str) -> Document {
 }
 
 // Returns none for a comment or a blank line.
-fn parse_line(number: Size, written: Str) -> Line? {
+fn parse_line(number: Size, written: Str) -> PlanLine? {
   trimmed = written.trim()
   if trimmed.is_empty() or trimmed.starts_with("#") { return none }
   keyword_end = trimmed.find_in(blanks) else trimmed.size
-  Line { number, keyword: trimmed[..keyword_end], rest: trimmed[keyword_end..].trim() }
+  PlanLine { number, keyword: trimmed[..keyword_end], rest: trimmed[keyword_end..].trim() }
 }
 
 fn indent(written: Str) -> Size { written.skip(0, blanks) }

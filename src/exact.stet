@@ -36,17 +36,17 @@ fn subsets(steps: [Summary]) -> List<Subset> {
   var all = List.filled(1 << steps.size, Subset {})
   for at, step in steps {
     tied_above = mask_of(step.tied.list().filter(other => other < at))
-    hider_masks = step.hidings.map(hiding => mask_of(hiding.hiders))
+    writer_masks = step.superseded.map(files => mask_of(files.next_writers))
     for mask, edit subset in all {
       if not has(mask, at) { continue }
 
       subset.ms += step.ms
       subset.bytes += step.bytes
       if (mask & tied_above) != tied_above { subset.may_lead = false }
-      for i, hiding in step.hidings {
-        if (mask & hider_masks[i]) != 0 {
-          subset.bytes -= hiding.bytes
-        } else if hiding.is_private {
+      for i, files in step.superseded {
+        if (mask & writer_masks[i]) != 0 {
+          subset.bytes -= files.bytes
+        } else if files.is_private {
           subset.may_lead = false
         }
       }

@@ -5,8 +5,9 @@ import ./layout { Arrangement }
 import ./ranking { Goal }
 import ./summaries { Summary, Updates }
 
-// A step with all that it has to bring along: the tied steps above it, the steps that are to hide
-// its files, and so on for each of those. The amounts leave out the steps that have been placed.
+// A step with all that it has to bring along: the tied steps above it, the steps that are to delete
+// or replace its files, and so on for each of those. The amounts leave out the steps that have been
+// placed.
 data Bundle { members: BitSet, changed_by: Updates, ms: Int, bytes: Int }
 
 type Builder {
@@ -21,7 +22,7 @@ type Builder {
   order: List<Size> = [],
 }
 
-// Returns an order that keeps the ties. A step stays near the one that hides its files if they're
+// Returns an order that keeps the ties. A step stays near the next writer of its files if they're
 // private, or if the two share a layer of `together`.
 pub fn order(steps: [Summary], goal: Goal, together: Arrangement) -> List<Size> {
   var builder = Builder.new(steps, goal, together)
@@ -35,11 +36,11 @@ fn Builder.new(steps: [Summary], goal: Goal, together: Arrangement) -> Builder {
   for at, step in steps {
     partners = BitSet.of(together.first_where(layer => layer.has(at)) else [])
     var members = BitSet.of(step.tied.list().filter(other => other < at) + [at]), bytes = step.bytes
-    for hiding in step.hidings {
-      hider = hiding.hiders.first_where(other => partners.has(other))
-      if hider is none and not hiding.is_private { continue }
-      members.add(hider else hiding.hiders[0])
-      bytes -= hiding.bytes
+    for files in step.superseded {
+      writer = files.next_writers.first_where(other => partners.has(other))
+      if writer is none and not files.is_private { continue }
+      members.add(writer else files.next_writers[0])
+      bytes -= files.bytes
     }
 
     weights.push((step.ms, bytes))

@@ -18,7 +18,7 @@ pub fn settle(steps: [Summary], order: [Size], goal: Goal) -> Scored {
 // What a step brings to a layer that starts at some earlier place in the order, or with it.
 data Joining {
   ms: Int,
-  // What it adds, less what it hides of the earlier steps' files in that layer.
+  // What it adds, less what it deletes or replaces of the earlier steps' files in that layer.
   bytes: Int,
   // The disturbed pairs of which it's the lower step.
   disturbed_pairs: Int,
@@ -45,11 +45,12 @@ pub fn regroup(steps: [Summary], order: [Size], goal: Goal) -> Scored {
 
   var best = List.filled(order.size + 1, Best { score: Score {}, end: order.size })
   for start in reverse 0..order.size {
-    for hiding in steps[order[start]].hidings {
-      hider = hiding.hiders.map(at => place_of[at]).min() else panic("a hiding has a hider")
-      joinings[hider].bytes -= hiding.bytes
-      if hiding.is_private {
-        joinings[start].earliest_end = max(joinings[start].earliest_end, hider + 1)
+    for files in steps[order[start]].superseded {
+      writer = files.next_writers.map(at => place_of[at]).min()
+        else panic("a superseded file has a next writer")
+      joinings[writer].bytes -= files.bytes
+      if files.is_private {
+        joinings[start].earliest_end = max(joinings[start].earliest_end, writer + 1)
       }
     }
 
@@ -99,11 +100,11 @@ fn best_from(start: Size, joinings: [Joining], runs: [Runs], best: [Best], goal:
 }
 
 // Returns a measure of how long `regroup` takes: a little for each pair of steps, each word of a
-// set of updates and each hider.
+// set of updates and each next writer.
 pub fn work(steps: [Summary]) -> Int {
   steps.sum(
     step => steps.size
       + step.changed_by.all.key().size
-      + step.hidings.sum(each => 4 * each.hiders.size)
+      + step.superseded.sum(each => 4 * each.next_writers.size)
   )
 }

@@ -18,8 +18,8 @@ pub data Step {
   needs: List<Text> = [],
   // The files that it reads outside the image, such as source code.
   sources: List<Text> = [],
-  // Every file that it adds, even one that it then deletes.
-  makes: List<Text> = [],
+  // Every file that it adds, even one that it then deletes and so doesn't make.
+  ever_added: List<Text> = [],
   // The step's net effect. A file that's in both is added.
   adds: Files = Map(),
   deletes: Set<Text> = Set(),

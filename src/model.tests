@@ -251,15 +251,15 @@ fn expect_shipments(revised: Plan, analysis: Analysis, model: ModelPlan) {
   report = reports.leftovers(revised.outline.layout, analysis.shipments, hides_small: false)
   var lingering = 0, exposed = Set<Text>()
   for index, layer in layers {
-    var hiders = Map<Text, Size>()
+    var next_writers = Map<Text, Size>()
     for file, held in run(layer) {
-      if flat(copy layers[index + 1..]).first_where(step => step.writes(file)) is some(hider) {
-        hiders[file.path] = position(steps, hider)
+      if flat(copy layers[index + 1..]).first_where(step => step.writes(file)) is some(writer) {
+        next_writers[file.path] = position(steps, writer)
         lingering += held.bytes
       }
     }
 
-    expect analysis.shipments[index].lingering == hiders
+    expect analysis.shipments[index].lingering == next_writers
 
     private = run(layer).keys().filter(file => model.is_private(file))
     private_paths = private.map(file => copy file.path)
@@ -269,7 +269,7 @@ fn expect_shipments(revised: Plan, analysis: Analysis, model: ModelPlan) {
     // The report has one line for each file of this layer that's private or lingers.
     lines = report.filter(line => line.text.contains("ships in layer {index + 1},"))
     listed = lines.map(line => copy line.text.cut_text(" (").0)
-    others = hiders.keys().filter(path => not private_paths.has(path))
+    others = next_writers.keys().filter(path => not private_paths.has(path))
     expect listed.sorted() == (private_paths.map(path => "Private: {path}") + others).sorted()
 
     for step in layer {

@@ -36,6 +36,7 @@ fn consider(edit best: Scored, steps: [Summary], order: [Size], goal: Goal) {
 }
 
 // Tries each layer and each step in every other place, until nothing helps or the work is used up.
+// Whichever is slid, a whole layer or one step, is a *tile*.
 fn try_moves(edit best: Scored, steps: [Summary], goal: Goal) {
   var tries_left = max_work / grouping.work(steps)
   loop {
@@ -43,9 +44,9 @@ fn try_moves(edit best: Scored, steps: [Summary], goal: Goal) {
     for at in 0..steps.size {
       for moves_layer in [true, false] {
         if tries_left == 0 { return }
-        blocks = if moves_layer { copy best.arrangement } else { one_by_one(best.arrangement) }
-        moved = blocks.find_where(block => block[0] == at) else continue
-        for order in moves_of(steps, blocks, moved, tries_left) {
+        tiles = if moves_layer { copy best.arrangement } else { one_by_one(best.arrangement) }
+        moved = tiles.find_where(tile => tile[0] == at) else continue
+        for order in moves_of(steps, tiles, moved, tries_left) {
           consider(edit best, steps, order, goal)
           tries_left -= 1
         }
@@ -60,29 +61,24 @@ fn one_by_one(arrangement: Arrangement) -> Arrangement {
   order_of(arrangement).map(at => List.filled(1, at))
 }
 
-// Returns up to `limit` orders in which one of these blocks of steps has gone up or down.
-fn moves_of(steps: [Summary], blocks: Arrangement, moved: Size, limit: Int) -> List<List<Size>> {
-  upward = slides(steps, blocks.reversed(), blocks.size - 1 - moved, limit)
-  downward = slides(steps, blocks, moved, limit - upward.size)
+// Returns up to `limit` orders in which one of these tiles of steps has gone up or down.
+fn moves_of(steps: [Summary], tiles: Arrangement, moved: Size, limit: Int) -> List<List<Size>> {
+  upward = slides(steps, tiles.reversed(), tiles.size - 1 - moved, limit)
+  downward = slides(steps, tiles, moved, limit - upward.size)
   upward.map(each => order_of(each.reversed())) + downward.map(each => order_of(each))
 }
 
-// Slides a block toward the end of the list, and returns the list after each block that it passes.
-// Any block that it can't pass is pushed along.
-fn slides(
-  steps: [Summary],
-  take blocks: Arrangement,
-  moved: Size,
-  limit: Int,
-) -> List<Arrangement> {
+// Slides a tile toward the end of the list, and returns the list after each tile that it passes.
+// Any tile that it can't pass is pushed along.
+fn slides(steps: [Summary], take tiles: Arrangement, moved: Size, limit: Int) -> List<Arrangement> {
   var found = List<Arrangement>(), tied = BitSet.new()
-  for next in moved..blocks.size {
+  for next in moved..tiles.size {
     if found.size == limit { break }
-    if next == moved or blocks[next].any(at => tied.has(at)) {
-      for at in blocks[next] { tied.add_all(steps[at].tied) }
+    if next == moved or tiles[next].any(at => tied.has(at)) {
+      for at in tiles[next] { tied.add_all(steps[at].tied) }
     } else {
-      blocks.insert(moved + found.size, blocks.remove(next))
-      found.push(blocks)
+      tiles.insert(moved + found.size, tiles.remove(next))
+      found.push(tiles)
     }
   }
 

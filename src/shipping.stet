@@ -1,5 +1,5 @@
 // What each layer ships. A layer can't take anything out of the layers before it, so a file that it
-// deletes or replaces is only hidden. Such a file *lingers*.
+// deletes or replaces is still shipped. Such a file *lingers*.
 import ./image { Files, Step, content_after }
 import ./layout { Layer, Layout, covers_all }
 
@@ -7,7 +7,7 @@ pub data Shipment {
   layer: Layer,
   files: Files,
   bytes: Int,
-  // For each file that lingers, the position of the step that hides it.
+  // For each file that lingers, the position of the first step to delete or replace it.
   lingering: Map<Text, Size>,
   lingering_bytes: Int,
   // The private files among `files`.

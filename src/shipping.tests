@@ -26,7 +26,7 @@ test "a file that a later layer replaces is shipped twice" {
   expect shipped.all(layer => layer.exposed == ["/key"])
 }
 
-test "a file is hidden by the first later step to write it" {
+test "a file that lingers is blamed on the first later step to write it" {
   shipped = shipped_by("{add_key};layer;{delete_key};{each("layer", "")};{replace_key}")
   expect shipped[0].lingering.get("/key") == 1
 }

@@ -1,6 +1,6 @@
 // Reads the block of a plan that describes one step.
 import ./amounts
-import ./blocks { Block, Line, Mistake }
+import ./blocks { Block, PlanLine, Mistake }
 import ./image { Content, Step }
 import ./paths
 
@@ -27,7 +27,7 @@ pub fn parse(block: Block, listed: paths.Index) -> Step {
       }
       "adds" => {
         (path, content) = parse_addition(line, name)
-        step.makes.push(path)
+        step.ever_added.push(path)
         step.deletes.swap_remove(path)
         step.adds[path] = content
       }
@@ -53,7 +53,7 @@ pub fn added_paths(block: Block) -> List<Text> {
     .map(line => parse_addition(line, block.heading.rest).0)
 }
 
-fn parse_addition(line: Line, step_name: Str) -> (Text, Content) {
+fn parse_addition(line: PlanLine, step_name: Str) -> (Text, Content) {
   words = words_on(line)
   if not 2 <= words.size <= 3 {
     fail line.mistake("expected a path, a size and perhaps a version, as in `adds /bin/sh 1MB 5.2`")
@@ -85,7 +85,7 @@ fn parse_addition(line: Line, step_name: Str) -> (Text, Content) {
 }
 
 // Returns the files that a line names, where a folder stands for all that's listed inside it.
-pub fn listed_files_on(line: Line, listed: paths.Index) -> List<Text> {
+pub fn listed_files_on(line: PlanLine, listed: paths.Index) -> List<Text> {
   paths_on(line).flat_map(path => {
     files = listed.within(path)
     if files.is_empty() { fail line.mistake("no step adds {path}") }
@@ -93,7 +93,7 @@ pub fn listed_files_on(line: Line, listed: paths.Index) -> List<Text> {
   })
 }
 
-pub fn paths_on(line: Line) -> List<Text> {
+pub fn paths_on(line: PlanLine) -> List<Text> {
   words = words_on(line)
   if words.is_empty() { fail line.mistake("expected a path") }
   words.map(word => parse_path(line, word))
@@ -101,7 +101,7 @@ pub fn paths_on(line: Line) -> List<Text> {
 
 // As in `words_on`, a comment starts at a # that begins a word. A duration has no quotes to hide
 // one.
-fn without_comment(line: Line) -> Text {
+fn without_comment(line: PlanLine) -> Text {
   line.rest.words().list().split_where(word => word.starts_with("#"))[0].join(" ")
 }
 
@@ -109,7 +109,7 @@ const separators = ascii_set(" \t\r")
 
 // Returns the words before any comment. Each is a piece of the line, so it's just as it was
 // written.
-fn words_on(line: Line) -> List<Str> {
+fn words_on(line: PlanLine) -> List<Str> {
   var words = List<Str>(), rest = line.rest[..]
   while not rest.is_empty() and not rest.starts_with("#") {
     (word, after) = first_word(line, rest)
@@ -121,7 +121,7 @@ fn words_on(line: Line) -> List<Str> {
 }
 
 // Returns the word that begins this part of the line, without its quotes, and what follows it.
-fn first_word(line: Line, rest: Str) -> (Str, Str) {
+fn first_word(line: PlanLine, rest: Str) -> (Str, Str) {
   from rest
 
   if rest[0] is '\'' | '"' {
@@ -140,11 +140,11 @@ fn first_word(line: Line, rest: Str) -> (Str, Str) {
   (word, rest[word.size..])
 }
 
-fn misquoted(line: Line, problem: Str) -> Mistake {
+fn misquoted(line: PlanLine, problem: Str) -> Mistake {
   line.mistake("{problem}, so put quotes around the whole path")
 }
 
-fn parse_path(line: Line, word: Str) -> Text {
+fn parse_path(line: PlanLine, word: Str) -> Text {
   // A pattern would be taken for one name, and miss changes to the files that it matches.
   if word.has('*') {
     fail line.mistake("a path can't have `*` in it, so list the files or name their folder")

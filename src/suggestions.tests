@@ -82,7 +82,7 @@ test "no private file lingers, whatever that costs" {
   }
 }
 
-test "a private file that nothing hides is left in the final image" {
+test "a private file that nothing deletes or replaces is left in the final image" {
   expect is_left_as_it_is(based(key_steps))
 }
 

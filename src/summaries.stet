@@ -22,9 +22,9 @@ pub fn Updates.runs_besides(self, other: Updates) -> Runs {
   }
 }
 
-// Files that one step adds, and that later steps delete or replace. They linger unless one of the
-// `hiders` is in the same layer. In any order that keeps the ties, one of those writes them next.
-pub data Hiding { hiders: List<Size>, bytes: Int = 0, is_private: Bool = false }
+// Files that one step adds, and that later steps delete or replace. In any order that keeps the
+// ties, one of the `next_writers` is the first to do so. They linger unless it's in the same layer.
+pub data Superseded { next_writers: List<Size>, bytes: Int = 0, is_private: Bool = false }
 
 pub data Summary {
   ms: Int,
@@ -35,7 +35,7 @@ pub data Summary {
   // The steps, above and below, that it can't pass.
   tied: BitSet,
   changed_by: Updates = Updates {},
-  hidings: List<Hiding> = [],
+  superseded: List<Superseded> = [],
 }
 
 pub fn summarize(plan: Plan, users: Map<Text, Users>, ties: Ties) -> List<Summary> {
@@ -50,7 +50,7 @@ pub fn summarize(plan: Plan, users: Map<Text, Users>, ties: Ties) -> List<Summar
       bytes: step.adds.values().sum(content => content.bytes),
       layer_start,
       tied: BitSet.of(positions.filter(other => other != at and ties.has(at, other))),
-      hidings: hidings_of(plan, users, at),
+      superseded: superseded_files(plan, users, at),
     })
   }
 
@@ -65,19 +65,19 @@ pub fn summarize(plan: Plan, users: Map<Text, Users>, ties: Ties) -> List<Summar
   summaries
 }
 
-// Files with the same hiders linger alike, so they're taken together.
-fn hidings_of(plan: Plan, users: Map<Text, Users>, at: Size) -> List<Hiding> {
-  var hidings = Map<List<Size>, Hiding>()
+// Files with the same next writers linger alike, so they're taken together.
+fn superseded_files(plan: Plan, users: Map<Text, Users>, at: Size) -> List<Superseded> {
+  var by_writers = Map<List<Size>, Superseded>()
   for path, content in plan.outline.layout.steps[at].adds {
-    hiders = next_writers(users[path], at)
-    if hiders.is_empty() { continue }
+    writers = next_writers(users[path], at)
+    if writers.is_empty() { continue }
 
-    edit hiding = hidings.get_or_insert_by(hiders, () => Hiding { hiders })
-    hiding.bytes += content.bytes
-    if plan.private.value.has(path) { hiding.is_private = true }
+    edit files = by_writers.get_or_insert_by(writers, () => Superseded { next_writers: writers })
+    files.bytes += content.bytes
+    if plan.private.value.has(path) { files.is_private = true }
   }
 
-  hidings.values()
+  by_writers.values()
 }
 
 // Deletes may pass each other, so any of those before the next add could come first.

@@ -42,7 +42,7 @@ pub fn StepFinder.new(steps: [Frozen<Step>]) -> StepFinder {
     positions[step.name] = at
 
     // A step has to run again even for a file that it adds and then deletes.
-    own = Set.of(step.sources + step.makes)
+    own = Set.of(step.sources + step.ever_added)
     for path in own {
       invariant lists_sources(steps_by_path, steps[..at])
       invariant every each in own {

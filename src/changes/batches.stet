@@ -173,15 +173,15 @@ fn Comparison.batches_of(
   batches
 }
 
-// Returns the blocks that have crossed a step that touches these files.
+// Returns the convoys that have crossed a step that touches these files.
 fn Comparison.crossers_around(self, surroundings: Surroundings) -> BitSet {
   claim if @orders.are_matched() { @are_crossers(result, surroundings) }
 
-  var crossers = crossers_of(surroundings.writers, @crossings.blocks, @crossings.by_block)
+  var crossers = crossers_of(surroundings.writers, @crossings.convoys, @crossings.by_convoy)
   spec of_writers = crossers
   for group in surroundings.groups {
-    invariant every block: Int {
-      if of_writers.has(block) { crossers.has(block) }
+    invariant every convoy: Int {
+      if of_writers.has(convoy) { crossers.has(convoy) }
     }
 
     crossers.add_all(@crossings.by_group[group])
@@ -191,7 +191,7 @@ fn Comparison.crossers_around(self, surroundings: Surroundings) -> BitSet {
 }
 
 // Returns the first reader, and those right after it that see the same differences. No writer comes
-// between them, and they're in one block, or else none has crossed a step that touches the files.
+// between them, and they're in one convoy, or else none has crossed a step that touches the files.
 fn Comparison.first_alike(
   self,
   readers: [Size],
@@ -209,11 +209,11 @@ fn Comparison.first_alike(
 
   first = readers[0]
   next_writer = surroundings.writers.first_where(at => at >= first) else @orders.after.size
-  block = @crossings.blocks[first]
+  convoy = @crossings.convoys[first]
   count = readers.find_where(at => {
     not first <= at <= next_writer
-      or (@crossings.blocks[at] != block
-        and (crossers.has(block) or crossers.has(@crossings.blocks[at])))
+      or (@crossings.convoys[at] != convoy
+        and (crossers.has(convoy) or crossers.has(@crossings.convoys[at])))
   })
 
   readers[..count else readers.size]
@@ -279,8 +279,8 @@ fn Comparison.differing(
 // Returns whether a reader or its last writer is among the crossers. If not, the steps that those
 // have crossed make no difference to what it reads.
 fn Comparison.is_crossed(self, at: Size, last_writer: Size?, crossers: BitSet) -> Bool {
-  crossers.has(@crossings.blocks[at])
-    or (last_writer is some(writer) and crossers.has(@crossings.blocks[writer]))
+  crossers.has(@crossings.convoys[at])
+    or (last_writer is some(writer) and crossers.has(@crossings.convoys[writer]))
 }
 
 // Returns whether any of this group's adders is between the last writer and the reader in just one

@@ -81,7 +81,7 @@ spec fn Comparison.touches(self, surroundings: Surroundings, at: Int) -> Bool {
 spec fn Comparison.are_crossers(self, crossers: BitSet, surroundings: Surroundings) -> Bool {
   every at in 0..@orders.after.size {
     if @touches(surroundings, at) {
-      has_crossers(crossers, @orders.was_at, @crossings.blocks, at)
+      has_crossers(crossers, @orders.was_at, @crossings.convoys, at)
     }
   }
 }
@@ -178,8 +178,8 @@ proof fn uncrossed_is_same(
   claim if comparison.differs(at, surroundings, file)
       and comparison.are_crossers(crossers, surroundings)
       and (first == at or comparison.see_alike(first, at, surroundings)) {
-    crossers.has(comparison.crossings.blocks[first])
-      or (last is some(writer) and crossers.has(comparison.crossings.blocks[writer]))
+    crossers.has(comparison.crossings.convoys[first])
+      or (last is some(writer) and crossers.has(comparison.crossings.convoys[writer]))
   }
 
   if not comparison.differs(at, surroundings, file)
@@ -188,8 +188,8 @@ proof fn uncrossed_is_same(
   }
 
   if first != at and not comparison.see_alike(first, at, surroundings) { return }
-  if crossers.has(comparison.crossings.blocks[first])
-      or (last is some(writer) and crossers.has(comparison.crossings.blocks[writer])) {
+  if crossers.has(comparison.crossings.convoys[first])
+      or (last is some(writer) and crossers.has(comparison.crossings.convoys[writer])) {
     return
   }
 

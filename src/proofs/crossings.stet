@@ -19,35 +19,36 @@ spec fn cross_alike(was_at: [Size], one: Int, other: Int) -> Bool {
   }
 }
 
-// Each position has crossed the same others as the start of its block has.
-spec fn cross_as_starts(blocks: [Size], starts: [Size], was_at: [Size]) -> Bool {
-  every at in 0..blocks.size {
-    blocks[at] < starts.size
-      and starts[blocks[at]] < was_at.size
-      and cross_alike(was_at, at, starts[blocks[at]])
+// Each position has crossed the same others as the start of its convoy has.
+spec fn cross_as_starts(convoys: [Size], starts: [Size], was_at: [Size]) -> Bool {
+  every at in 0..convoys.size {
+    convoys[at] < starts.size
+      and starts[convoys[at]] < was_at.size
+      and cross_alike(was_at, at, starts[convoys[at]])
   }
 }
 
-// These include the block of each position that has crossed this one.
-spec fn has_crossers(crossers: BitSet, was_at: [Size], blocks: [Size], at: Int) -> Bool {
-  every other in 0..blocks.size {
-    if have_crossed(was_at, at, other) { crossers.has(blocks[other]) }
+// These include the convoy of each position that has crossed this one.
+spec fn has_crossers(crossers: BitSet, was_at: [Size], convoys: [Size], at: Int) -> Bool {
+  every other in 0..convoys.size {
+    if have_crossed(was_at, at, other) { crossers.has(convoys[other]) }
   }
 }
 
 spec fn Crossings.are_of(self, was_at: [Size], adders: [List<Size>]) -> Bool {
   are_distinct(was_at)
-    and @blocks.size == was_at.size
-    and (every one in 0..@blocks.size {
-      every other in 0..@blocks.size {
-        if @blocks[one] == @blocks[other] { cross_alike(was_at, one, other) }
+    and @convoys.size == was_at.size
+    and (every one in 0..@convoys.size {
+      every other in 0..@convoys.size {
+        if @convoys[one] == @convoys[other] { cross_alike(was_at, one, other) }
       }
     })
-    and (every at in 0..@blocks.size {
-      @blocks[at] < @by_block.size and has_crossers(@by_block[@blocks[at]], was_at, @blocks, at)
+    and (every at in 0..@convoys.size {
+      @convoys[at] < @by_convoy.size
+        and has_crossers(@by_convoy[@convoys[at]], was_at, @convoys, at)
     })
     and @by_group.size == adders.size
     and every group in 0..adders.size {
-      every at in adders[group] { has_crossers(@by_group[group], was_at, @blocks, at) }
+      every at in adders[group] { has_crossers(@by_group[group], was_at, @convoys, at) }
     }
 }
