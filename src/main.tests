@@ -2,8 +2,7 @@
 import sockets { FakeSignals }
 import system { FakeDisk, FakeEnv, FakeLog, FakeStdin, FakeStdout }
 import unix { FakeTerminal }
-
-const example: Str = embed "../examples/web-server.plan"
+import ./samples { example }
 
 fn disk_with_example() -> FakeDisk {
   var disk = FakeDisk.new()

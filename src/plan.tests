@@ -1,13 +1,9 @@
 import ./blocks { Mistake }
 import ./moves
+import ./samples { example, with_breaks }
 
-const example: Str = embed "../examples/web-server.plan"
-
-// Returns the mistake in a plan whose lines are separated by semicolons.
 fn mistake(lines: Str) -> Text {
-  _ = parse(lines.replace(";", "\n")) catch Mistake(found) {
-    return "{found.line}: {found.message}"
-  }
+  _ = parse(with_breaks(lines)) catch Mistake(found) { return "{found.line}: {found.message}" }
 
   "none"
 }
@@ -39,7 +35,7 @@ test "a mistake in a step is reported with its line" {
 
 test "no text makes the reader panic" (text: Text) { _ = mistake(text) }
 
-fn steps_of(lines: Str) -> image.Steps { parse(lines.replace(";", "\n")).outline.layout.steps }
+fn steps_of(lines: Str) -> image.Steps { parse(with_breaks(lines)).outline.layout.steps }
 
 test "a comment may follow a duration, and is saved as written" {
   text = "layer\n\nstep A\n  takes 1m 30s # measured in June\n"
@@ -240,6 +236,19 @@ test "a plan that can't be built is refused" {
   expect mistake("{maker};step D;takes 1s;deletes /a;{reader}").starts_with("7: /a isn't in")
 }
 
+test "a plan doesn't open if a path that's read covers no file by then" {
+  makers = "step Copy the app;takes 2s;reads src;adds /app 4MB;layer;"
+    + "step Install packages;takes 90s;reads package-lock.json;adds /app/node_modules 200MB"
+  build = "step Build;takes 60s;reads /app;adds /app/dist 10MB"
+  patch = "patch Update a package;changes package-lock.json"
+  expect mistake("{build};layer;{makers};{patch}")
+    == "1: /app isn't in the image when this step reads it"
+
+  path = each("/ap", "/app/package.json")
+  expect mistake("{makers};layer;{build.replace("reads /app", "reads {path}")};{patch}")
+    == "13: no step adds {path}"
+}
+
 test "private marks a file, or all that's in a folder, and a misspelled one is refused" {
   step = "step A\ntakes 1s\nadds /a/b 1\nadds /c 1\nadds /d 1"
   expect parse("private /a/ /c\n{step}").private.value == Set.of(["/a/b", "/c"])
@@ -272,16 +281,14 @@ test "a tidy plan is written back as it was" {
 }
 
 test "comments go with their steps, and those at either end stay there" {
-  var plan = parse(
-    "# top;;# on A;step A;# in A; takes 1s; # adds /off 1;# on layer;layer;step B;takes 2s;# end".replace(
-      ";",
-      "\n",
-    )
-  )
-
+  listed =
+    "# top;;# on A;step A;# in A; takes 1s; # adds /off 1;# on layer;layer;step B;takes 2s;# end"
+  var plan = parse(with_breaks(listed))
   _ = moves.make(edit plan.outline, :up, :layer(1))
-  expect plan.text().replace("\n", ";")
-    == "# top;;layer;;# on layer;step B;takes 2s;;layer;;# on A;step A;# in A; takes 1s; # adds /off 1;;# end;"
+  expect plan.text() == with_breaks(
+    "# top;;layer;;# on layer;step B;takes 2s;;"
+      + "layer;;# on A;step A;# in A; takes 1s; # adds /off 1;;# end;"
+  )
 }
 
 test "a comment that a save brings to the top is spaced as the next save would space it" {

@@ -4,8 +4,7 @@ import server/scenarios {
   HostProcess, becomes_true, power_loss, read_file, start_command, wait, write_file,
 }
 import ./main
-
-const example: Str = embed "../examples/web-server.plan"
+import ./samples { example }
 
 fn shows(copy_of_program: HostProcess, text: Str) -> Bool {
   becomes_true(2s, () => {

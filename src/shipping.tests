@@ -1,7 +1,8 @@
 import ./plan
+import ./samples { with_breaks }
 
 fn shipped_by(lines: Str) -> List<Shipment> {
-  shipments(plan.parse(lines.replace(";", "\n")).outline.layout, Set.of(["/key"]))
+  shipments(plan.parse(with_breaks(lines)).outline.layout, Set.of(["/key"]))
 }
 
 const add_key = "step Add;takes 1s;adds /key 10;adds /app 5"

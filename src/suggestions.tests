@@ -1,12 +1,11 @@
 import ./amounts { format_size, format_time }
 import ./plan
+import ./samples { example, with_breaks }
 
-const example: Str = embed "../examples/web-server.plan"
-
-// Each step is in a layer of its own, after the base's, and `;` stands for a line break.
+// Each step is in a layer of its own, after the base's.
 fn based(text: Str) -> Plan {
   lines = "step Base; takes 10s; adds /os 100MB; {text}".replace("step ", "layer;step ")
-  plan.parse(lines.replace(";", "\n"))
+  plan.parse(with_breaks(lines))
 }
 
 // A bar is a boundary between layers.

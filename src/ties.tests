@@ -1,11 +1,12 @@
 import ./plan
+import ./samples { with_breaks }
 
 // M makes a file in the folder that R reads, and X has nothing to do with either.
 const listed =
   "step Base;takes 1s;step M;takes 1s;adds /d/f 1;step R;takes 1s;reads /d;step X;takes 1s"
 
 fn is_allowed(order: [Size]) -> Bool {
-  steps = plan.parse(listed.replace(";", "\n")).outline.layout.steps
+  steps = plan.parse(with_breaks(listed)).outline.layout.steps
   Ties.new(steps, users_by_path(steps)).allow(order)
 }
 

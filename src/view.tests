@@ -3,20 +3,22 @@ import io
 import system { FakeDisk }
 import extra/tui
 import ./analysis { Analysis }
-import ./blocks { Mistake }
 import ./plan
 import ./plan_file { PlanFile }
+import ./samples { example, with_breaks }
 
 with Fs, Disk, FileInfo, FileControl = FakeDisk.new()
-
-const example: Str = embed "../examples/web-server.plan"
 
 // The program with its screen.
 data Desk { app: App, session: ui.Session }
 
 fn Desk.new(text: Str = example, size: (Int, Int) = (100, 60)) -> Desk {
-  Fs.files["web.plan"] = copy text.bytes
-  Desk { app: App.new(PlanFile.open("web.plan"), plan.parse(text)), session: ui.Session.new(size) }
+  listed = with_breaks(text)
+  Fs.files["web.plan"] = copy listed.bytes
+  Desk {
+    app: App.new(PlanFile.open("web.plan"), plan.parse(listed)),
+    session: ui.Session.new(size),
+  }
 }
 
 fn Desk.render(edit self) -> tui.Frame {
@@ -263,7 +265,7 @@ test "files of one version differ by their size" {
 
 test "a move that changes what a step reads is flagged, though the final labels are the same" {
   text = "step A;takes 1s;adds /f 1 v1;step R;takes 1s;reads /f;step B;takes 1s;adds /f 1 v2"
-  expect Desk.new(text.replace(";", "\n"))
+  expect Desk.new(text)
     .press("jjJ")
     .contains("Flagged: “R” reads /f as v2 (1 B) instead of v1 (1 B).")
 }
@@ -353,20 +355,6 @@ test "a step that doesn't move keeps the files that it finds in a folder" {
   expect app_desk([copy_app, remove_packages, install, build], "Layer 3")
     .press("K")
     .contains("Not moved: /app/node_modules would be deleted before “Build” reads it.")
-}
-
-fn mistake_in(layers: [Str]) -> Text {
-  _ = plan.parse(app_plan(layers)) catch Mistake(found) { return "{found.line}: {found.message}" }
-  "none"
-}
-
-test "a plan doesn't open if a path that's read covers no file by then" {
-  expect mistake_in([build, copy_app, install])
-    == "1: /app isn't in the image when this step reads it"
-
-  path = each("/ap", "/app/package.json")
-  expect mistake_in([copy_app, install, build.replace("reads /app", "reads {path}")])
-    == "13: no step adds {path}"
 }
 
 // A plan in which one line stands for a folder, and another step hardens a file in it.
@@ -779,8 +767,6 @@ const cache_plan = """
   step Clean; takes 1s; deletes /cache /etc/motd
   """
 
-fn cache_desk(text: Str = cache_plan) -> Desk { Desk.new(text.replace("; ", "\n")) }
-
 // Returns the report after these keys, with each file's line cut short after its path.
 fn Desk.listed(edit self, keys: Str) -> List<Text> {
   _ = @press(keys)
@@ -792,7 +778,7 @@ const four_hidden = "Hidden: 4 files under 1 MB, 1.3 MB in all."
 const motd_hidden = "Hidden: 1 file under 1 MB, 2.0 kB in all."
 
 test "h hides the small leftovers and changes no total, and another h shows them" {
-  var desk = cache_desk()
+  var desk = Desk.new(cache_plan)
   expect desk.listed("3")
     == [none_private, "/cache/a", "/cache/c", "/cache/b", "/etc/motd", "/cache/lock"]
   before = desk.app.report()
@@ -805,7 +791,7 @@ test "h hides the small leftovers and changes no total, and another h shows them
 }
 
 test "h hides a layer's small files, but its heading counts them and a step's details list them" {
-  var desk = cache_desk()
+  var desk = Desk.new(cache_plan)
   expect desk.listed("h") == ["Layer 1 ships 2 files", "/os", motd_hidden]
   expect desk.listed("jj")
     == ["Layer 2 ships 5 files", "/app", "/cache/a", "Hidden: 3 files under 1 MB, 1.3 MB in all."]
@@ -821,17 +807,17 @@ test "there's a Hidden line even if all that's hidden is empty" {
 }
 
 test "a file of 999,999 bytes is small" {
-  expect cache_desk(cache_plan.replace("/cache/a 1MB", "/cache/a 999999B")).listed("3h")
+  expect Desk.new(cache_plan.replace("/cache/a 1MB", "/cache/a 999999B")).listed("3h")
     == [none_private, "Hidden: 5 files under 1 MB, 2.3 MB in all."]
 }
 
 test "a file that's left out for two layers counts twice" {
-  expect cache_desk(cache_plan.replace("lock 0B", "lock 0B; adds /etc/motd 3kB")).listed("3h")
+  expect Desk.new(cache_plan.replace("lock 0B", "lock 0B; adds /etc/motd 3kB")).listed("3h")
     == [none_private, "/cache/a", "Hidden: 5 files under 1 MB, 1.3 MB in all."]
 }
 
 test "the Hidden line follows a move, and h isn't there to undo" {
-  var desk = cache_desk()
+  var desk = Desk.new(cache_plan)
   _ = desk.press("3h")
   desk.go_to("Clean")
   expect desk.listed("m") == [none_private, motd_hidden]
@@ -840,7 +826,7 @@ test "the Hidden line follows a move, and h isn't there to undo" {
 }
 
 test "h hides no flag" {
-  var desk = cache_desk()
+  var desk = Desk.new(cache_plan)
   _ = desk.press("h")
   desk.go_to("Clean")
   expect desk.press("KK").contains("0 files 4\n")
@@ -849,7 +835,7 @@ test "h hides no flag" {
 }
 
 test "hiding isn't unsaved work, and is off when the plan is opened again" {
-  var desk = cache_desk()
+  var desk = Desk.new(cache_plan)
   all_leftovers = desk.listed("3")
   _ = desk.press("hq")
   expect desk.session.has_quit() and Desk.new(saved()).listed("3") == all_leftovers
@@ -864,20 +850,20 @@ test "h does nothing in a dialog" {
     ("e", "accepts these flags"),
   )
 
-  var desk = cache_desk()
+  var desk = Desk.new(cache_plan)
   desk.go_to("Clean")
   before = desk.listed("KK3{each("", "h")}")
   expect desk.press("{keys}h").contains(title) and desk.listed(escape) == before
 }
 
 test "h types an h in the editor" {
-  var desk = cache_desk()
+  var desk = Desk.new(cache_plan)
   expect desk.listed("3e\r# h{apply}").size == 6 and desk.app.plan.value.text().contains("# h\n")
 }
 
 test "hiding stays as it was set through moves, suggestions, edits, undo, redo and saving" {
   is_hiding = each(false, true)
-  var desk = cache_desk()
+  var desk = Desk.new(cache_plan)
   desk.go_to("Install")
   if is_hiding { _ = desk.press("h") }
   for keys in ["m", "b1", "e\r# Why{apply}", "u", "u", "u", "r", "s"][..] {
@@ -899,12 +885,12 @@ test "a small private file stays in Leftovers, and isn't counted as hidden" {
   expect screen.contains("Private: /root/.ssh/deploy_key (3.0 kB) ships in layer 3")
   expect screen.contains("! Copy the deploy key") and not screen.contains(none_private)
 
-  expect cache_desk("private /cache/b; {cache_plan}").listed("3h")
+  expect Desk.new("private /cache/b; {cache_plan}").listed("3h")
     == ["Private: /cache/b", "/cache/a", "Hidden: 3 files under 1 MB, 702.0 kB in all."]
 }
 
 test "a small private file stays in its layer's details too" {
-  expect cache_desk("private /cache/b; {cache_plan}").listed("hjj") == [
+  expect Desk.new("private /cache/b; {cache_plan}").listed("hjj") == [
     "Layer 2 ships 5 files",
     "/app",
     "/cache/a",
