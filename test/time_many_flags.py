@@ -1,5 +1,8 @@
 #!/usr/bin/env python3
-"""Moves a layer in a plan of 100,000 files, where each of 500 steps adds the folder around them."""
+"""Makes about 200,000 flags, in a plan where each of 500 steps adds the folder around 100,000 files.
+
+The move and its undoing have twenty seconds each.
+"""
 from screen import Screen
 
 STEPS, FOLDERS_PER_STEP = 500, 100

@@ -5,23 +5,23 @@ The move, its undoing and its redoing have three seconds each.
 """
 from screen import Screen
 
-LOCALES, FILES = 200, 50_000
+LOCALES, FILES, SECONDS_PER_MOVE = 200, 50_000, 3
 
 
 def step(name, *lines):
     return "".join(line + "\n" for line in [f"step {name}", "takes 1s", *lines])
 
 
-def package(number, *lines):
+def package(number, *lines, file_size="4kB"):
     """As a package manager lists it, with its folders."""
-    folders = [f"/usr/share/locale/{n % LOCALES}" for n in range(number, number + 98)]
-    paths = ["/usr", "/usr/share", "/usr/share/locale", *folders]
-    paths += [f"{folder}/{number}.mo" for folder in folders]
-    return step(f"Package {number}", *lines, *(f"adds {path} 4kB" for path in paths))
+    locales = [f"/usr/share/locale/{n % LOCALES}" for n in range(number, number + 98)]
+    folders = [f"adds {path} 4kB" for path in ["/usr", "/usr/share", "/usr/share/locale", *locales]]
+    files = [f"adds {locale}/{number}.mo {file_size}" for locale in locales]
+    return step(f"Package {number}", *lines, *folders, *files)
 
 
-def packages(start, end, reads="/usr"):
-    return [package(n, *[f"reads {reads}"] * (n > 0)) for n in range(start, end)]
+def packages(start, end, reads="/usr", file_size="4kB"):
+    return [package(n, *[f"reads {reads}"] * (n > 0), file_size=file_size) for n in range(start, end)]
 
 
 def readers(start, end):
@@ -108,26 +108,51 @@ CASES = {
 }
 
 
-def timed(keys):
-    start = screen.cpu_seconds()
+def write_layers(layers):
+    with open("moves.plan", "w") as file:
+        file.writelines("layer\n" + "".join(layer) for layer in layers)
+
+
+def move(screen, keys):
     text = screen.text_after(keys)
-    spent = screen.cpu_seconds() - start
-    print(f"  {keys[-1:].decode()}: {spent:.2f} s", flush=True)
-    assert spent < 3
+    screen.took_under(SECONDS_PER_MOVE, f"  {keys.decode()}")
     return text
 
 
-for name, case in CASES.items():
-    print(name, flush=True)
-    above, upper, lower, below, flags = case()
-    with open("moves.plan", "w") as file:
-        file.writelines("layer\n" + "".join(layer) for layer in [above, upper, lower, below])
-
+def swap_layers(above, upper, lower, below, flags):
+    write_layers([above, upper, lower, below])
     with Screen("moves.plan") as screen:
         screen.press(b"", b"This")
         screen.text_after(b"j" * (1 + len(above)))
         for keys, expected in [(b"J", flags), (b"u", 0), (b"r", flags)]:
-            text = timed(keys)
+            text = move(screen, keys)
             assert f" files {expected} ╭" in text and ("(unsaved)" in text) == (keys != b"u"), text
         screen.text_after(b"u")
         screen.quit()
+
+
+def regroup_packages():
+    """With a layer for each package, this merges two of them, and swaps two steps above them all."""
+    first = [step("One", "adds /opt/one 1kB"), step("Two", "adds /opt/two 1kB")]
+    write_layers([first] + [[each] for each in packages(0, 500, file_size="9kB")])
+
+    # The row ends with Image, Lingering, Private and Flags.
+    listed = "This order 0s 0 B 643.0 MB 201.2 MB 0 files 0 "
+    merged = "This order 0s 0 B 642.6 MB 200.8 MB 0 files 0 "
+    with Screen("moves.plan") as screen:
+        screen.press(b"", b"201.2 MB")
+        for keys, totals in [
+            (b"jjjjjjm", merged), (b"u", listed), (b"r", merged), (b"u", listed),
+            (b"kkkkkJ", listed), (b"u", listed),
+        ]:
+            text = move(screen, keys)
+            assert totals in text and ("(unsaved)" in text) == (keys != b"u"), text
+        screen.quit()
+
+
+for name, case in CASES.items():
+    print(name, flush=True)
+    swap_layers(*case())
+
+print("packages in layers of their own are regrouped", flush=True)
+regroup_packages()

@@ -49,11 +49,8 @@ for steps, seconds in [(14, 2), (40, 2), (500, 10)]:
 
         with Screen("large.plan") as screen:
             screen.press(b"", b"Step 1")
-            start = screen.cpu_seconds()
             screen.press(b"b", b"take that suggestion")
-            spent = screen.cpu_seconds() - start
-            print(f"{steps} steps, {lines_of.__name__}: {spent:.2f} s", flush=True)
-            assert spent < seconds
+            screen.took_under(seconds, f"{steps} steps, {lines_of.__name__}")
             # Saving would ask first if there were any flags.
             screen.press(b"1s", b"Saved.")
             screen.quit()

@@ -1,5 +1,8 @@
 #!/usr/bin/env python3
-"""Opens a plan of 500 steps, 100,000 files and 5,000 patches in $PROGRAM, hides, moves and saves."""
+"""Checks the answers for a plan of 500 steps, 100,000 files and 5,000 patches.
+
+It covers the totals, hiding, a refusal, flags, a private file and the text that's saved.
+"""
 from screen import Screen
 
 STEPS, FILES_PER_STEP, PATCHES = 500, 200, 5000
