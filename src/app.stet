@@ -5,11 +5,12 @@ import ./changes { Changes }
 import ./editor { Draft }
 import ./image { Step }
 import ./layout { Layout }
+import ./lines { Line, Tone }
 import ./moves { Move, NoMove, Row }
 import ./outline { Refusal, keeps_inputs }
 import ./plan { Plan }
 import ./plan_file { ChangedOnDisk, PlanFile }
-import ./reports { Line }
+import ./reports
 import ./suggestions { Suggestion }
 
 // The reports that can be shown beside the outline.
@@ -266,7 +267,7 @@ pub fn App.save(edit self, next: AfterSaving, may_overwrite: Bool = false) {
   @say("Saved.", :good)
 }
 
-pub fn App.say(edit self, text: Str, tone: reports.Tone) { @notice = Line { text, tone } }
+pub fn App.say(edit self, text: Str, tone: Tone) { @notice = Line { text, tone } }
 
 pub fn App.toggle_hiding(edit self) {
   // It isn't a move. The plan, its totals and flags, and what undo goes back to are all left alone.

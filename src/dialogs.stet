@@ -1,9 +1,10 @@
 // The dialogs that can cover the outline.
 import extra/term_ui as ui
 import ./app { App, Dialog }
+import ./lines { Line }
 import ./reports
 import ./suggestion_text
-import ./tables { style_of }
+import ./widgets { is_typed, paragraph }
 
 // How many flags the question about them has room for.
 const flags_shown = 4
@@ -57,7 +58,7 @@ pub fn show(edit app: App, dialog: Dialog) {
         if is_typed('o') { app.save(next, may_overwrite: true) }
       }
       :suggestions => {
-        for line in suggestion_text.lines(app) { ui.text(line.text, style: style_of(line.tone)) }
+        for line in suggestion_text.lines(app) { paragraph(line) }
         choices("1 2 3 take that suggestion")
         for index in 0..app.suggestions.size {
           if is_typed(Char(u8('1' + index))) { app.take_suggestion(index) }
@@ -65,7 +66,7 @@ pub fn show(edit app: App, dialog: Dialog) {
       }
       :help => {
         ui.text(help)
-        ui.text("Esc go back", style: style_of(:heading))
+        paragraph(Line { text: "Esc go back", tone: :heading })
       }
       :edit_flagged => {
         first_flags(app)
@@ -80,10 +81,10 @@ pub fn show(edit app: App, dialog: Dialog) {
 
 fn first_flags(app: App) {
   flags = reports.change_list(app.changes.value)
-  for flag in flags.first_items(flags_shown) { ui.text(flag.text, style: style_of(flag.tone)) }
+  for flag in flags.first_items(flags_shown) { paragraph(flag) }
   if flags.size > flags_shown { ui.text("and {flags.size - flags_shown} more") }
 }
 
-fn choices(keys: Str) { ui.text("{keys}  Esc go back", style: style_of(:heading)) }
-
-pub fn is_typed(key: Char) -> Bool { ui.is_pressed(:char(key)) }
+fn choices(keys: Str) {
+  paragraph(Line { text: "{keys}  Esc go back", tone: :heading })
+}

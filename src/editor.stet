@@ -3,9 +3,9 @@ import extra/term_ui as ui
 import extra/tui { Editor }
 import ./app { App }
 import ./blocks { Mistake }
+import ./lines { Line }
 import ./plan
-import ./reports { Line }
-import ./tables { style_of }
+import ./widgets { label, paragraph }
 
 const format_summary = """
   layer │ step NAME: takes 40s, reads PATH, adds PATH SIZE [VERSION], deletes PATH
@@ -78,10 +78,9 @@ pub fn show(edit app: App, edit draft: Draft) -> Bool {
     _ = ui.command_input("text", edit draft.editor, max_rows: max(rows, 1), validate: new_line)
   }))
 
-  ui.text(format_summary, style: style_of(:muted))
-  notice = draft.notice.line()
-  ui.text(notice.text, style: style_of(notice.tone))
-  ui.label("Ctrl-S apply  Esc discard", style: style_of(:muted))
+  paragraph(Line { text: format_summary, tone: :muted })
+  paragraph(draft.notice.line())
+  label(Line { text: "Ctrl-S apply  Esc discard", tone: :muted })
   is_done
 }
 

@@ -1,5 +1,5 @@
 // Which files a report leaves out while small files are hidden.
-import ./reports { Line }
+import ./lines { Line }
 
 // A file is small if it's under 1 MB.
 const small_below = 1_000_000

@@ -5,18 +5,9 @@ import ./hiding { FileLine }
 import ./history { Charge, Cost, Update }
 import ./image { Content, Step }
 import ./layout { Layout }
+import ./lines { Line }
 import ./outline { Refusal }
 import ./shipping { Shipment }
-
-// How much attention a line calls for.
-pub type Tone = plain | heading | muted | good | warning | alarm
-
-pub data Line { text: Text, tone: Tone = :plain }
-
-// The tone for a cost that has gone from `before` to `now`.
-pub fn trend(before: Int, now: Int) -> Tone {
-  if now < before { :good } else if now > before { :warning } else { :plain }
-}
 
 fn describe(content: Content) -> Text {
   match content.version {

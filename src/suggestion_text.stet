@@ -5,8 +5,8 @@ import ./analysis { Totals }
 import ./app { App }
 import ./exact
 import ./layout { Layout }
+import ./lines { Line }
 import ./ranking { Goal }
-import ./reports { Line }
 import ./suggestions
 
 const headings: List<Text> = [

@@ -1,22 +1,13 @@
 // The two tables on the screen: the totals, and the outline.
 import extra/term_ui as ui
-import extra/tui { Style }
 import ./amounts { format_size, format_time }
 import ./analysis { Totals }
 import ./app { App }
 import ./history
 import ./image
+import ./lines { Line, Tone, trend }
 import ./moves { Row }
-import ./reports { Line, Tone }
-
-pub table style_of(tone: Tone) -> Style {
-  :plain   => Style {}
-  :heading => Style { bold: true }
-  :muted   => Style { dim: true }
-  :good    => Style { color: :green }
-  :warning => Style { color: :yellow }
-  :alarm   => Style { color: :red, bold: true }
-}
+import ./widgets { label }
 
 table Measure | title: Str {
   rebuilding  | "Rebuilding"
@@ -43,19 +34,19 @@ pub fn totals(app: App) {
     for measure in Measure.all {
       (before, before_text) = measure.reading(app.baseline.analysis.totals)
       (now, now_text) = measure.reading(app.analysis.totals)
-      tone: Tone = if measure is :exposed and now > 0 { :alarm } else { reports.trend(before, now) }
+      tone: Tone = if measure is :exposed and now > 0 { :alarm } else { trend(before, now) }
       ui.column(() => {
-        ui.label(measure.title, style: style_of(:heading), align: :right)
-        ui.label(before_text, style: style_of(:muted), align: :right)
-        ui.label(now_text, style: style_of(tone), align: :right)
+        label(Line { text: measure.title, tone: :heading }, align: :right)
+        label(Line { text: before_text, tone: :muted }, align: :right)
+        label(Line { text: now_text, tone }, align: :right)
       })
     }
 
     ui.column(() => {
       count = app.changes.count()
-      ui.label("Flags", style: style_of(:heading), align: :right)
+      label(Line { text: "Flags", tone: :heading }, align: :right)
       ui.label("")
-      ui.label("{count}", style: style_of(if count > 0 { :alarm } else { :plain }), align: :right)
+      label(Line { text: "{count}", tone: if count > 0 { :alarm } else { :plain } }, align: :right)
     })
   })
 }
@@ -78,7 +69,7 @@ pub fn outline(edit app: App) {
     app.selected,
     (row, column) => {
       cell = outline_cells(app, rows[row]).get(column) else return
-      ui.label(cell.text, style: style_of(cell.tone), align: outline_columns[column].align)
+      label(cell, align: outline_columns[column].align)
     },
   )
 }

@@ -1,10 +1,11 @@
 // What the screen shows, and what each key does.
 import extra/term_ui as ui
 import ./app { App, Tab }
-import ./dialogs { is_typed }
+import ./dialogs
 import ./editor
-import ./reports { Line }
-import ./tables { style_of }
+import ./lines { Line }
+import ./tables
+import ./widgets { is_typed, label, paragraph }
 
 const key_summary = "J K move  n new layer  m merge  b best  u undo  e edit  s save  ? help  q quit"
 
@@ -28,7 +29,7 @@ fn show_outline(edit app: App) {
   })
 
   paragraph(app.notice else Line { text: " " })
-  ui.label(key_summary, style: style_of(:muted))
+  label(Line { text: key_summary, tone: :muted })
   handle_keys(edit app)
   if app.dialog is some(dialog) { dialogs.show(edit app, dialog) }
   if app.is_finished { ui.quit() }
@@ -58,8 +59,6 @@ fn tab_titles(shown: Tab) -> Text {
     })
     .join(" ")
 }
-
-fn paragraph(line: Line) { ui.text(line.text, style: style_of(line.tone)) }
 
 // A report that this doesn't change stays scrolled where it was.
 fn toggle_hiding(edit app: App) {

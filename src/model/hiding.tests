@@ -1,9 +1,10 @@
 // Compares what `h` leaves out of a report with the model.
 import ../amounts { format_size }
 import ../analysis { Analysis }
+import ../lines { Line }
 import ../model { Hidden, Place, next_writer }
 import ../plan
-import ../reports { Line }
+import ../reports
 import ./plans { Sketch, build, plan_of }
 
 fn Hidden.is_told_by(self, text: Str) -> Bool {

@@ -1,7 +1,7 @@
 // Hiding small files with `h`.
 import system { FakeDisk }
 import ../app { App, Tab }
-import ../reports { Line }
+import ../lines { Line }
 import ./desk { Desk, apply, escape, every_key, page_down, saved, screen_after }
 
 with Fs, Disk, FileInfo, FileControl = FakeDisk.new()
