@@ -62,26 +62,32 @@ fn parse_addition(line: PlanLine, step_name: Str) -> (Text, Content) {
   path = parse_path(line, words[0])
   if not paths.is_in_image(path) { fail line.mistake("a path in the image starts with /") }
   bytes = amounts.parse_size(words[1]) else fail line.mistake("expected a size, such as 12MB")
+  label = words.get(2) else return (path, Content { version: :made_by(step_name), bytes })
+  if misread_size(words[1], label) is some(advice) { fail line.mistake(advice) }
+  (path, Content { version: :labeled(label), bytes })
+}
 
-  // Otherwise `5 MB` would be five bytes, at the version MB.
-  if words.size == 3 and amounts.parse_size("{words[1]} {words[2]}") is not none {
-    fail line.mistake("write the size without a space, as in 12MB")
+// Returns what to write instead, if the word in the version's place looks meant for the size. Each
+// of these examples would otherwise be a few bytes, at a strange version.
+fn misread_size(size: Str, version: Str) -> Text? {
+  // As in `5 MB`.
+  if amounts.parse_size("{size} {version}") is not none {
+    return "write the size without a space, as in 12MB"
   }
 
-  if words.size == 3 and not amounts.is_size_with_unit(words[1]) {
-    // Otherwise `12 240MB` would be twelve bytes, at the version 240MB.
-    if amounts.is_size_with_unit(words[2]) {
-      fail line.mistake("the size comes first and then the version, as in `adds /bin/sh 1MB 5.2`")
-    }
+  if amounts.is_size_with_unit(size) { return none }
 
-    // Otherwise `240 megabytes` would be 240 bytes, at the version megabytes.
-    if words[2].lower_ascii().trim_suffix("s").ends_with("byte") {
-      fail line.mistake("write the size as in 12MB, and don't spell out its unit")
-    }
+  // As in `12 240MB`.
+  if amounts.is_size_with_unit(version) {
+    return "the size comes first and then the version, as in `adds /bin/sh 1MB 5.2`"
   }
 
-  version: image.Version = if words.size == 3 { :labeled(words[2]) } else { :made_by(step_name) }
-  (path, Content { version, bytes })
+  // As in `240 megabytes`.
+  if version.lower_ascii().trim_suffix("s").ends_with("byte") {
+    return "write the size as in 12MB, and don't spell out its unit"
+  }
+
+  none
 }
 
 // Returns the files that a line names, where a folder stands for all that's listed inside it.
