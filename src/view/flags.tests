@@ -117,3 +117,18 @@ test "a folder that's over a file in both orders doesn't hide another that's new
   var desk = layered_desk([install_nginx, harden_nginx, copy_settings])
   expect desk.press("J").contains("Flagged: {overwritten}.") and desk.app.changes.count() == 1
 }
+
+test "a flag about a folder comes after the others, for the final image and for each reader" {
+  var desk = Desk.new(
+    "step A;takes 1s;adds /d/f 1;adds /z 1 v1;step B;takes 1s;adds /d 1;adds /z 1 v2;"
+      + "step R;takes 1s;reads /d /z"
+  )
+
+  _ = desk.press("jJ4")
+  expect desk.app.report().map(line => copy line.text) == [
+    "/z ends up as v1 (1 B) instead of v2 (1 B)",
+    "/d/f no longer may be overwritten by “B”",
+    "“R” reads /z as v1 (1 B) instead of v2 (1 B)",
+    "“R” reads /d/f, which no longer may be overwritten by “B”",
+  ]
+}
