@@ -31,7 +31,7 @@ Moves and flags:
 - Flags about folders come after the others for the final image, or for the same reader.
 
 Costs:
-- Downloads are counted for one server. Updates don't change sizes or durations.
+- Updates don't change sizes or durations.
 - A change to a file reruns a step that adds it, even if that step then deletes it.
 - A kB is 1,000 bytes, and a KiB 1,024. Times are shown rounded down, but added up exactly.
 - An update's earlier cost isn't mentioned if rounding makes it look the same.
