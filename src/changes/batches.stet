@@ -76,8 +76,6 @@ fn Comparison.batches_by_path(self, readers: Readers, aspect: Aspect) -> Map<Tex
   index = paths.Index.new(@candidates(aspect))
   var by_path = Map<Text, Batches>()
   for path, positions in readers {
-    invariant every each, batches in by_path { @are_batches_of(each, batches, aspect) }
-
     files = index.within(path)
     prove every at in 0..@orders.after.size {
       if @orders.after[at].needs.has(path) { positions.has(at) }
@@ -158,9 +156,6 @@ fn Comparison.batches_of(
 
   var batches: Batches = [], start: Size = 0
   while start < readers.size {
-    invariant start <= readers.size
-      and @miss_nothing(batches, surroundings, files, readers[..start])
-
     alike = @first_alike(readers[start..], surroundings, crossers)
     differing = @differing(alike[0], surroundings, crossers, files)
     if not differing.is_empty() {

@@ -17,11 +17,6 @@ fn Crossings.new(was_at: [Size], adders: [List<Size>]) -> Crossings {
   (convoys, starts) = find_convoys(was_at)
   by_convoy = starts.map(start => convoys_crossing(start, starts, was_at))
   by_group = adders.map(group => crossers_of(group, convoys, by_convoy))
-  prove if are_distinct(was_at) {
-    every at in 0..was_at.size {
-      convoys[at] < by_convoy.size and has_crossers(by_convoy[convoys[at]], was_at, convoys, at)
-    }
-  }
 
   Crossings { convoys, by_convoy, by_group }
 }

@@ -193,6 +193,7 @@ proof fn uncrossed_is_same(
     return
   }
 
+  // No step that touches the file has crossed the reader or its last writer.
   prove every each in 0..comparison.orders.after.size {
     if comparison.touches(surroundings, each) {
       not have_crossed(comparison.orders.was_at, each, first)

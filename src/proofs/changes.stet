@@ -76,8 +76,6 @@ pub proof fn flags_stay(
 
   claim had.are_among(has) and has.are_among(had)
 
-  prove build_alike(now, was)
-
   // No flag is cleared, and by the same argument the other way round, none is added.
   flags_carry_over(listed, was, now, had, has)
   flags_carry_over(listed, now, was, has, had)

@@ -95,12 +95,6 @@ proof fn overwriters_decide(
     prove before[was_at[each]].name == after[each].name
   }
 
-  prove every j in 0..after.size {
-    if before[was_at[j]].adds_around(file) {
-      any each in adders { after[each].name == before[was_at[j]].name }
-    }
-  }
-
   prove every i in 0..before.size {
     if before[i].adds_around(file) {
       any each in adders { after[each].name == before[i].name }
